@@ -1,0 +1,12 @@
+# Notes
+
+## Open questions
+- SPEC.md doesn't say whether a block that a run stopped in has run. Here a block's count is the times that it was entered, and a line's count is the times that it was reached, even if the run stopped on it.
+- SPEC.md doesn't say what makes code different. Here it's any change to an instruction, or to a routine's name or position. Comments, spacing and the names of labels don't matter.
+
+## Rules that must always hold
+1. The counts that I get are the ones that I'd get by counting every branch directly, even if a run halts, faults or runs out of fuel in the middle of a call.
+2. Measuring my code doesn't change what it does.
+3. I pay only for counters outside a spanning tree, and the tree takes the connections that are likely to be busiest.
+4. Merging runs in any order gives me the same totals, and a merge that's refused changes nothing.
+5. Counts from different code are refused, and never mixed in or reported as mine.
