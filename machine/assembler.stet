@@ -1,0 +1,156 @@
+// Reads the machine's source text, and refuses code that could run past the end of a routine.
+import ./code { Code, Comparison, Instruction, Operand, Operator, Register, Routine }
+
+pub type Mistake =
+  | unknown_instruction
+  | not_a_register(Text)
+  | not_an_operand(Text)
+  | outside_routine
+  | duplicate_name(Text)
+  | unknown_label(Text)
+  | unknown_routine(Text)
+  | unfinished_routine(Text)
+  | too_many_instructions
+
+pub data SourceError { line: Int, mistake: Mistake }
+
+pub SourceError is Shown {
+  fn text(self) -> Text {
+    reason: Text = match @mistake {
+      :unknown_instruction => "this isn't an instruction (its parts need spaces between them)"
+      :not_a_register(word) => "{word} isn't one of the registers r0 to r15"
+      :not_an_operand(word) => "{word} isn't a register or a 64-bit number"
+      :outside_routine => "this comes before the first routine"
+      :duplicate_name(name) => "the name {name} is already in use"
+      :unknown_label(name) => "this routine has no label {name}"
+      :unknown_routine(name) => "there's no routine {name}"
+      :unfinished_routine(name) => "routine {name} has to end with return, halt or goto"
+      :too_many_instructions => "there are more than {code.max_instructions} instructions"
+    }
+
+    "line {@line}: {reason}"
+  }
+}
+
+// A line that holds an instruction, without its comment.
+data Statement { line: Int, text: Str }
+
+// A routine whose labels have been found, and whose instructions haven't been read yet.
+data Outline { name: Str, line: Int, labels: Map<Str, Size>, statements: List<Statement> }
+
+pub fn assemble(source: Str, max_instructions: Size = code.max_instructions) -> Code {
+  outlines = outline(source, max_instructions)
+  var routine_indexes = Map<Str, Size>()
+  for index, routine in outlines {
+    if routine_indexes.has(routine.name) {
+      fail SourceError { line: routine.line, mistake: :duplicate_name(routine.name) }
+    }
+
+    routine_indexes[routine.name] = index
+  }
+
+  var assembled = Code { routines: [], instructions: [], lines: [] }
+  for routine in outlines { add_routine(edit assembled, routine, routine_indexes) }
+  assembled
+}
+
+// This is a pass of its own, since an instruction may name a label or a routine that comes later.
+fn outline(source: Str, max_instructions: Size) -> List<Outline> {
+  var outlines = List<Outline>(), instruction_count = 0
+  for index, whole_line in source.lines() {
+    line = index + 1
+    text = whole_line.cut('#').0.trim()
+    if text.is_empty() { continue }
+    if text.starts_with("routine") and text.words().list() is ["routine", name] {
+      outlines.push(Outline { name, line, labels: Map(), statements: [] })
+      continue
+    }
+
+    edit routine = outlines.last() else fail SourceError { line, mistake: :outside_routine }
+    if text.strip_suffix(":") is some(label) and text.words().count() == 1 {
+      if routine.labels.has(label) { fail SourceError { line, mistake: :duplicate_name(label) } }
+      routine.labels[label] = instruction_count
+    } else if instruction_count < max_instructions {
+      routine.statements.push(Statement { line, text })
+      instruction_count += 1
+    } else {
+      fail SourceError { line, mistake: :too_many_instructions }
+    }
+  }
+
+  outlines
+}
+
+fn add_routine(edit assembled: Code, routine: Outline, routine_indexes: Map<Str, Size>) {
+  start = assembled.instructions.size
+  var words = List<Str>()
+  for statement in routine.statements {
+    words.clear()
+    for word in statement.text.words() { words.push(word) }
+    instruction = read_instruction(words, routine.labels, routine_indexes) catch mistake {
+      fail SourceError { line: statement.line, mistake }
+    }
+
+    assembled.instructions.push(instruction)
+    assembled.lines.push(statement.line)
+  }
+
+  end = assembled.instructions.size
+  if start == end
+      or assembled.instructions[end - 1].can_fall_through()
+      or routine.labels.any((_, index) => index == end) {
+    fail SourceError { line: routine.line, mistake: :unfinished_routine(routine.name) }
+  }
+
+  assembled.routines.push(Routine { name: routine.name, start, end })
+}
+
+fn read_instruction(words: [Str], labels: Map<Str, Size>, routines: Map<Str, Size>) -> Instruction {
+  match words {
+    [to, "=", from] => read_move(to, from)
+    [to, "=", left, symbol, right] => {
+      operator = Operator.all.first_where(each => each.symbol == symbol)
+        else fail Mistake.unknown_instruction
+
+      :compute(read_register(to), read_register(left), operator, read_operand(right))
+    }
+    ["if", left, symbol, right, "goto", label] => {
+      comparison = Comparison.all.first_where(each => each.symbol == symbol)
+        else fail Mistake.unknown_instruction
+
+      :branch(read_register(left), comparison, read_operand(right), find_label(labels, label))
+    }
+    ["goto", label] => :jump(find_label(labels, label))
+    ["call", name] => :call(routines.get(name) else fail Mistake.unknown_routine(name))
+    ["return"] => :leave
+    ["halt"] => :halt
+    else => fail Mistake.unknown_instruction
+  }
+}
+
+fn read_move(to: Str, from: Str) -> Instruction {
+  if inside_brackets(to) is some(address) {
+    :store(read_operand(address), read_register(from))
+  } else if inside_brackets(from) is some(address) {
+    :load(read_register(to), read_operand(address))
+  } else {
+    :set(read_register(to), read_operand(from))
+  }
+}
+
+fn inside_brackets(word: Str) -> Str? { (try word.strip_prefix("[")).strip_suffix("]") }
+
+fn find_label(labels: Map<Str, Size>, label: Str) -> Size {
+  labels.get(label) else fail Mistake.unknown_label(label)
+}
+
+fn read_register(word: Str) -> Register {
+  register_named(word) else fail Mistake.not_a_register(word)
+}
+
+fn read_operand(word: Str) -> Operand {
+  if register_named(word) is some(register) { return :register(register) }
+  :constant(word.to_int() else fail Mistake.not_an_operand(word))
+}
+
+fn register_named(word: Str) -> Register? { Register.of(try (try word.strip_prefix("r")).to_u64()) }
