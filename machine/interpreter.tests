@@ -1,0 +1,70 @@
+import ./assembler { assemble }
+import ./linker { link }
+
+fn run_source(source: Str, edit machine: Machine, limits: Limits = Limits {}) -> Ending {
+  run(link(assemble(source)), 0, edit machine, limits)
+}
+
+fn compute(left: Int, symbol: Str, right: Int) -> Int {
+  var machine = Machine {}
+  _ = run_source("routine f\nr1 = {left}\nr0 = r1 {symbol} {right}\nreturn", edit machine)
+  machine.registers[0]
+}
+
+test compute {
+  Int.max_value(), "+", 1  => Int.min_value()
+  2, "-", 5                => -3
+  1 << 62, "*", 4          => 0
+  -7, "/", 2               => -3
+  -7, "%", 2               => -1
+  Int.min_value(), "/", -1 => Int.min_value()
+  Int.min_value(), "%", -1 => 0
+  6, "&", 3                => 2
+  6, "|", 3                => 7
+  6, "^", 3                => 5
+  3, "<<", 63              => Int.min_value()
+  3, "<<", 65              => 6
+  -8, ">>", 1              => -4
+}
+
+test "a loop adds up the memory" {
+  var machine = Machine { memory: [3, 4, 5] }
+  ending = run_source(
+    """
+      routine sum
+      again:
+        r2 = [r1]
+        r0 = r0 + r2
+        r1 = r1 + 1
+        if r1 < 3 goto again
+        [0] = r0
+        return
+      """,
+    edit machine,
+  )
+
+  expect ending == Ending { outcome: :returned, unfinished: [] }
+  expect machine.memory == [12, 4, 5]
+}
+
+test "a run that stops names the calls that were waiting" {
+  (line, outcome) = each(
+    ("halt", Outcome.halted),
+    ("r1 = r1 / 0", Outcome.divided_by_zero),
+    ("r1 = r1 % r2", Outcome.divided_by_zero),
+    ("r1 = [-1]", Outcome.bad_address),
+    ("[1] = r1", Outcome.bad_address),
+    ("goto here", Outcome.out_of_fuel),
+  )
+
+  var machine = Machine { memory: [0] }
+  source = "routine f\ncall g\nreturn\nroutine g\nr1 = 1\nhere:\n{line}\nreturn"
+  expect run_source(source, edit machine, Limits { fuel: 9 })
+    == Ending { outcome, unfinished: [0, 3] }
+}
+
+test "recursion stops at the limit on depth" {
+  var machine = Machine {}
+  ending = run_source("routine f\ncall f\nreturn", edit machine, Limits { call_depth: 2 })
+  expect ending == Ending { outcome: :too_deep, unfinished: [0, 0, 0] }
+}
