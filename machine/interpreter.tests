@@ -1,3 +1,6 @@
+import random
+import ../tests/model { Tally }
+import ../tests/samples
 import ./assembler { assemble }
 import ./linker { link }
 
@@ -67,4 +70,21 @@ test "recursion stops at the limit on depth" {
   var machine = Machine {}
   ending = run_source("routine f\ncall f\nreturn", edit machine, Limits { call_depth: 2 })
   expect ending == Ending { outcome: :too_deep, unfinished: [0, 0, 0] }
+}
+
+test "random programs do what the plain machine does" (seed: u64) {
+  var rng = random.new(seed)
+  for _ in 0..20 {
+    source = samples.random_source(edit rng)
+    var model = samples.random_model(edit rng), tally = Tally {}
+    var machine = Machine { memory: model.memory }
+    machine.registers.copy_from(model.registers)
+    ending =
+      run_source(source, edit machine, Limits { fuel: model.fuel, call_depth: model.call_depth })
+
+    expect ending.outcome.name == model.run(source, "f0", edit tally)
+    expect machine.registers[..] == model.registers and machine.memory == model.memory
+    lines = assemble(source).lines
+    expect ending.unfinished.map(instruction => lines[instruction]) == model.waiting_lines
+  }
 }
