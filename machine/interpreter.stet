@@ -15,20 +15,30 @@ pub data Limits {
 
 pub type Outcome = returned | halted | divided_by_zero | bad_address | out_of_fuel | too_deep
 
+pub type Count = Int where it >= 0
+
 // `unfinished` has the instructions that were reached and never finished: the calls that were
 // waiting, outermost first, and then the one that ended the run. It's empty if the run returned.
-pub data Ending { outcome: Outcome, unfinished: List<u32> }
+pub data Ending { outcome: Outcome, unfinished: List<u32>, counters: List<Count> }
 
 pub fn run(executable: Executable, routine: Size, edit machine: Machine, limits: Limits) -> Ending {
   var registers = [0; register_count + 1], stack = List<u32>()
+  var counters = List<Count>.filled(executable.counter_count, 0)
   registers[..register_count].copy_from(machine.registers)
   entry = executable.entries[routine]
-  (outcome, last) =
-    interpret(executable.ops, entry, edit registers, edit machine.memory, edit stack, limits)
+  (outcome, last) = interpret(
+    executable.ops,
+    entry,
+    edit registers,
+    edit machine.memory,
+    edit stack,
+    edit counters,
+    limits,
+  )
   machine.registers.copy_from(registers[..register_count])
 
   if outcome != :returned { stack.push(u32(last)) }
-  Ending { outcome, unfinished: stack.map(at => executable.origins[at]) }
+  Ending { outcome, unfinished: stack.map(at => executable.origins[at]), counters }
 }
 
 // Returns the op that ended the run too. The stack holds the ops of the calls that are waiting.
@@ -38,6 +48,7 @@ fn interpret(
   edit registers: [Int; register_count + 1],
   edit memory: [Int],
   edit stack: List<u32>,
+  edit counters: [Count],
   limits: Limits,
 ) -> (Outcome, Int) {
   var next = Int(entry), fuel = limits.fuel
@@ -114,6 +125,20 @@ fn interpret(
         if fuel == 0 { return (:out_of_fuel, at) }
         if stack.size >= limits.call_depth { return (:too_deep, at) }
         stack.push(u32(at))
+        true
+      }
+      :count => {
+        counters[op.constant] += 1
+        continue
+      }
+      :detour => {
+        counters[op.constant] += 1
+        next = Int(op.target)
+        continue
+      }
+      :counted_jump => {
+        if fuel == 0 { return (:out_of_fuel, at) }
+        counters[op.constant] += 1
         true
       }
       :jump => true

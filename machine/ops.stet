@@ -30,6 +30,11 @@ pub type Opcode =
   | call
   | leave
   | halt
+  // These three add 1 to the counter whose index is `constant`. A detour is where a branch goes
+  // when its jump is counted. It jumps on to the real target, and uses no fuel.
+  | count
+  | counted_jump
+  | detour
 
 // An op's operand is the register `right` plus `constant`, and one of those is 0. So the
 // interpreter never has to ask which kind it has.
@@ -43,9 +48,14 @@ pub data Op {
 }
 
 // `entries` has the first op of each routine, and `origins` the instruction that each op came from.
-pub data Executable { ops: List<Op>, origins: List<u32>, entries: List<u32> }
+pub data Executable { ops: List<Op>, origins: List<u32>, entries: List<u32>, counter_count: Size }
 
-// The op's target is still the instruction's, until the linker turns it into an op's index.
+pub fn Executable.add(edit self, op: Op, origin: Size) {
+  @ops.push(op)
+  @origins.push(u32(origin))
+}
+
+// The op's target is left for the linker to fill in.
 pub fn lower(instruction: Instruction) -> Op {
   match instruction {
     :set(to, from) => Op { ..with_operand(:set, from), to }
@@ -56,11 +66,9 @@ pub fn lower(instruction: Instruction) -> Op {
     }
     :load(to, address) => Op { ..with_operand(:load, address), to }
     :store(address, left) => Op { ..with_operand(:store, address), left }
-    :jump(target) => Op { opcode: :jump, target: u32(target) }
-    :branch(left, comparison, right, target) => {
-      Op { ..with_operand(comparing(comparison), right), left, target: u32(target) }
-    }
-    :call(routine) => Op { opcode: :call, target: u32(routine) }
+    :jump(_) => Op { opcode: :jump }
+    :branch(left, comparison, right, _) => Op { ..with_operand(comparing(comparison), right), left }
+    :call(_) => Op { opcode: :call }
     :leave => Op { opcode: :leave }
     :halt => Op { opcode: :halt }
   }
