@@ -1,5 +1,5 @@
 // Splits routines into straight-line blocks, and connects the blocks as control can pass.
-import graph { Graph }
+import graph { Network }
 import ../machine/code { Code, Instruction }
 
 // The instructions in start..end. Control only comes in at the first, and only the last can send it
@@ -28,8 +28,8 @@ pub fn FlowGraph.pairs(self) -> List<(Int, Int)> {
   @edges.map(edge => (Int(edge.from), Int(edge.to)))
 }
 
-pub fn FlowGraph.directed(self) -> Graph {
-  Graph.from_edges(@node_count(), @pairs()) else panic("the assembler limits the code's size")
+pub fn FlowGraph.directed(self) -> Network {
+  Network.from_edges(@node_count(), @pairs()) else panic("the assembler limits the code's size")
 }
 
 pub fn split(code: Code) -> FlowGraph {
@@ -45,7 +45,7 @@ pub fn split(code: Code) -> FlowGraph {
 
   edges = connect(code, blocks, block_at)
   var flow = FlowGraph { blocks, edges }
-  is_reachable = flow.directed().reached([flow.outside()])
+  is_reachable = flow.directed().graph.reached([flow.outside()])
   flow.edges.retain(edge => is_reachable[edge.from])
   flow
 }
