@@ -1,0 +1,92 @@
+// What runs leave behind, and how it adds up. Every other count is a sum of multiples of these
+// numbers, so runs can be merged first and solved once.
+import ../machine/interpreter { Count }
+
+// Stands for some code and the places of its counters.
+pub type Fingerprint = [u8; 32]
+
+pub type Positive = Int where it > 0
+
+// `stops` says how often each instruction was left unfinished when a run ended. It's filled in from
+// the call stack at that moment, so it costs nothing while the code runs.
+pub type Counts {
+  pub readonly fingerprint: Fingerprint,
+  pub readonly counters: List<Count>,
+  pub readonly stops: Map<u32, Positive>,
+}
+
+pub Counts is Equal
+
+pub type CountsError = different_code | too_large
+
+pub CountsError is Shown {
+  fn text(self) -> Text {
+    match self {
+      :different_code => "these counts come from different code"
+      :too_large => "a count doesn't fit in 63 bits"
+    }
+  }
+}
+
+pub fn counts_of_run(
+  fingerprint: Fingerprint,
+  take counters: List<Count>,
+  unfinished: [u32],
+) -> Counts {
+  var stops = Map<u32, Positive>()
+  for instruction in unfinished { stops[instruction] = (stops.get(instruction) else 0) + 1 }
+  Counts { fingerprint, counters, stops }
+}
+
+// Adds another run's counts, or another total, to these. If it fails, they're left as they were.
+pub fn Counts.merge(edit self, other: Counts) fails CountsError {
+  spec before = old self
+
+  claim (fails :different_code) == not is_same_code(before, other)
+  claim succeeds == (is_same_code(before, other) and sums_fit(before, other))
+  claim if succeeds { is_sum(self, before, other) } else { identical(self, before) }
+
+  if @fingerprint != other.fingerprint or @counters.size != other.counters.size {
+    fail :different_code
+  }
+
+  for index, count in other.counters {
+    if count > Int.max_value() - @counters[index] { fail :too_large }
+  }
+
+  for instruction, count in other.stops {
+    if count > Int.max_value() - (@stops.get(instruction) else 0) { fail :too_large }
+  }
+
+  for index, count in other.counters { @counters[index] += count }
+  for instruction, count in other.stops {
+    @stops[instruction] = (@stops.get(instruction) else 0) + count
+  }
+}
+
+pub spec fn Counts.stops_at(self, instruction: u32) -> Int { @stops.get(instruction) else 0 }
+
+pub spec fn is_same_code(a: Counts, b: Counts) -> Bool {
+  a.fingerprint == b.fingerprint and a.counters.size == b.counters.size
+}
+
+spec fn sums_fit(a: Counts, b: Counts) -> Bool {
+  a.counters.size == b.counters.size
+    and (every index in 0..a.counters.size {
+      a.counters[index] + b.counters[index] <= Int.max_value()
+    })
+    and every instruction: u32 {
+      a.stops_at(instruction) + b.stops_at(instruction) <= Int.max_value()
+    }
+}
+
+spec fn is_sum(total: Counts, a: Counts, b: Counts) -> Bool {
+  is_same_code(total, a)
+    and is_same_code(total, b)
+    and (every index in 0..a.counters.size {
+      total.counters[index] == a.counters[index] + b.counters[index]
+    })
+    and every instruction: u32 {
+      total.stops_at(instruction) == a.stops_at(instruction) + b.stops_at(instruction)
+    }
+}
