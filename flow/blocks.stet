@@ -1,4 +1,5 @@
 // Splits routines into straight-line blocks, and connects the blocks as control can pass.
+import bytes { Bytes }
 import graph { Network }
 import ../machine/code { Code, Instruction }
 
@@ -9,6 +10,8 @@ pub data Block { start: Size, end: Size }
 pub type EdgeKind = enter | jump | fall_through | leave
 
 pub data Edge { from: u32, to: u32, kind: EdgeKind }
+
+pub Edge is Bytes
 
 // Node n is block n, and one more node stands for the outside, from which every routine is entered
 // and to which it returns. A call is an ordinary step from its block to the next. A block that

@@ -17,13 +17,14 @@ pub type Counts {
 
 pub Counts is Equal
 
-pub type CountsError = different_code | too_large
+pub type CountsError = different_code | too_large | damaged
 
 pub CountsError is Shown {
   fn text(self) -> Text {
     match self {
       :different_code => "these counts come from different code"
       :too_large => "a count doesn't fit in 63 bits"
+      :damaged => "these counts are damaged"
     }
   }
 }
@@ -33,6 +34,8 @@ pub fn counts_of_run(
   take counters: List<Count>,
   unfinished: [u32],
 ) -> Counts {
+  claim result.fingerprint == fingerprint and result.counters == old counters
+
   var stops = Map<u32, Positive>()
   for instruction in unfinished { stops[instruction] = (stops.get(instruction) else 0) + 1 }
   Counts { fingerprint, counters, stops }

@@ -40,7 +40,7 @@ data Outline { name: Str, line: Int, labels: Map<Str, Size>, statements: List<St
 
 pub fn assemble(source: Str, max_instructions: Size = code.max_instructions) -> Code {
   outlines = outline(source, max_instructions)
-  var routine_indexes = Map<Str, Size>()
+  var routine_indexes = Map<Text, Size>()
   for index, routine in outlines {
     if routine_indexes.has(routine.name) {
       fail SourceError { line: routine.line, mistake: :duplicate_name(routine.name) }
@@ -49,8 +49,8 @@ pub fn assemble(source: Str, max_instructions: Size = code.max_instructions) -> 
     routine_indexes[routine.name] = index
   }
 
-  var assembled = Code { routines: [], instructions: [], lines: [] }
-  for routine in outlines { add_routine(edit assembled, routine, routine_indexes) }
+  var assembled = Code { routines: [], routine_indexes, instructions: [], lines: [] }
+  for routine in outlines { add_routine(edit assembled, routine) }
   assembled
 }
 
@@ -81,13 +81,13 @@ fn outline(source: Str, max_instructions: Size) -> List<Outline> {
   outlines
 }
 
-fn add_routine(edit assembled: Code, routine: Outline, routine_indexes: Map<Str, Size>) {
+fn add_routine(edit assembled: Code, routine: Outline) {
   start = assembled.instructions.size
   var words = List<Str>()
   for statement in routine.statements {
     words.clear()
     for word in statement.text.words() { words.push(word) }
-    instruction = read_instruction(words, routine.labels, routine_indexes) catch mistake {
+    instruction = read_instruction(words, routine.labels, assembled.routine_indexes) catch mistake {
       fail SourceError { line: statement.line, mistake }
     }
 
@@ -105,7 +105,11 @@ fn add_routine(edit assembled: Code, routine: Outline, routine_indexes: Map<Str,
   assembled.routines.push(Routine { name: routine.name, start, end })
 }
 
-fn read_instruction(words: [Str], labels: Map<Str, Size>, routines: Map<Str, Size>) -> Instruction {
+fn read_instruction(
+  words: [Str],
+  labels: Map<Str, Size>,
+  routines: Map<Text, Size>,
+) -> Instruction {
   match words {
     [to, "=", from] => read_move(to, from)
     [to, "=", left, symbol, right] => {

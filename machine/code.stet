@@ -1,4 +1,5 @@
 // The invented machine's instructions. README.md shows how each one is written.
+import bytes { Bytes }
 
 pub const register_count = 16
 
@@ -43,11 +44,20 @@ pub type Instruction =
   | leave
   | halt
 
+pub Instruction is Bytes
+
 // Whether the instruction that follows this one can be the next to run in its routine.
 pub fn Instruction.can_fall_through(self) -> Bool { self is not (:jump(_) | :leave | :halt) }
 
 // A routine has the instructions in start..end, and the last of them can't fall through.
 pub data Routine { name: Text, start: Size, end: Size }
 
+pub Routine is Bytes
+
 // Routines lie end to end. `lines` has each instruction's line in the source, counted from 1.
-pub data Code { routines: List<Routine>, instructions: List<Instruction>, lines: List<Int> }
+pub data Code {
+  routines: List<Routine>,
+  routine_indexes: Map<Text, Size>,
+  instructions: List<Instruction>,
+  lines: List<Int>,
+}

@@ -1,0 +1,167 @@
+import random { Rng }
+import ./tests/model { Tally }
+import ./tests/samples
+
+const guarded_division = """
+  routine main
+    call divide
+    r0 = r0 + 1
+    return
+  routine divide
+    if r2 < 0 goto negative
+    r3 = 1
+    r0 = r1 / r2
+    r3 = 2
+    return
+  negative:
+    halt
+  """
+
+fn divide_by(program: Program, divisor: Int) -> Run {
+  var machine = Machine {}
+  machine.registers[2] = divisor
+  program.run("main", edit machine)
+}
+
+test "a halt inside a call leaves the code after the call uncounted" {
+  program = Program(guarded_division)
+  run = divide_by(program, -1)
+  expect run.outcome == :halted and run.stopped_at == [2, 12]
+
+  found = program.report(run.counts)
+  expect found.blocks.map(block => (block.first_line, block.last_line, block.count))
+    == [(2, 2, 1), (3, 4, 0), (6, 6, 1), (7, 10, 0), (12, 12, 1)]
+
+  expect found.untaken_branches() == [UntakenBranch { line: 6, direction: :fall_through }]
+}
+
+test "a fault in the middle of a block leaves the rest of its lines uncounted" {
+  program = Program(guarded_division)
+  var total = divide_by(program, 0).counts
+  total.merge(divide_by(program, 5).counts)
+  expect program.report(total).lines.map(each => (each.line, each.count))
+    == [(2, 2), (3, 1), (4, 1), (6, 2), (7, 2), (8, 2), (9, 1), (10, 1), (12, 0)]
+}
+
+test "neither a call nor a branch to a halt needs a counter" {
+  program = Program(guarded_division)
+  expect program.edge_count() == 7 and program.counter_count() == 2
+}
+
+test "before any run, both ways of each branch are untaken" {
+  program = Program(guarded_division)
+  untaken = program.report(program.empty_counts()).untaken_branches()
+  expect untaken.map(each => (each.line, each.direction)) == [(6, :jump), (6, :fall_through)]
+}
+
+test "a program can be empty, and only its own routines can be run" {
+  program = Program("")
+  var machine = Machine {}
+  expect program.report(program.empty_counts()) == Report {}
+  expect program.run("main", edit machine) fails UnknownRoutine { name: "main" }
+}
+
+test "counts from different code are refused, even if it has the same shape" {
+  (from, to) =
+    each(("r3 = 1", "r3 = 9"), ("r3 = 1", "r3 = r1"), ("<", "<="), ("/", "%"), ("divide", "ratio"))
+  program = Program(guarded_division)
+  foreign = divide_by(Program(guarded_division.replace(from, to)), 1).counts
+  var total = program.empty_counts()
+  expect program.report(foreign) fails :different_code
+  expect total.merge(foreign) fails :different_code
+}
+
+test "new comments and label names don't make code different" {
+  measured = divide_by(Program(guarded_division), 1).counts
+  edited = Program("# Moved down a line.\n" + guarded_division.replace("negative", "refuse"))
+  expect edited.report(measured).untaken_branches() == [UntakenBranch { line: 7, direction: :jump }]
+}
+
+test "counts that no runs could have made are refused" {
+  program = Program(guarded_division + "\nr1 = 1\nreturn")
+  past_the_end = u32(11)
+  unreachable = u32(9)
+  forged = counts_of_run(program.fingerprint, [0, 0], [each(past_the_end, unreachable)])
+  expect program.report(forged) fails :damaged
+
+  // This stops in a block that neither of the counted edges has led into.
+  diamond = Program("routine f\nif r1 == 0 goto end\nr1 = 0\nend:\nr2 = [0]\nreturn")
+  expect diamond.report(counts_of_run(diamond.fingerprint, [0, 0], [2])) fails :damaged
+}
+
+test "a worked-out count that doesn't fit is refused" {
+  program = Program(guarded_division)
+  most = Int.max_value()
+  expect program.report(counts_of_run(program.fingerprint, [most, most], [8])) fails :too_large
+}
+
+// Runs a random routine on both machines, and expects them to do the same.
+fn run_beside_model(program: Program, source: Str, edit tally: Tally, edit rng: Rng) -> Counts {
+  routine = samples.random_routine(edit rng)
+  var model = samples.random_model(edit rng), machine = Machine { memory: model.memory }
+  machine.registers.copy_from(model.registers)
+  run = program.run(routine, edit machine, Limits {
+    fuel: model.fuel,
+    call_depth: model.call_depth,
+  })
+
+  expect run.outcome.name == model.run(source, routine, edit tally)
+  expect run.stopped_at == model.waiting_lines
+  expect machine.registers[..] == model.registers and machine.memory == model.memory
+  run.counts
+}
+
+fn expect_direct_counts(found: Report, source: Str, tally: Tally) {
+  var direct = Report {}, untaken = List<UntakenBranch>()
+  for index, text in source.lines() {
+    line = index + 1
+    if text.strip_prefix("routine ") is some(name) {
+      direct.routines.push(RoutineCount { name, count: tally.entered.get(name) else 0 })
+    } else if not text.ends_with(":") {
+      direct.lines.push(LineCount { line, count: tally.reached.get(line) else 0 })
+    }
+
+    if not text.starts_with("if") { continue }
+    direct.branches.push(BranchCount {
+      line,
+      jumped: tally.jumped.get(line) else 0,
+      fell_through: tally.fell_through.get(line) else 0,
+    })
+
+    if not tally.jumped.has(line) { untaken.push(UntakenBranch { line, direction: :jump }) }
+    if not tally.fell_through.has(line) {
+      untaken.push(UntakenBranch { line, direction: :fall_through })
+    }
+  }
+
+  expect Report { ..found, blocks: [] } == direct and found.untaken_branches() == untaken
+  expect found.blocks.all(block => block.count == (tally.reached.get(block.first_line) else 0))
+  expect direct.lines.all(
+    each => found.blocks.count(block => block.first_line <= each.line <= block.last_line) == 1
+  )
+}
+
+test "recovered counts equal direct ones, however runs end and in any order of merging" (
+  seed: u64,
+) {
+  var rng = random.new(seed)
+  for _ in 0..5 {
+    source = samples.random_source(edit rng)
+    program = Program(source)
+    var tally = Tally {}, total = program.empty_counts(), runs = List<Counts>()
+    for _ in 0..6 {
+      measured = run_beside_model(program, source, edit tally, edit rng)
+      total.merge(measured)
+      runs.push(measured)
+      expect_direct_counts(program.report(total), source, tally)
+    }
+
+    // This merges totals into totals, as well as changing the order.
+    while runs.size > 1 {
+      other = runs.swap_remove(rng.below(runs.size))
+      runs[rng.below(runs.size)].merge(other)
+    }
+
+    expect runs[0] == total
+  }
+}
