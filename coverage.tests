@@ -165,3 +165,14 @@ test "recovered counts equal direct ones, however runs end and in any order of m
     expect runs[0] == total
   }
 }
+
+test "saved counts can be merged by a later Program of the same code, and of no other" {
+  saved = divide_by(Program(guarded_division), -1).counts.to_bytes()
+  later = Program(guarded_division)
+  var total = divide_by(later, 1).counts
+  total.merge(Counts.from_bytes(saved))
+  expect later.report(total).untaken_branches().is_empty()
+
+  changed = Program(guarded_division.replace("r3 = 1", "r3 = 9"))
+  expect changed.report(Counts.from_bytes(saved)) fails :different_code
+}

@@ -1,5 +1,7 @@
 // What runs leave behind, and how it adds up. Every other count is a sum of multiples of these
 // numbers, so runs can be merged first and solved once.
+import bytes { Bytes }
+import crc
 import ../machine/interpreter { Count }
 
 // Stands for some code and the places of its counters.
@@ -65,6 +67,32 @@ pub fn Counts.merge(edit self, other: Counts) fails CountsError {
   for instruction, count in other.stops {
     @stops[instruction] = (@stops.get(instruction) else 0) + count
   }
+}
+
+data SavedCounts is Bytes {
+  fingerprint: Fingerprint,
+  counters: List<Count>,
+  stops: Map<u32, Positive>,
+}
+
+// Equal counts give equal bytes, whatever order their runs were merged in. They end with a
+// checksum, since a damaged counter would otherwise give a report that looks right.
+pub fn Counts.to_bytes(self) -> List<u8> {
+  stops =
+    Map.of(@stops.entry_list().sorted_by(entry => entry.key), entry => (entry.key, entry.value))
+  var saved = bytes.encode(SavedCounts { fingerprint: @fingerprint, counters: @counters, stops })
+  saved.put_le32(crc.crc32(0, saved))
+  saved
+}
+
+// Reads what to_bytes wrote. Whose counts they are is checked when they're merged or reported.
+pub fn Counts.from_bytes(saved: [u8]) -> Counts fails CountsError {
+  checksum = saved.le32(saved.size - 4) else fail :damaged
+  body = saved[..saved.size - 4]
+  if crc.crc32(0, body) != checksum { fail :damaged }
+  SavedCounts { fingerprint, counters, stops } =
+    bytes.try_decode<SavedCounts>(body) else fail :damaged
+  Counts { fingerprint, counters, stops }
 }
 
 pub spec fn Counts.stops_at(self, instruction: u32) -> Int { @stops.get(instruction) else 0 }

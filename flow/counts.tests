@@ -30,3 +30,47 @@ test "a total can be the largest Int" {
   total.merge(counts_of_run(ours, [Int.max_value() - 1], []))
   expect total.counters == [Int.max_value()]
 }
+
+test "counts read back as they were saved" (counts: Counts) {
+  expect Counts.from_bytes(counts.to_bytes()) == counts
+}
+
+test "the order of merging doesn't show in the saved bytes" {
+  first = counts_of_run(ours, [1, 2], [9, 4])
+  second = counts_of_run(ours, [5, 0], [2])
+  var one = copy first, other = copy second
+  one.merge(second)
+  other.merge(first)
+  expect one.to_bytes() == other.to_bytes()
+}
+
+test "bytes that are cut short or have a wrong bit are refused" {
+  saved = counts_of_run(ours, [1, 300], [4]).to_bytes()
+  for at in 0..saved.size {
+    expect Counts.from_bytes(saved[..at]) fails :damaged
+    for bit in 0..8 {
+      var damaged = copy saved
+      damaged[at] ^= u8(1 << bit)
+      expect Counts.from_bytes(damaged) fails :damaged
+    }
+  }
+}
+
+data Unchecked is Bytes { fingerprint: Fingerprint, counters: List<Int>, stops: Map<u32, Int> }
+
+fn forge(counter: Int, stop: Int) -> List<u8> {
+  var saved = bytes.encode(Unchecked {
+    fingerprint: ours,
+    counters: [counter],
+    stops: Map.of_pairs([(4, stop)]),
+  })
+
+  saved.put_le32(crc.crc32(0, saved))
+  saved
+}
+
+test "a negative count is refused, even under a good checksum" {
+  expect Counts.from_bytes(forge(1, 1)) == counts_of_run(ours, [1], [4])
+  expect Counts.from_bytes(forge(-1, 1)) fails :damaged
+  expect Counts.from_bytes(forge(1, -1)) fails :damaged
+}
