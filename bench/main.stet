@@ -1,0 +1,43 @@
+// Times four routines with no counters, with the package's counters, and with one on every edge.
+// It imports private modules, since the package only offers the second of those.
+import extra/timing
+import ../flow/blocks { split }
+import ../flow/tree { heaviest_tree }
+import ../flow/weights { guess_weights }
+import ../machine/assembler { assemble }
+import ../machine/interpreter { Ending, Limits, Machine, run }
+import ../machine/linker { link }
+import ../machine/ops { Executable }
+
+const source: Str = embed "workloads.txt"
+
+fn run_with(executable: Executable, routine: Size, input: Size) -> Ending {
+  var machine = Machine { memory: List.filled(input, 0) }
+  machine.registers[1] = input
+  run(executable, routine, edit machine, Limits {})
+}
+
+fn main() {
+  code = assemble(source)
+  flow = split(code)
+  versions = [
+    ("no counters", link(code, flow, [])),
+    ("few counters", link(code, flow, heaviest_tree(flow, guess_weights(flow)).counted)),
+    ("every edge", link(code, flow, List.filled_by(flow.edges.size, edge => u32(edge)))),
+  ]
+
+  for (name, input) in [("sieve", 100_000), ("collatz", 3000), ("sort", 1000), ("fibonacci", 25)] {
+    routine = code.routine_indexes.get(name) else panic("workloads.txt has this routine")
+    inputs = timing.inputs([input])
+    times = timing.run((edit bench) => {
+      for (label, executable) in versions {
+        bench.time(label, inputs, each => run_with(executable, routine, each).outcome)
+      }
+    })
+
+    increments =
+      versions.map(((_, executable)) => run_with(executable, routine, input).counters.sum())
+    Console.print("{name}: {increments[1]} increments in place of {increments[2]}")
+    Console.print(times.comparison_text("no counters"))
+  }
+}
