@@ -1,3 +1,4 @@
+import parallel
 import random { Rng }
 import ./tests/model { Tally }
 import ./tests/samples
@@ -175,4 +176,39 @@ test "saved counts can be merged by a later Program of the same code, and of no 
 
   changed = Program(guarded_division.replace("r3 = 1", "r3 = 9"))
   expect changed.report(Counts.from_bytes(saved)) fails :different_code
+}
+
+test "a busy loop pays one increment for each pass, however it branches" {
+  program = Program("""
+    routine main
+    again:
+      r2 = r1 & 1
+      if r2 == 0 goto even
+      call odd
+    even:
+      if r1 < 0 goto impossible
+      r1 = r1 + 1
+      if r1 < 1000 goto again
+      return
+    impossible:
+      halt
+    routine odd
+      return
+    """)
+
+  // The other increments are for main's one run and for the 500 calls.
+  var machine = Machine {}
+  expect program.run("main", edit machine).counts.counters.sum() <= 1000 + 1 + 500
+}
+
+test "tasks can share a Program, and their counts add up" {
+  program = Program(guarded_division)
+  divisors = [-1, 0, 1, 2, -2, 0]
+  var together = program.empty_counts(), in_turn = program.empty_counts()
+  for run in parallel.map(divisors, divisor => divide_by(program, divisor)) {
+    together.merge(run.counts)
+  }
+
+  for divisor in divisors { in_turn.merge(divide_by(program, divisor).counts) }
+  expect together == in_turn and program.report(together).routines[0].count == 6
 }
