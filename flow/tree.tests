@@ -2,6 +2,7 @@ import random
 import ../machine/assembler { assemble }
 import ../tests/samples
 import ./blocks { split }
+import ./solver { is_leaves_first }
 
 // The nodes that the given edges join to `start`, whichever way they point.
 fn joined(flow: FlowGraph, edges: [u32], start: Int) -> Set<Int> {
@@ -25,6 +26,7 @@ test "the edges without counters are a heaviest spanning tree" (seed: u64) {
   all_edges = List.filled_by(flow.edges.size, index => u32(index))
   free = tree.links.map(link => link.edge)
   expect (free + tree.counted).sorted() == all_edges
+  expect is_leaves_first(flow.edges, tree)
 
   nodes = joined(flow, all_edges, flow.outside())
   expect joined(flow, free, flow.outside()) == nodes and free.size == nodes.size - 1
