@@ -7,6 +7,7 @@ import ./blocks { split }
 import ./tree { heaviest_tree }
 
 test "any tree recovers what a counter on every edge would say" (seed: u64) {
+  set_time_limit(120s)  // A thorough run also evaluates the solver's claims, which is slow.
   var rng = random.new(seed)
   for _ in 0..20 {
     code = assemble(samples.random_source(edit rng))

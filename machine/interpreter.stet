@@ -22,6 +22,8 @@ pub type Count = Int where it >= 0
 pub data Ending { outcome: Outcome, unfinished: List<u32>, counters: List<Count> }
 
 pub fn run(executable: Executable, routine: Size, edit machine: Machine, limits: Limits) -> Ending {
+  require routine < executable.entries.size
+
   var registers = [0; register_count + 1], stack = List<u32>()
   var counters = List<Count>.filled(executable.counter_count, 0)
   registers[..register_count].copy_from(machine.registers)
