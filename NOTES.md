@@ -10,3 +10,11 @@
 3. I pay only for counters outside a spanning tree, and the tree takes the connections that are likely to be busiest.
 4. Merging runs in any order gives me the same totals, and a merge that's refused changes nothing.
 5. Counts from different code are refused, and never mixed in or reported as mine.
+
+## Other rules
+- A block ends at each `call`, as well as at each `goto`, `if`, `return` and `halt`, and before a label that something jumps to.
+- Code that can't be reached is reported with a count of 0, and gets no counters.
+- An `if` that was never reached has both of its ways listed as untaken. An `if` that runs out of fuel went neither way.
+- Counts made by a version of the package that places its counters differently are refused as different code.
+- Equal counts are saved as equal bytes.
+- Source with more than 2^28 instructions is refused, since the graph library couldn't hold its edges.
