@@ -212,3 +212,22 @@ test "tasks can share a Program, and their counts add up" {
   for divisor in divisors { in_turn.merge(divide_by(program, divisor).counts) }
   expect together == in_turn and program.report(together).routines[0].count == 6
 }
+
+test "the random runs end in every way, and in the middle of calls" {
+  var rng = random.new(1), seen = Set<Text>()
+  for _ in 0..500 {
+    var model = samples.random_model(edit rng), tally = Tally {}
+    outcome = model.run(samples.random_source(edit rng), "f0", edit tally)
+    if outcome == "returned" or model.waiting_lines.size > 1 { seen.add(outcome) }
+  }
+
+  expect seen == Set.of(Outcome.all.map(outcome => "{outcome.name}"))
+}
+
+expect "{UnknownRoutine { name: "f" }}" == "there's no routine f"
+
+expect CountsError.all.map(error => "{error}") == [
+  "these counts come from different code",
+  "a count doesn't fit in 63 bits",
+  "these counts are damaged",
+]
