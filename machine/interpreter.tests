@@ -1,8 +1,9 @@
 import random
 import ../flow/blocks { split }
-import ../tests/model { Tally }
+import ../tests/model { Model, Tally }
 import ../tests/samples
 import ./assembler { assemble }
+import ./code { Comparison }
 import ./linker { link }
 
 fn run_source(source: Str, edit machine: Machine, limits: Limits = Limits {}) -> Ending {
@@ -88,5 +89,43 @@ test "random programs do what the plain machine does" (seed: u64) {
     expect machine.registers[..] == model.registers and machine.memory == model.memory
     lines = assemble(source).lines
     expect ending.unfinished.map(instruction => lines[instruction]) == model.waiting_lines
+  }
+}
+
+// An op holds a constant of up to 32 bits, and some are rewritten as their negation or successor.
+const edge_values: List<Int> =
+  [0, 1, 31, 32, 63, 64, (1 << 31) - 1, 1 << 31, Int.max_value()].flat_map(n => [n, -n, -n - 1])
+
+test "constants at the edges of what an op holds work as the plain machine's do" {
+  symbol =
+    each("+", "-", "*", "/", "%", "&", "|", "^", "<<", ">>", "==", "!=", "<", "<=", ">", ">=")
+  is_comparison = Comparison.all.any(comparison => comparison.symbol == symbol)
+  for right in edge_values {
+    line: Text = if is_comparison {
+      "if r1 {symbol} {right} goto end"
+    } else {
+      "r2 = r1 {symbol} {right}"
+    }
+
+    source = "routine f\n{line}\nr3 = {right}\nr4 = [{right}]\nend:\nreturn"
+    for left in [right -% 1, right, right +% 1, -12_345_678_901] {
+      var machine = Machine { memory: [7, 8] }, tally = Tally {}
+      machine.registers[1] = left
+      var model = Model { registers: machine.registers, memory: [7, 8], fuel: 9, call_depth: 0 }
+      expect run_source(source, edit machine).outcome.name == model.run(source, "f", edit tally)
+      expect machine.registers[..] == model.registers
+    }
+  }
+}
+
+test "the stack grows until it reaches the limit on depth" {
+  call_depth = each(0, 31, 32, 33, 64, 99, 100, 101)
+  var machine = Machine {}
+  source = "routine f\nif r1 == 100 goto end\nr1 = r1 + 1\ncall f\nr2 = r2 + 1\nend:\nreturn"
+  ending = run_source(source, edit machine, Limits { call_depth })
+  if call_depth < 100 {
+    expect ending.outcome == :too_deep and ending.unfinished == List.filled(call_depth + 1, u32(2))
+  } else {
+    expect ending.outcome == :returned and machine.registers[2] == 100
   }
 }

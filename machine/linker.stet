@@ -1,7 +1,8 @@
 // Lays code out as ops, with a counter on each of the given edges. The other edges cost nothing.
 import ../flow/blocks { FlowGraph }
 import ./code { Code }
-import ./ops { Executable, Op, lower }
+import ./ops { Address, Executable, target_at, window_size }
+import ./writer { Writer }
 
 // The counters on the ways into and out of one block.
 data BlockCounters {
@@ -14,38 +15,35 @@ data BlockCounters {
 // Counter n counts the edge whose index is counted_edges[n].
 pub fn link(code: Code, flow: FlowGraph, counted_edges: [u32]) -> Executable {
   counters = counters_by_block(flow, counted_edges)
-  var executable = Executable {
-    ops: [],
-    origins: [],
-    entries: [],
-    counter_count: counted_edges.size,
-  }
-
-  // A call goes through its routine's entry counter, and a jump to the same instruction doesn't.
-  var addresses = List<u32>()
+  var output = Writer.new(), entries = List<Address>(), addresses = List<Address>()
+  var jumps = List<Size>(), calls = List<Size>()
   for index, block in flow.blocks {
-    if code.routines.get(executable.entries.size)?.start == block.start {
-      executable.entries.push(u32(executable.ops.size))
-    }
-
-    add_count(edit executable, counters[index].enter, block.start)
+    // A call goes through its routine's entry counter, and a jump to the same instruction doesn't.
+    if code.routines.get(entries.size)?.start == block.start { entries.push(output.address()) }
+    if counters[index].enter is some(counter) { output.add_count(counter) }
+    exit_counter = counters[index].jump else counters[index].leave
     for instruction in block.start..block.end {
-      addresses.push(u32(executable.ops.size))
-      if instruction == block.end - 1 {
-        add_count(edit executable, counters[index].leave, instruction)
-      }
-
-      executable.add(lower(code.instructions[instruction]), instruction)
+      addresses.push(output.address())
+      output.add(
+        code.instructions[instruction],
+        if instruction == block.end - 1 { exit_counter } else { none },
+      )
     }
 
-    add_count(edit executable, counters[index].fall_through, block.end - 1)
+    match code.instructions[block.end - 1] {
+      :jump(_) | :branch(..) => jumps.push(output.last_at)
+      :call(_) => calls.push(output.last_at)
+      else => {}
+    }
+
+    if counters[index].fall_through is some(counter) { output.add_count(counter) }
   }
 
-  for index, block in flow.blocks {
-    set_target(edit executable, code, addresses, block.end - 1, counters[index].jump)
-  }
-
-  executable
+  var bytes = take output.bytes
+  set_targets(edit bytes, jumps, addresses)
+  set_targets(edit bytes, calls, entries)
+  bytes.grow_by(window_size, 0)
+  Executable { bytes, addresses, entries, counter_count: counted_edges.size }
 }
 
 fn counters_by_block(flow: FlowGraph, counted_edges: [u32]) -> List<BlockCounters> {
@@ -64,29 +62,9 @@ fn counters_by_block(flow: FlowGraph, counted_edges: [u32]) -> List<BlockCounter
   counters
 }
 
-fn add_count(edit executable: Executable, counter: u32?, origin: Size) {
-  if counter is some(constant) { executable.add(Op { opcode: :count, constant }, origin) }
-}
-
-// Tells a call, a jump or a branch where it goes, and gives the jump its counter if it has one.
-fn set_target(
-  edit executable: Executable,
-  code: Code,
-  addresses: [u32],
-  instruction: Size,
-  counter: u32?,
-) {
-  at = addresses[instruction]
-  match (code.instructions[instruction], counter) {
-    (:call(routine), _) => executable.ops[at].target = executable.entries[routine]
-    (:jump(to), some(constant)) => {
-      executable.ops[at] = Op { opcode: :counted_jump, target: addresses[to], constant }
-    }
-    (:branch(_, _, _, to), some(constant)) => {
-      executable.ops[at].target = u32(executable.ops.size)
-      executable.add(Op { opcode: :detour, target: addresses[to], constant }, instruction)
-    }
-    (:jump(to) | :branch(_, _, _, to), none) => executable.ops[at].target = addresses[to]
-    else => {}
+// Each of these ops has an index where its target belongs, and gets the address at that index.
+fn set_targets(edit bytes: [u8], op_starts: [Size], addresses: [Address]) {
+  for start in op_starts {
+    bytes.store_le32(start + target_at, addresses[bytes.load_le32(start + target_at)])
   }
 }

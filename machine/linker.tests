@@ -3,15 +3,29 @@ import ../flow/blocks { Edge, split }
 import ../tests/model { Tally }
 import ../tests/samples
 import ./assembler { assemble }
+import ./handlers { dispatch }
 import ./interpreter { Limits, Machine, run }
+import ./ops { Opcode }
+
+fn opcodes(executable: Executable) -> List<Opcode> {
+  var found = List<Opcode>(), at = 0
+  while at < executable.bytes.size - window_size {
+    dispatch(executable.bytes.load_le16(at), opcode => {
+      found.push(opcode)
+      at += opcode.size
+    })
+  }
+
+  found
+}
 
 test "only the counted edges add to the work of a run" {
   assembled = assemble("routine f\nagain:\nif r1 < 5 goto again\nreturn")
   flow = split(assembled)
   expect flow.edges.map(edge => edge.kind) == [:enter, :jump, :fall_through, :leave]
-  expect link(assembled, flow, []).ops.map(op => op.opcode) == [:if_less, :leave]
-  expect link(assembled, flow, [1, 3]).ops.map(op => op.opcode)
-    == [:if_less, :count, :leave, :detour]
+  expect opcodes(link(assembled, flow, [])) == [:if_less_constant, :leave]
+  expect opcodes(link(assembled, flow, [1, 3])) == [:counted_if_less_constant, :counted_leave]
+  expect opcodes(link(assembled, flow, [0, 2])) == [:count, :if_less_constant, :count, :leave]
 }
 
 // How often the plain machine took an edge, given the lines that it never finished.

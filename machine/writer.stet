@@ -1,0 +1,166 @@
+// Turns instructions into ops.
+import ./code { Comparison, Instruction, Operand, Operator }
+import ./handlers { handler_of }
+import ./ops { Address, Opcode, constant_slot, zero_slot }
+
+// `last_at` is where the latest op starts.
+pub type Writer { pub bytes: List<u8> = [], pub readonly last_at: Size = 0 }
+
+pub fn Writer.new() -> Writer { Writer {} }
+
+// The address that the next op will have.
+pub fn Writer.address(self) -> Address { Address(@bytes.size / 2) }
+
+pub fn Writer.add_count(edit self, counter: u32) {
+  @begin(:count)
+  @bytes.put_le32(counter)
+}
+
+// The counter is for the instruction's jump or return. Where the op's target belongs, this leaves
+// the index of the instruction or the routine that it goes to, for the linker to replace.
+pub fn Writer.add(edit self, instruction: Instruction, counter: u32?) {
+  match instruction {
+    :set(to, :constant(value)) => @set(to, value)
+    :set(to, :register(from)) => @put_constant_op(:add_constant, to, from, 0)
+    :compute(to, left, operator, right) => @compute(to, left, operator, right)
+    :load(to, address) => @put_op(:load, to, @slot_with(address))
+    :store(address, from) => @put_op(:store, from, @slot_with(address))
+    :branch(left, comparison, right, to) =>
+      @branch(left, comparison, right, to, counter is not none)
+    :jump(to) => @put_jump_op(if counter is none { :jump } else { :counted_jump }, 0, 0, to)
+    :call(routine) => {
+      @put_jump_op(:call, 0, 0, routine)
+      @bytes.put_le32(u32(routine))
+    }
+    :leave => @begin(if counter is none { :leave } else { :counted_leave })
+    :halt => @begin(:halt)
+  }
+
+  if counter is some(index) { @bytes.put_le32(index) }
+}
+
+fn Writer.set(edit self, to: u8, value: Int) {
+  if i32.of(value) is some(narrow) {
+    @put_constant_op(:add_constant, to, zero_slot, narrow)
+  } else {
+    @put_op(:set_wide, to, 0)
+    @bytes.put_le_i64(value)
+  }
+}
+
+// Returns a register that holds the operand, and adds an op to put it there if it has to.
+fn Writer.slot_with(edit self, operand: Operand) -> u8 {
+  match operand {
+    :register(register) => register
+    :constant(value) => {
+      @set(constant_slot, value)
+      constant_slot
+    }
+  }
+}
+
+fn Writer.compute(edit self, to: u8, left: u8, operator: Operator, right: Operand) {
+  if right is :constant(value) {
+    (opcode, constant) = computing_with(operator, value)
+    if i32.of(constant) is some(narrow) {
+      @put_constant_op(opcode, to, left, narrow)
+      return
+    }
+  }
+
+  slot = @slot_with(right)
+  @put_op(computing(operator), to, left)
+  @bytes.put_le16(slot)
+}
+
+// No op tests <= or >. They become < or >=, with the next constant or with the sides swapped.
+fn Writer.branch(
+  edit self,
+  left: u8,
+  comparison: Comparison,
+  right: Operand,
+  to: Size,
+  is_counted: Bool,
+) {
+  is_rewritten = comparison is :at_most | :greater
+  if right is :constant(value) and i32.of(i128(value) + Int(is_rewritten)) is some(bound) {
+    @put_jump_op(comparing_constant(comparison, is_counted), left, 0, to)
+    @bytes.put_le32(u32.wrap(bound))
+    return
+  }
+
+  slot = @slot_with(right)
+  (tested, other) = if is_rewritten { (slot, left) } else { (left, slot) }
+  @put_jump_op(comparing(comparison, is_counted), tested, other, to)
+}
+
+fn Writer.put_constant_op(edit self, opcode: Opcode, to: u8, left: u8, constant: i32) {
+  @put_op(opcode, to, left)
+  @bytes.put_le32(u32.wrap(constant))
+}
+
+fn Writer.put_jump_op(edit self, opcode: Opcode, tested: u8, other: u8, to: Size) {
+  @put_op(opcode, tested, other)
+  @bytes.put_le32(u32(to))
+}
+
+fn Writer.put_op(edit self, opcode: Opcode, first: u8, second: u8) {
+  @begin(opcode)
+  @bytes.extend([first, second])
+}
+
+fn Writer.begin(edit self, opcode: Opcode) {
+  @last_at = @bytes.size
+  @bytes.put_le16(handler_of(opcode))
+}
+
+table computing(operator: Operator) -> Opcode {
+  :add         => :add
+  :subtract    => :subtract
+  :multiply    => :multiply
+  :divide      => :divide
+  :remainder   => :remainder
+  :bit_and     => :bit_and
+  :bit_or      => :bit_or
+  :bit_xor     => :bit_xor
+  :shift_left  => :shift_left
+  :shift_right => :shift_right
+}
+
+// The op and the constant that have this effect. The machine's results wrap, so these do too.
+fn computing_with(operator: Operator, value: Int) -> (Opcode, Int) {
+  match operator {
+    :add => (:add_constant, value)
+    :subtract => (:add_constant, 0 -% value)
+    :multiply => (:multiply_constant, value)
+    :divide => (:divide_constant, value)
+    :remainder => (:remainder_constant, value)
+    :bit_and => (:and_constant, value)
+    :bit_or => (:or_constant, value)
+    :bit_xor => (:xor_constant, value)
+    :shift_left => (:multiply_constant, 1 <<% (value & 63))
+    :shift_right => (:shift_right_constant, value & 63)
+  }
+}
+
+table comparing(comparison: Comparison, is_counted: Bool) -> Opcode {
+  :equal                | false => :if_equal
+  :equal                | true  => :counted_if_equal
+  :unequal              | false => :if_unequal
+  :unequal              | true  => :counted_if_unequal
+  :less or :greater     | false => :if_less
+  :less or :greater     | true  => :counted_if_less
+  :at_least or :at_most | false => :if_at_least
+  :at_least or :at_most | true  => :counted_if_at_least
+}
+
+table comparing_constant(comparison: Comparison, is_counted: Bool) -> Opcode {
+  :equal                | false => :if_equal_constant
+  :equal                | true  => :counted_if_equal_constant
+  :unequal              | false => :if_unequal_constant
+  :unequal              | true  => :counted_if_unequal_constant
+  :less or :at_most     | false => :if_less_constant
+  :less or :at_most     | true  => :counted_if_less_constant
+  :at_least or :greater | false => :if_at_least_constant
+  :at_least or :greater | true  => :counted_if_at_least_constant
+}
