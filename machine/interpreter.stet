@@ -1,5 +1,4 @@
 // Runs linked code, and says where each routine that was still active stopped.
-import hint
 import ./code { register_count }
 import ./handlers { dispatch }
 import ./ops { Address, Executable, Opcode, window_size }
@@ -76,7 +75,6 @@ fn interpret(
 ) -> Outcome {
   require bytes.size >= window_size
 
-  hint.no_inline()
   var progress = saved
   last_address = (bytes.size - window_size) >> 1
   {
@@ -84,8 +82,17 @@ fn interpret(
       address = progress.address
       if address > last_address { panic("the linker pads the code") }
       window = bytes[2 * address..2 * address + window_size]
-      dispatch(window.load_le16(0), opcode => {
-        step(opcode, window, edit progress, edit registers, edit memory, edit stack, edit counters)
+      dispatch(window.load_le16(0), (first, last) => {
+        if first is some(opcode) {
+          work(opcode, window, edit progress, edit registers, edit memory, edit counters)
+        }
+
+        op = window[(first?.size else 0)..]
+        if last.action.can_steer() {
+          steer(last, op, edit progress, registers, edit stack, edit counters)
+        } else {
+          work(last, op, edit progress, edit registers, edit memory, edit counters)
+        }
       })
     }
   } catch outcome {
@@ -94,134 +101,99 @@ fn interpret(
   }
 }
 
-// Runs one op. If that ends the run, it fails, and leaves the address at the op.
-inline fn step(
+// Runs an op that goes on to the next. If it faults, it leaves the address at the op.
+inline fn work(
   opcode: Opcode,
   op: [u8],
   edit progress: Progress,
   edit registers: Registers,
   edit memory: [Int],
-  edit stack: [Address],
   edit counters: [Count],
 ) fails Outcome {
-  require op.size >= 16, progress.address < 1 << 48
+  slot = op[ops.data_at]
+  left = registers[op[ops.left_at]]
+  right = if opcode.has_constant {
+    constant_at(op, ops.right_at)
+  } else {
+    registers[op[ops.right_at]]
+  }
 
-  match opcode {
-    :store => {
-      edit word = memory.get(registers[op[ops.left_at]]) else fail :bad_address
-      word = registers[op[ops.data_at]]
-    }
+  match opcode.action {
     :count => count(opcode, op, edit counters)
-    :if_equal | :if_unequal | :if_less | :if_at_least | :if_equal_constant | :if_unequal_constant
-        | :if_less_constant | :if_at_least_constant => {
-      use_fuel(edit progress)
-      if holds(opcode, op, registers) { return jump(op, edit progress) }
+    :store => {
+      edit word = memory.get(left) else fail :bad_address
+      word = registers[slot]
     }
-    :counted_if_equal | :counted_if_unequal | :counted_if_less | :counted_if_at_least
-        | :counted_if_equal_constant | :counted_if_unequal_constant | :counted_if_less_constant
-        | :counted_if_at_least_constant => {
-      use_fuel(edit progress)
-      if holds(opcode, op, registers) {
-        count(opcode, op, edit counters)
-        return jump(op, edit progress)
-      }
+    else => registers[slot] = match opcode.action {
+      :set_wide => Int.wrap(op.load_le64(ops.right_at))
+      :load => memory.get(left) else fail :bad_address
+      :add => left +% right
+      :subtract => left -% right
+      :multiply => left *% right
+      :divide | :remainder if right == 0 => fail :divided_by_zero
+      :divide => if right == -1 { 0 -% left } else { left / right }
+      :remainder => if right == -1 { 0 } else { left % right }
+      :bit_and => left & right
+      :bit_or => left | right
+      :bit_xor => left ^ right
+      :shift_left => left <<% (right & 63)
+      :shift_right => left >> (right & 63)
+      else => panic("this op is for steer")
     }
-    :jump | :counted_jump => {
-      use_fuel(edit progress)
-      if opcode == :counted_jump { count(opcode, op, edit counters) }
-      return jump(op, edit progress)
-    }
-    :call => {
-      if progress.fuel == 0 { fail :out_of_fuel }
-      edit return_address = stack.get(progress.depth) else fail :too_deep
-      return_address = Address(progress.address + opcode.size / 2)
-      progress.fuel -= 1
-      progress.depth += 1
-      return jump(op, edit progress)
-    }
-    :leave | :counted_leave => {
-      if opcode == :counted_leave { count(opcode, op, edit counters) }
-      progress.address = stack.get(progress.depth - 1) else fail :returned
-      progress.depth -= 1
-      return
-    }
-    :halt => fail :halted
-    else => registers[op[ops.data_at]] = result_of(opcode, op, registers, memory)
   }
 
   progress.address += opcode.size / 2
 }
 
-inline fn result_of(opcode: Opcode, op: [u8], registers: Registers, memory: [Int]) -> Int
-    fails Outcome {
-  require op.size >= 16
-
-  left = registers[op[ops.left_at]]
-  right = registers[op[ops.right_at]]
-  constant = Int(i32.wrap(op.load_le32(ops.right_at)))
-  match opcode {
-    :set_wide => Int.wrap(op.load_le64(ops.right_at))
-    :load => memory.get(left) else fail :bad_address
-    :add => left +% right
-    :subtract => left -% right
-    :multiply => left *% right
-    :divide => divide(left, right)
-    :remainder => remainder(left, right)
-    :bit_and => left & right
-    :bit_or => left | right
-    :bit_xor => left ^ right
-    :shift_left => left <<% (right & 63)
-    :shift_right => left >> (right & 63)
-    :add_constant => left +% constant
-    :multiply_constant => left *% constant
-    :divide_constant => divide(left, constant)
-    :remainder_constant => remainder(left, constant)
-    :and_constant => left & constant
-    :or_constant => left | constant
-    :xor_constant => left ^ constant
-    :shift_right_constant => left >> (constant & 63)
-    else => panic("this op computes nothing")
+// Runs an op that decides where the run goes. If the run ends, it leaves the address at the op.
+inline fn steer(
+  opcode: Opcode,
+  op: [u8],
+  edit progress: Progress,
+  registers: Registers,
+  edit stack: [Address],
+  edit counters: [Count],
+) fails Outcome {
+  if opcode.action == :halt { fail :halted }
+  if opcode.action == :leave {
+    if opcode.is_counted { count(opcode, op, edit counters) }
+    progress.address = stack.get(progress.depth - 1) else fail :returned
+    progress.depth -= 1
+    return
   }
-}
 
-inline fn holds(opcode: Opcode, op: [u8], registers: Registers) -> Bool {
-  require op.size >= 16
+  fuel = Count.of(progress.fuel - 1) else fail :out_of_fuel
+  if opcode.action == :call {
+    edit return_address = stack.get(progress.depth) else fail :too_deep
+    return_address = Address(progress.address + opcode.size / 2)
+    progress.depth += 1
+  }
 
+  progress.fuel = fuel
   tested = registers[op[ops.tested_at]]
-  other = registers[op[ops.other_at]]
-  bound = Int(i32.wrap(op.load_le32(ops.bound_at)))
-  match opcode {
-    :if_equal | :counted_if_equal => tested == other
-    :if_unequal | :counted_if_unequal => tested != other
-    :if_less | :counted_if_less => tested < other
-    :if_at_least | :counted_if_at_least => tested >= other
-    :if_equal_constant | :counted_if_equal_constant => tested == bound
-    :if_unequal_constant | :counted_if_unequal_constant => tested != bound
-    :if_less_constant | :counted_if_less_constant => tested < bound
-    :if_at_least_constant | :counted_if_at_least_constant => tested >= bound
-    else => panic("this op compares nothing")
+  other = if opcode.has_constant {
+    constant_at(op, ops.bound_at)
+  } else {
+    registers[op[ops.other_at]]
+  }
+
+  is_taken = match opcode.action {
+    :if_equal => tested == other
+    :if_unequal => tested != other
+    :if_less => tested < other
+    :if_at_least => tested >= other
+    else => true
+  }
+
+  if is_taken {
+    if opcode.is_counted { count(opcode, op, edit counters) }
+    progress.address = op.load_le32(ops.target_at)
+  } else {
+    progress.address += opcode.size / 2
   }
 }
 
-inline fn divide(left: Int, right: Int) -> Int fails Outcome {
-  if right == 0 { fail :divided_by_zero }
-  if right == -1 { 0 -% left } else { left / right }
-}
-
-inline fn remainder(left: Int, right: Int) -> Int fails Outcome {
-  if right == 0 { fail :divided_by_zero }
-  if right == -1 { 0 } else { left % right }
-}
-
-inline fn use_fuel(edit progress: Progress) fails Outcome {
-  progress.fuel = Count.of(progress.fuel - 1) else fail :out_of_fuel
-}
-
-inline fn jump(op: [u8], edit progress: Progress) {
-  require op.size >= 16
-
-  progress.address = op.load_le32(ops.target_at)
-}
+inline fn constant_at(op: [u8], at: Size) -> Int { i32.wrap(op.load_le32(at)) }
 
 inline fn count(opcode: Opcode, op: [u8], edit counters: [Count]) {
   counters[op.load_le32(opcode.size - 4)] += 1

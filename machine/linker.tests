@@ -1,19 +1,20 @@
 import random
 import ../flow/blocks { Edge, split }
-import ../tests/model { Tally }
+import ../tests/model { Model, Tally }
 import ../tests/samples
 import ./assembler { assemble }
-import ./handlers { dispatch }
+import ./code { Comparison, Operator }
+import ./handlers { opcodes_of }
 import ./interpreter { Limits, Machine, run }
 import ./ops { Opcode }
 
 fn opcodes(executable: Executable) -> List<Opcode> {
   var found = List<Opcode>(), at = 0
   while at < executable.bytes.size - window_size {
-    dispatch(executable.bytes.load_le16(at), opcode => {
-      found.push(opcode)
-      at += opcode.size
-    })
+    (first, last) = opcodes_of(executable.bytes.load_le16(at))
+    opcode = first else last
+    found.push(opcode)
+    at += opcode.size
   }
 
   found
@@ -53,27 +54,61 @@ fn times_taken(
   (tally.reached.get(line) else 0) - unfinished.count(each => each == line)
 }
 
+// Runs the code with counters on these edges, and expects it to do what the plain machine does.
+fn expect_direct_counts(source: Str, counted: [u32], take model: Model) {
+  assembled = assemble(source)
+  flow = split(assembled)
+  var machine = Machine { memory: model.memory }, tally = Tally {}
+  machine.registers.copy_from(model.registers)
+  limits = Limits { fuel: model.fuel, call_depth: model.call_depth }
+  ending = run(link(assembled, flow, counted), 0, edit machine, limits)
+
+  expect ending.outcome.name == model.run(source, "f0", edit tally)
+  expect machine.registers[..] == model.registers and machine.memory == model.memory
+  expect ending.unfinished.map(instruction => assembled.lines[instruction]) == model.waiting_lines
+  for counter, edge in counted {
+    expect ending.counters[counter]
+      == times_taken(flow.edges[edge], assembled, flow, tally, model.waiting_lines)
+  }
+}
+
+fn all_edges(source: Str) -> List<u32> {
+  List.filled_by(split(assemble(source)).edges.size, index => u32(index))
+}
+
 test "a counter on any edge counts it, and changes nothing else" (seed: u64) {
   var rng = random.new(seed)
   for _ in 0..20 {
     source = samples.random_source(edit rng)
-    assembled = assemble(source)
-    flow = split(assembled)
-    all_edges = List.filled_by(flow.edges.size, index => u32(index))
-    counted = rng.sample(all_edges, rng.below(all_edges.size + 1))
+    edges = all_edges(source)
+    counted = rng.sample(edges, rng.below(edges.size + 1))
+    expect_direct_counts(source, counted, samples.random_model(edit rng))
+  }
+}
 
-    var model = samples.random_model(edit rng), tally = Tally {}
-    var machine = Machine { memory: model.memory }
-    machine.registers.copy_from(model.registers)
-    limits = Limits { fuel: model.fuel, call_depth: model.call_depth }
-    ending = run(link(assembled, flow, counted), 0, edit machine, limits)
+// One line for each opcode. A label that's jumped to puts a count there, if edges are counted.
+fn every_kind_of_line() -> List<Text> {
+  var lines: List<Text> = ["r1 = 5000000000", "r1 = [r2]", "[r1] = r2", "middle:"]
+  lines.extend(["goto end", "call f1", "return", "halt"])
+  for right in ["r2", "3"] {
+    for operator in Operator.all { lines.push("r1 = r1 {operator.symbol} {right}") }
+    for comparison in Comparison.all { lines.push("if r1 {comparison.symbol} {right} goto end") }
+  }
 
-    expect ending.outcome.name == model.run(source, "f0", edit tally)
-    expect machine.registers[..] == model.registers and machine.memory == model.memory
-    expect ending.unfinished.map(instruction => assembled.lines[instruction]) == model.waiting_lines
-    for counter, edge in counted {
-      expect ending.counters[counter]
-        == times_taken(flow.edges[edge], assembled, flow, tally, model.waiting_lines)
+  lines
+}
+
+test "any op can follow any other, with or without counters" {
+  set_time_limit(120s)
+  var rng = random.new(1)
+  first = each(every_kind_of_line())
+  for second in every_kind_of_line() {
+    source = "routine f0\n{first.replace("middle", "start")}\n{second}\nr3 = 1\nend:\nreturn\n"
+      + (if first == "middle:" { "goto start\n" } else { "" })
+      + (if second == "middle:" { "goto middle\n" } else { "" })
+      + "routine f1\nreturn"
+    for counted in [[], all_edges(source)] {
+      expect_direct_counts(source, counted, samples.random_model(edit rng))
     }
   }
 }

@@ -24,52 +24,81 @@ pub const routine_at = 8
 // The interpreter checks once that it can read this many bytes, which is enough for any handler.
 pub const window_size = 32
 
+pub type Action =
+  | set_wide
+  | load
+  | store
+  | count
+  | add
+  | subtract
+  | multiply
+  | divide
+  | remainder
+  | bit_and
+  | bit_or
+  | bit_xor
+  | shift_left
+  | shift_right
+  | if_equal
+  | if_unequal
+  | if_less
+  | if_at_least
+  | jump
+  | call
+  | leave
+  | halt
+
+// Whether an op may go anywhere but on to the next.
+pub inline fn Action.can_steer(self) -> Bool {
+  self is :if_equal | :if_unequal | :if_less | :if_at_least | :jump | :call | :leave | :halt
+}
+
 // A counted `if` adds to its counter when it jumps. Only set_wide has an eight-byte number.
-pub table Opcode               | size: Size {
-  set_wide                     | 12
-  add                          | 6
-  subtract                     | 6
-  multiply                     | 6
-  divide                       | 6
-  remainder                    | 6
-  bit_and                      | 6
-  bit_or                       | 6
-  bit_xor                      | 6
-  shift_left                   | 6
-  shift_right                  | 6
-  add_constant                 | 8
-  multiply_constant            | 8
-  divide_constant              | 8
-  remainder_constant           | 8
-  and_constant                 | 8
-  or_constant                  | 8
-  xor_constant                 | 8
-  shift_right_constant         | 8
-  load                         | 4
-  store                        | 4
-  count                        | 6
-  if_equal                     | 8
-  if_unequal                   | 8
-  if_less                      | 8
-  if_at_least                  | 8
-  if_equal_constant            | 12
-  if_unequal_constant          | 12
-  if_less_constant             | 12
-  if_at_least_constant         | 12
-  counted_if_equal             | 12
-  counted_if_unequal           | 12
-  counted_if_less              | 12
-  counted_if_at_least          | 12
-  counted_if_equal_constant    | 16
-  counted_if_unequal_constant  | 16
-  counted_if_less_constant     | 16
-  counted_if_at_least_constant | 16
-  jump                         | 8
-  counted_jump                 | 12
-  call                         | 12
-  leave                        | 2
-  counted_leave                | 6
-  halt                         | 2
+pub table Opcode               | size: Size | action: Action | has_constant: Bool | is_counted: Bool {
+  set_wide                     | 12         | :set_wide      | false              | false
+  add                          | 6          | :add           | false              | false
+  subtract                     | 6          | :subtract      | false              | false
+  multiply                     | 6          | :multiply      | false              | false
+  divide                       | 6          | :divide        | false              | false
+  remainder                    | 6          | :remainder     | false              | false
+  bit_and                      | 6          | :bit_and       | false              | false
+  bit_or                       | 6          | :bit_or        | false              | false
+  bit_xor                      | 6          | :bit_xor       | false              | false
+  shift_left                   | 6          | :shift_left    | false              | false
+  shift_right                  | 6          | :shift_right   | false              | false
+  add_constant                 | 8          | :add           | true               | false
+  multiply_constant            | 8          | :multiply      | true               | false
+  divide_constant              | 8          | :divide        | true               | false
+  remainder_constant           | 8          | :remainder     | true               | false
+  and_constant                 | 8          | :bit_and       | true               | false
+  or_constant                  | 8          | :bit_or        | true               | false
+  xor_constant                 | 8          | :bit_xor       | true               | false
+  shift_right_constant         | 8          | :shift_right   | true               | false
+  load                         | 4          | :load          | false              | false
+  store                        | 4          | :store         | false              | false
+  count                        | 6          | :count         | false              | true
+  if_equal                     | 8          | :if_equal      | false              | false
+  if_unequal                   | 8          | :if_unequal    | false              | false
+  if_less                      | 8          | :if_less       | false              | false
+  if_at_least                  | 8          | :if_at_least   | false              | false
+  if_equal_constant            | 12         | :if_equal      | true               | false
+  if_unequal_constant          | 12         | :if_unequal    | true               | false
+  if_less_constant             | 12         | :if_less       | true               | false
+  if_at_least_constant         | 12         | :if_at_least   | true               | false
+  counted_if_equal             | 12         | :if_equal      | false              | true
+  counted_if_unequal           | 12         | :if_unequal    | false              | true
+  counted_if_less              | 12         | :if_less       | false              | true
+  counted_if_at_least          | 12         | :if_at_least   | false              | true
+  counted_if_equal_constant    | 16         | :if_equal      | true               | true
+  counted_if_unequal_constant  | 16         | :if_unequal    | true               | true
+  counted_if_less_constant     | 16         | :if_less       | true               | true
+  counted_if_at_least_constant | 16         | :if_at_least   | true               | true
+  jump                         | 8          | :jump          | false              | false
+  counted_jump                 | 12         | :jump          | false              | true
+  call                         | 12         | :call          | false              | false
+  leave                        | 2          | :leave         | false              | false
+  counted_leave                | 6          | :leave         | false              | true
+  halt                         | 2          | :halt          | false              | false
 }
 
 // Counts pairs of bytes. An instruction and its counters take at most 15 of them on average, so

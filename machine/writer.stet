@@ -1,10 +1,10 @@
 // Turns instructions into ops.
 import ./code { Comparison, Instruction, Operand, Operator }
-import ./handlers { handler_of }
+import ./handlers { handler_before, handler_of }
 import ./ops { Address, Opcode, constant_slot, zero_slot }
 
 // `last_at` is where the latest op starts.
-pub type Writer { pub bytes: List<u8> = [], pub readonly last_at: Size = 0 }
+pub type Writer { pub bytes: List<u8> = [], last: Opcode? = none, pub readonly last_at: Size = 0 }
 
 pub fn Writer.new() -> Writer { Writer {} }
 
@@ -110,6 +110,8 @@ fn Writer.put_op(edit self, opcode: Opcode, first: u8, second: u8) {
 }
 
 fn Writer.begin(edit self, opcode: Opcode) {
+  if @last is some(last) { @bytes.store_le16(@last_at, handler_before(last, opcode)) }
+  @last = opcode
   @last_at = @bytes.size
   @bytes.put_le16(handler_of(opcode))
 }
