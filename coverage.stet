@@ -86,15 +86,21 @@ pub fn Program.empty_counts(self) -> Counts {
   counts_of_run(@fingerprint, List.filled(@counter_count(), 0), [])
 }
 
+// Noting a call takes about as long as merging this many counters, so a run that makes more calls
+// than that would pay for stops noting them.
+const counters_per_call = 128
+
 // Runs a routine until it returns or the machine stops. The counts are exact either way.
 pub fn Program.run(self, routine: Str, edit machine: Machine, limits: Limits = Limits {}) -> Run
     fails UnknownRoutine {
   index = @code.routine_indexes.get(routine) else fail UnknownRoutine { name: routine }
-  ending = interpreter.run(@executable, index, edit machine, limits)
+  var counters = List<Count>.filled(@counter_count(), 0)
+  call_limit = counters.size / counters_per_call
+  ending = interpreter.run(@executable, index, edit machine, limits, edit counters, call_limit)
   Run {
     outcome: ending.outcome,
     stopped_at: ending.unfinished.map(instruction => @code.lines[instruction]),
-    counts: counts_of_run(@fingerprint, take ending.counters, ending.unfinished),
+    counts: counts_of_run(@fingerprint, counters, ending.unfinished, take ending.touched),
   }
 }
 

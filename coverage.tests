@@ -167,6 +167,27 @@ test "recovered counts equal direct ones, however runs end and in any order of m
   }
 }
 
+// Gives a program so many counters that its short runs list the ones that they touch.
+fn with_padding(source: Str) -> Text {
+  source
+    + "routine padding\n"
+    + "if r0 == 0 goto end\n".repeat(4 * counters_per_call)
+    + "end:\nreturn"
+}
+
+test "short runs of a large program merge as their saved counts do" (seed: u64) {
+  var rng = random.new(seed)
+  source = samples.random_source(edit rng)
+  program = Program(with_padding(source))
+  var tally = Tally {}, total = program.empty_counts(), plain = program.empty_counts()
+  for _ in 0..10 {
+    measured = run_beside_model(program, source, edit tally, edit rng)
+    total.merge(measured)
+    plain.merge(Counts.from_bytes(measured.to_bytes()))
+    expect total == plain
+  }
+}
+
 test "saved counts can be merged by a later Program of the same code, and of no other" {
   saved = divide_by(Program(guarded_division), -1).counts.to_bytes()
   later = Program(guarded_division)

@@ -5,16 +5,18 @@ import ../flow/blocks { split }
 import ../flow/tree { heaviest_tree }
 import ../flow/weights { guess_weights }
 import ../machine/assembler { assemble }
-import ../machine/interpreter { Ending, Limits, Machine, run }
+import ../machine/interpreter { Count, Limits, Machine, run }
 import ../machine/linker { link }
 import ../machine/ops { Executable }
 
 const source: Str = embed "workloads.txt"
 
-fn run_with(executable: Executable, routine: Size, input: Size) -> Ending {
+fn run_with(executable: Executable, routine: Size, input: Size) -> List<Count> {
   var machine = Machine { memory: List.filled(input, 0) }
   machine.registers[1] = input
-  run(executable, routine, edit machine, Limits {})
+  var counters = List<Count>.filled(executable.counter_count, 0)
+  _ = run(executable, routine, edit machine, Limits {}, edit counters)
+  counters
 }
 
 fn main() {
@@ -31,12 +33,11 @@ fn main() {
     inputs = timing.inputs([input])
     times = timing.run((edit bench) => {
       for (label, executable) in versions {
-        bench.time(label, inputs, each => run_with(executable, routine, each).outcome)
+        bench.time(label, inputs, each => run_with(executable, routine, each).size)
       }
     })
 
-    increments =
-      versions.map(((_, executable)) => run_with(executable, routine, input).counters.sum())
+    increments = versions.map(((_, executable)) => run_with(executable, routine, input).sum())
     Console.print("{name}: {increments[1]} increments in place of {increments[2]}")
     Console.print(times.comparison_text("no counters"))
   }

@@ -15,9 +15,15 @@ pub type Counts {
   pub readonly fingerprint: Fingerprint,
   pub readonly counters: List<Count>,
   pub readonly stops: Map<u32, Positive>,
+  // A short run lists the only counters that it can have touched, so that merging skips the rest.
+  touched: List<u32>? = none,
 }
 
-pub Counts is Equal
+pub Counts is Equal {
+  fn equals(self, other: Self) -> Bool {
+    @fingerprint == other.fingerprint and @counters == other.counters and @stops == other.stops
+  }
+}
 
 pub type CountsError = different_code | too_large | damaged
 
@@ -35,12 +41,13 @@ pub fn counts_of_run(
   fingerprint: Fingerprint,
   take counters: List<Count>,
   unfinished: [u32],
+  take touched: List<u32>? = none,
 ) -> Counts {
   claim result.fingerprint == fingerprint and result.counters == old counters
 
   var stops = Map<u32, Positive>()
   for instruction in unfinished { stops[instruction] = (stops.get(instruction) else 0) + 1 }
-  Counts { fingerprint, counters, stops }
+  Counts { fingerprint, counters, stops, touched }
 }
 
 // Adds another run's counts, or another total, to these. If it fails, they're left as they were.
@@ -48,22 +55,38 @@ pub fn Counts.merge(edit self, other: Counts) fails CountsError {
   spec before = old self
 
   claim (fails :different_code) == not is_same_code(before, other)
-  claim succeeds == (is_same_code(before, other) and sums_fit(before, other))
-  claim if succeeds { is_sum(self, before, other) } else { identical(self, before) }
+  claim if fails { identical(self, before) }
+  tested claim if other.is_tidy() {
+    succeeds == (is_same_code(before, other) and sums_fit(before, other))
+  }
+
+  tested claim if other.is_tidy() and succeeds { is_sum(self, before, other) }
 
   if @fingerprint != other.fingerprint or @counters.size != other.counters.size {
     fail :different_code
   }
 
-  for index, count in other.counters {
-    if count > Int.max_value() - @counters[index] { fail :too_large }
+  if other.touched is some(touched) {
+    for index in touched {
+      if other.counters[index] > Int.max_value() - @counters[index] { fail :too_large }
+    }
+  } else {
+    for index, count in other.counters {
+      if count > Int.max_value() - @counters[index] { fail :too_large }
+    }
   }
 
   for instruction, count in other.stops {
     if count > Int.max_value() - (@stops.get(instruction) else 0) { fail :too_large }
   }
 
-  for index, count in other.counters { @counters[index] += count }
+  @touched = none
+  if other.touched is some(touched) {
+    for index in touched { @counters[index] += other.counters[index] }
+  } else {
+    for index, count in other.counters { @counters[index] += count }
+  }
+
   for instruction, count in other.stops {
     @stops[instruction] = (@stops.get(instruction) else 0) + count
   }
@@ -96,6 +119,20 @@ pub fn Counts.from_bytes(saved: [u8]) -> Counts fails CountsError {
 }
 
 pub spec fn Counts.stops_at(self, instruction: u32) -> Int { @stops.get(instruction) else 0 }
+
+// A list of touched counters has each at most once, and leaves out only counters that are 0.
+pub spec fn Counts.is_tidy(self) -> Bool {
+  if @touched is some(touched) {
+    (every i in 0..touched.size {
+      every j in 0..i { touched[j] < touched[i] }
+    })
+      and every index in 0..@counters.size {
+        @counters[index] == 0 or touched.any(each => each == index)
+      }
+  } else {
+    true
+  }
+}
 
 pub spec fn is_same_code(a: Counts, b: Counts) -> Bool {
   a.fingerprint == b.fingerprint and a.counters.size == b.counters.size

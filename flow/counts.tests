@@ -6,6 +6,16 @@ test "counters and stops add up" {
   expect total == counts_of_run(ours, [11, 2], [3, 5, 7, 7, 7])
 }
 
+test "a list of touched counters doesn't show in a total, or in a comparison" {
+  var total = counts_of_run(ours, [0, 2, 0], [], [1])
+  expect total == counts_of_run(ours, [0, 2, 0], [])
+  total.merge(counts_of_run(ours, [5, 0, 0], [], [0, 2]))
+
+  var twice = copy total
+  twice.merge(total)
+  expect twice == counts_of_run(ours, [10, 4, 0], [])
+}
+
 test "a merge that's refused changes nothing" {
   start = counts_of_run(ours, [1, 1], [7])
   most = Int.max_value()
@@ -13,6 +23,7 @@ test "a merge that's refused changes nothing" {
     (counts_of_run([2; 32], [1, 1], []), CountsError.different_code),
     (counts_of_run(ours, [1], []), CountsError.different_code),
     (counts_of_run(ours, [1, most], []), CountsError.too_large),
+    (counts_of_run(ours, [1, most], [], [0, 1]), CountsError.too_large),
     (Counts { ..start, stops: Map.of_pairs([(3, 1), (7, most)]) }, CountsError.too_large),
   )
 

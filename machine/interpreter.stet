@@ -20,7 +20,8 @@ pub type Count = Int where it >= 0
 
 // `unfinished` has the instructions that were reached and never finished: the calls that were
 // waiting, outermost first, and then the one that ended the run. It's empty if the run returned.
-pub data Ending { outcome: Outcome, unfinished: List<u32>, counters: List<Count> }
+// If there's a list of `touched` counters, it's in rising order, and the run changed no others.
+pub data Ending { outcome: Outcome, unfinished: List<u32>, touched: List<u32>? = none }
 
 // There's one for each value of a byte, so that an op's operand needs no check.
 type Registers = [Int; 256]
@@ -30,36 +31,59 @@ data Progress { address: Size, fuel: Count, depth: Size = 0 }
 
 const first_stack_size = 32
 
-pub fn run(executable: Executable, routine: Size, edit machine: Machine, limits: Limits) -> Ending {
-  require routine < executable.entries.size
+// Adds to `counters` as the routine runs. A run that makes fewer than `call_limit` calls also says
+// which of them it can have touched, which costs it some time at each call.
+pub fn run(
+  executable: Executable,
+  routine: Size,
+  edit machine: Machine,
+  limits: Limits,
+  edit counters: [Count],
+  call_limit: Size = 0,
+) -> Ending {
+  require routine < executable.routines.size
 
   var registers: Registers = [0; 256]
   var stack = List<Address>.filled(min(first_stack_size, limits.call_depth), 0)
-  var counters = List<Count>.filled(executable.counter_count, 0)
-  var progress = Progress { address: executable.entries[routine], fuel: limits.fuel }
+  var progress = Progress { address: executable.routines[routine].entry, fuel: limits.fuel }
+  var callees = List<u32>()
   registers[..register_count].copy_from(machine.registers)
   loop {
+    // With no room on its stack, the interpreter comes back here at each call and return.
+    is_watching = callees.size < call_limit
+    hidden = if is_watching { replace(edit progress.depth, 0) } else { 0 }
+    room = if is_watching { 0 } else { stack.size }
     outcome = interpret(
       executable.bytes,
       edit progress,
       edit registers,
       edit machine.memory,
-      edit stack,
+      edit stack[..room],
       edit counters,
     )
 
-    if outcome == :too_deep and stack.size < limits.call_depth {
-      stack.grow_to(min(2 * stack.size, limits.call_depth), 0)
-      continue
-    }
+    progress.depth += hidden
+    op = executable.bytes[2 * progress.address..]
+    if outcome == :returned and progress.depth > 0 {
+      progress.depth -= 1
+      progress.address = stack[progress.depth]
+    } else if outcome == :too_deep and progress.depth < limits.call_depth {
+      if progress.depth == stack.size { stack.grow_to(min(2 * stack.size, limits.call_depth), 0) }
+      if is_watching { callees.push(op.load_le32(ops.routine_at)) }
+      steer(:call, op, edit progress, registers, edit stack, edit counters) catch _ {
+        panic("the call has fuel and room")
+      }
+    } else {
+      machine.registers.copy_from(registers[..register_count])
+      var unfinished = stack[..progress.depth].map(after => executable.instruction_at(after - 1))
+      if outcome != :returned {
+        unfinished.push(executable.instruction_at(Address(progress.address)))
+      }
 
-    machine.registers.copy_from(registers[..register_count])
-    var unfinished = stack[..progress.depth].map(after => executable.instruction_at(after - 1))
-    if outcome != :returned {
-      unfinished.push(executable.instruction_at(Address(progress.address)))
+      if not is_watching { return Ending { outcome, unfinished } }
+      callees.push(u32(routine))
+      return Ending { outcome, unfinished, touched: executable.counters_of(callees) }
     }
-
-    return Ending { outcome, unfinished, counters }
   }
 }
 

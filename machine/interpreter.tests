@@ -8,7 +8,8 @@ import ./linker { link }
 
 fn run_source(source: Str, edit machine: Machine, limits: Limits = Limits {}) -> Ending {
   code = assemble(source)
-  run(link(code, split(code), []), 0, edit machine, limits)
+  var counters = List<Count>()
+  run(link(code, split(code), []), 0, edit machine, limits, edit counters)
 }
 
 fn compute(left: Int, symbol: Str, right: Int) -> Int {
@@ -49,7 +50,7 @@ test "a loop adds up the memory" {
     edit machine,
   )
 
-  expect ending == Ending { outcome: :returned, unfinished: [], counters: [] }
+  expect ending == Ending { outcome: :returned, unfinished: [] }
   expect machine.memory == [12, 4, 5]
 }
 
@@ -66,13 +67,13 @@ test "a run that stops names the calls that were waiting" {
   var machine = Machine { memory: [0] }
   source = "routine f\ncall g\nreturn\nroutine g\nr1 = 1\nhere:\n{line}\nreturn"
   expect run_source(source, edit machine, Limits { fuel: 9 })
-    == Ending { outcome, unfinished: [0, 3], counters: [] }
+    == Ending { outcome, unfinished: [0, 3] }
 }
 
 test "recursion stops at the limit on depth" {
   var machine = Machine {}
   ending = run_source("routine f\ncall f\nreturn", edit machine, Limits { call_depth: 2 })
-  expect ending == Ending { outcome: :too_deep, unfinished: [0, 0, 0], counters: [] }
+  expect ending == Ending { outcome: :too_deep, unfinished: [0, 0, 0] }
 }
 
 test "random programs do what the plain machine does" (seed: u64) {

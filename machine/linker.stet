@@ -1,7 +1,7 @@
 // Lays code out as ops, with a counter on each of the given edges. The other edges cost nothing.
 import ../flow/blocks { FlowGraph }
 import ./code { Code }
-import ./ops { Address, Executable, target_at, window_size }
+import ./ops { Address, Executable, LinkedRoutine, target_at, window_size }
 import ./writer { Writer }
 
 // The counters on the ways into and out of one block.
@@ -12,14 +12,23 @@ data BlockCounters {
   leave: u32? = none,
 }
 
-// Counter n counts the edge whose index is counted_edges[n].
+// Counter n counts the edge whose index is counted_edges[n]. Those are in rising order.
 pub fn link(code: Code, flow: FlowGraph, counted_edges: [u32]) -> Executable {
   counters = counters_by_block(flow, counted_edges)
-  var output = Writer.new(), entries = List<Address>(), addresses = List<Address>()
+  var output = Writer.new(), routines = List<LinkedRoutine>(), addresses = List<Address>()
   var jumps = List<Size>(), calls = List<Size>()
+  var next_counter = u32(counted_edges.count(edge => flow.edges[edge].kind == :enter))
   for index, block in flow.blocks {
     // A call goes through its routine's entry counter, and a jump to the same instruction doesn't.
-    if code.routines.get(entries.size)?.start == block.start { entries.push(output.address()) }
+    if code.routines.get(routines.size)?.start == block.start {
+      routines.push(LinkedRoutine {
+        entry: output.address(),
+        entry_counter: counters[index].enter,
+        first_counter: next_counter,
+        end_counter: next_counter,
+      })
+    }
+
     if counters[index].enter is some(counter) { output.add_count(counter) }
     exit_counter = counters[index].jump else counters[index].leave
     for instruction in block.start..block.end {
@@ -37,13 +46,15 @@ pub fn link(code: Code, flow: FlowGraph, counted_edges: [u32]) -> Executable {
     }
 
     if counters[index].fall_through is some(counter) { output.add_count(counter) }
+    next_counter += u32(exit_counter is not none) + u32(counters[index].fall_through is not none)
+    routines[routines.size - 1].end_counter = next_counter
   }
 
   var bytes = take output.bytes
   set_targets(edit bytes, jumps, addresses)
-  set_targets(edit bytes, calls, entries)
+  set_targets(edit bytes, calls, routines.map(routine => routine.entry))
   bytes.grow_by(window_size, 0)
-  Executable { bytes, addresses, entries, counter_count: counted_edges.size }
+  Executable { bytes, addresses, routines, counter_count: counted_edges.size }
 }
 
 fn counters_by_block(flow: FlowGraph, counted_edges: [u32]) -> List<BlockCounters> {

@@ -5,7 +5,7 @@ import ../tests/samples
 import ./assembler { assemble }
 import ./code { Comparison, Operator }
 import ./handlers { opcodes_of }
-import ./interpreter { Limits, Machine, run }
+import ./interpreter { Count, Limits, Machine, run }
 import ./ops { Opcode }
 
 fn opcodes(executable: Executable) -> List<Opcode> {
@@ -55,20 +55,28 @@ fn times_taken(
 }
 
 // Runs the code with counters on these edges, and expects it to do what the plain machine does.
-fn expect_direct_counts(source: Str, counted: [u32], take model: Model) {
+fn expect_direct_counts(source: Str, counted: [u32], take model: Model, call_limit: Size = 0) {
   assembled = assemble(source)
   flow = split(assembled)
   var machine = Machine { memory: model.memory }, tally = Tally {}
   machine.registers.copy_from(model.registers)
   limits = Limits { fuel: model.fuel, call_depth: model.call_depth }
-  ending = run(link(assembled, flow, counted), 0, edit machine, limits)
+  var counters = List<Count>.filled(counted.size, 0)
+  ending = run(link(assembled, flow, counted), 0, edit machine, limits, edit counters, call_limit)
 
   expect ending.outcome.name == model.run(source, "f0", edit tally)
   expect machine.registers[..] == model.registers and machine.memory == model.memory
   expect ending.unfinished.map(instruction => assembled.lines[instruction]) == model.waiting_lines
   for counter, edge in counted {
-    expect ending.counters[counter]
+    expect counters[counter]
       == times_taken(flow.edges[edge], assembled, flow, tally, model.waiting_lines)
+  }
+
+  calls = tally.entered.values().sum() - 1
+  expect (ending.touched is not none) == (calls < call_limit)
+  if ending.touched is some(touched) {
+    expect touched == Set.of(touched).keys().sorted()
+    for counter, count in counters { expect count == 0 or touched.has(u32(counter)) }
   }
 }
 
@@ -76,13 +84,15 @@ fn all_edges(source: Str) -> List<u32> {
   List.filled_by(split(assemble(source)).edges.size, index => u32(index))
 }
 
-test "a counter on any edge counts it, and changes nothing else" (seed: u64) {
+test "a counter on any edge counts it and changes nothing else, whether or not calls are noted" (
+  seed: u64,
+) {
   var rng = random.new(seed)
   for _ in 0..20 {
     source = samples.random_source(edit rng)
     edges = all_edges(source)
-    counted = rng.sample(edges, rng.below(edges.size + 1))
-    expect_direct_counts(source, counted, samples.random_model(edit rng))
+    counted = rng.sample(edges, rng.below(edges.size + 1)).sorted()
+    expect_direct_counts(source, counted, samples.random_model(edit rng), rng.below(8))
   }
 }
 

@@ -105,15 +105,34 @@ pub table Opcode               | size: Size | action: Action | has_constant: Boo
 // the most code that the assembler accepts still fits.
 pub type Address = u32
 
-// `entries` has the address of each routine, and `addresses` that of each instruction.
+// The counters on the ways into routines come first, and each routine's others lie together.
+pub data LinkedRoutine { entry: Address, entry_counter: u32?, first_counter: u32, end_counter: u32 }
+
+// `addresses` has the address of each instruction.
 pub data Executable {
   bytes: List<u8>,
   addresses: List<Address>,
-  entries: List<Address>,
+  routines: List<LinkedRoutine>,
   counter_count: Size,
 }
 
 // The instruction whose ops include this address.
 pub fn Executable.instruction_at(self, address: Address) -> u32 {
   u32(@addresses.partition_point(start => start <= address) - 1)
+}
+
+// The counters in these routines, in rising order.
+pub fn Executable.counters_of(self, take routines: List<u32>) -> List<u32> {
+  routines.sort()
+  routines.dedup()
+  var counters = routines.filter_map(index => @routines[index].entry_counter)
+  counters.reserve(
+    routines.sum(index => Int(@routines[index].end_counter - @routines[index].first_counter))
+  )
+  for index in routines {
+    routine = @routines[index]
+    for counter in routine.first_counter..routine.end_counter { counters.push(u32(counter)) }
+  }
+
+  counters
 }
