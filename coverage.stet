@@ -8,7 +8,7 @@ pub module
 import bytes
 import sha256
 import ./flow/blocks { FlowGraph }
-import ./flow/counts { Fingerprint, counts_of_run }
+import ./flow/counts { Fingerprint, check_room, count_into, counts_of_run }
 import ./flow/report { make_report }
 import ./flow/tree { SpanningTree, heaviest_tree }
 import ./flow/weights { guess_weights }
@@ -47,6 +47,9 @@ pub type Program {
 // `stopped_at` has the lines of the calls that were waiting, outermost first, and then the line
 // that ended the run. It's empty if the routine returned.
 pub data Run { outcome: Outcome, stopped_at: List<Int>, counts: Counts }
+
+// How a run ended, if its counts went straight into a total.
+pub data RunEnd { outcome: Outcome, stopped_at: List<Int> }
 
 pub data UnknownRoutine { name: Text }
 
@@ -93,15 +96,50 @@ const counters_per_call = 128
 // Runs a routine until it returns or the machine stops. The counts are exact either way.
 pub fn Program.run(self, routine: Str, edit machine: Machine, limits: Limits = Limits {}) -> Run
     fails UnknownRoutine {
-  index = @code.routine_indexes.get(routine) else fail UnknownRoutine { name: routine }
+  index = @find_routine(routine)
   var counters = List<Count>.filled(@counter_count(), 0)
   call_limit = counters.size / counters_per_call
   ending = interpreter.run(@executable, index, edit machine, limits, edit counters, call_limit)
   Run {
     outcome: ending.outcome,
-    stopped_at: ending.unfinished.map(instruction => @code.lines[instruction]),
+    stopped_at: @lines_of(ending.unfinished),
     counts: counts_of_run(@fingerprint, counters, ending.unfinished, take ending.touched),
   }
+}
+
+// Does what `run` and then `total.merge` would, without making counts for the run, which takes time
+// in proportion to the program's size. If the total is from different code, nothing is run.
+pub fn Program.run_into(
+  self,
+  routine: Str,
+  edit machine: Machine,
+  edit total: Counts,
+  limits: Limits = Limits {},
+) -> RunEnd fails UnknownRoutine | CountsError {
+  index = @find_routine(routine)
+  if total.fingerprint != @fingerprint or total.counters.size != @counter_count() {
+    fail CountsError.different_code
+  }
+
+  if not check_room(edit total) {
+    run = @run(routine, edit machine, limits)
+    total.merge(run.counts)
+    return RunEnd { outcome: run.outcome, stopped_at: run.stopped_at }
+  }
+
+  ending = count_into(edit total, (edit counters) => {
+    interpreter.run(@executable, index, edit machine, limits, edit counters)
+  })
+
+  RunEnd { outcome: ending.outcome, stopped_at: @lines_of(ending.unfinished) }
+}
+
+fn Program.find_routine(self, name: Str) -> Size fails UnknownRoutine {
+  @code.routine_indexes.get(name) else fail UnknownRoutine { name }
+}
+
+fn Program.lines_of(self, instructions: [u32]) -> List<Int> {
+  instructions.map(instruction => @code.lines[instruction])
 }
 
 // Works out every count from those of one run, or of many that were merged.

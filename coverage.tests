@@ -188,6 +188,47 @@ test "short runs of a large program merge as their saved counts do" (seed: u64) 
   }
 }
 
+test "running into a total is the same as running and merging" (seed: u64) {
+  var rng = random.new(seed)
+  program = Program(with_padding(samples.random_source(edit rng)))
+  var first = Machine {}
+  var merged = program.run("f0", edit first, Limits { fuel: 2 }).counts, total = copy merged
+  for _ in 0..10 {
+    model = samples.random_model(edit rng)
+    limits = Limits { fuel: model.fuel, call_depth: model.call_depth }
+    routine = samples.random_routine(edit rng)
+    var machine = Machine { memory: model.memory }
+    machine.registers.copy_from(model.registers)
+    var same_machine = copy machine
+    run = program.run(routine, edit same_machine, limits)
+    merged.merge(run.counts)
+    expect program.run_into(routine, edit machine, edit total, limits)
+      == RunEnd { outcome: run.outcome, stopped_at: run.stopped_at }
+
+    var sum = program.empty_counts()
+    sum.merge(total)
+    expect machine == same_machine and total == merged and sum == merged
+  }
+}
+
+test "a run into a total that's full or from different code leaves it as it was" {
+  program = Program(guarded_division)
+  most = Int.max_value()
+  var machine = Machine {}, total = program.empty_counts()
+  machine.registers[2] = 1
+  _ = program.run_into("main", edit machine, edit total)
+  total.merge(counts_of_run(program.fingerprint, [0, most - 2], []))
+  expect program.run_into("main", edit machine, edit total).outcome == :returned
+  expect total.counters == [2, most]
+
+  full = copy total
+  expect program.run_into("main", edit machine, edit total) fails :too_large
+  expect program.run_into("other", edit machine, edit total) fails UnknownRoutine { .. }
+  changed = Program(guarded_division.replace("r3 = 1", "r3 = 9"))
+  expect changed.run_into("main", edit machine, edit total) fails :different_code
+  expect total == full
+}
+
 test "saved counts can be merged by a later Program of the same code, and of no other" {
   saved = divide_by(Program(guarded_division), -1).counts.to_bytes()
   later = Program(guarded_division)

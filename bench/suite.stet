@@ -1,4 +1,5 @@
-// Times the load that TICKET.md describes: a large test suite that's run under coverage.
+// Times the load that TICKET.md describes: a large test suite that's run under coverage. With the
+// argument `merge`, each run makes its own counts and they're merged, in place of `run_into`.
 import coverage { Counts, Machine, Program }
 import io
 import random { Rng }
@@ -95,13 +96,24 @@ fn make_source(edit rng: Rng) -> Text {
 }
 
 // Returns whether the run halted.
-fn run_test(program: Program, name: Str, edit machine: Machine, edit total: Counts) -> Bool {
+fn run_test(
+  program: Program,
+  name: Str,
+  edit machine: Machine,
+  edit total: Counts,
+  should_merge: Bool,
+) -> Bool {
+  if not should_merge {
+    return program.run_into(name, edit machine, edit total).outcome == :halted
+  }
+
   run = program.run(name, edit machine)
   total.merge(run.counts)
   run.outcome == :halted
 }
 
 fn main() {
+  should_merge = Env.args().any(argument => argument == "merge")
   var rng = random.new(1)
   source = make_source(edit rng)
   names = List.filled_by(routine_count, routine => "f{routine}")
@@ -117,7 +129,8 @@ fn main() {
     for at in 2..9 { machine.registers[at] = rng.below(1 << 20) }
     machine.registers[14] = rng.below(250)
     machine.registers[15] = call_budget
-    halts += Int(run_test(program, names[index % routine_count], edit machine, edit total))
+    name = names[index % routine_count]
+    halts += Int(run_test(program, name, edit machine, edit total, should_merge))
   }
 
   ran_short = Clock.monotonic()
@@ -127,7 +140,7 @@ fn main() {
     for _ in 0..4 {
       var machine = Machine { memory: List.filled(if name == "sieve" { input } else { 4000 }, 0) }
       machine.registers[1] = input
-      _ = run_test(program, name, edit machine, edit total)
+      _ = run_test(program, name, edit machine, edit total, should_merge)
     }
 
     long_times.push(Clock.monotonic() - before)

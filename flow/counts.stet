@@ -2,7 +2,7 @@
 // numbers, so runs can be merged first and solved once.
 import bytes { Bytes }
 import crc
-import ../machine/interpreter { Count }
+import ../machine/interpreter { Count, Ending }
 
 // Stands for some code and the places of its counters.
 pub type Fingerprint = [u8; 32]
@@ -17,6 +17,8 @@ pub type Counts {
   pub readonly stops: Map<u32, Positive>,
   // A short run lists the only counters that it can have touched, so that merging skips the rest.
   touched: List<u32>? = none,
+  // Whether check_room has found the counts small since they were last merged.
+  has_room: Bool = false,
 }
 
 pub Counts is Equal {
@@ -46,7 +48,7 @@ pub fn counts_of_run(
   claim result.fingerprint == fingerprint and result.counters == old counters
 
   var stops = Map<u32, Positive>()
-  for instruction in unfinished { stops[instruction] = (stops.get(instruction) else 0) + 1 }
+  add_stops(edit stops, unfinished)
   Counts { fingerprint, counters, stops, touched }
 }
 
@@ -81,6 +83,7 @@ pub fn Counts.merge(edit self, other: Counts) fails CountsError {
   }
 
   @touched = none
+  @has_room = false
   if other.touched is some(touched) {
     for index in touched { @counters[index] += other.counters[index] }
   } else {
@@ -90,6 +93,31 @@ pub fn Counts.merge(edit self, other: Counts) fails CountsError {
   for instruction, count in other.stops {
     @stops[instruction] = (@stops.get(instruction) else 0) + count
   }
+}
+
+// A count that's below this would take over a century of running to overflow.
+const small_count = 1 << 62
+
+// Whether runs can count straight into this total. They can't be refused halfway, as a merge can.
+pub fn check_room(edit total: Counts) -> Bool {
+  if not total.has_room {
+    total.has_room = total.counters.all(count => count < small_count)
+      and total.stops.all((_, count) => count < small_count)
+  }
+
+  total.has_room
+}
+
+// Has a run add to a total's counters, and then adds its stops. Ask check_room first.
+pub fn count_into(edit total: Counts, run: fn(edit [Count]) -> Ending) -> Ending {
+  total.touched = none
+  ending = run(edit total.counters)
+  add_stops(edit total.stops, ending.unfinished)
+  ending
+}
+
+fn add_stops(edit stops: Map<u32, Positive>, unfinished: [u32]) {
+  for instruction in unfinished { stops[instruction] = (stops.get(instruction) else 0) + 1 }
 }
 
 data SavedCounts is Bytes {
