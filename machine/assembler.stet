@@ -1,4 +1,6 @@
 // Reads the machine's source text, and refuses code that could run past the end of a routine.
+import arrays
+import ./words { split_line }
 import ./code { Code, Comparison, Instruction, Operand, Operator, Register, Routine }
 
 pub type Mistake =
@@ -32,107 +34,200 @@ pub SourceError is Shown {
   }
 }
 
-// A line that holds an instruction, without its comment.
-data Statement { line: Int, text: Str }
+// Words are cut at ASCII bytes, so each is whole UTF-8. Cutting a Str would check that every time.
+type Word = [u8]
 
-// A routine whose labels have been found, and whose instructions haven't been read yet.
-data Outline { name: Str, line: Int, labels: Map<Str, Size>, statements: List<Statement> }
+// A jump or a call whose target isn't known yet, since a name may be defined after it's used.
+data Reference { instruction: Size, name: Word }
 
-pub fn assemble(source: Str, max_instructions: Size = code.max_instructions) -> Code {
-  outlines = outline(source, max_instructions)
-  var routine_indexes = Map<Text, Size>()
-  for index, routine in outlines {
-    if routine_indexes.has(routine.name) {
-      fail SourceError { line: routine.line, mistake: :duplicate_name(routine.name) }
-    }
+// The source is read once, so mistakes aren't found in the order that they're reported in. First
+// come those that fail at once, then a routine's name that's taken, and then the others by `place`.
+data Complaint { place: Int, error: SourceError }
 
-    routine_indexes[routine.name] = index
-  }
-
-  var assembled = Code { routines: [], routine_indexes, instructions: [], lines: [] }
-  for routine in outlines { add_routine(edit assembled, routine) }
-  assembled
+// `labels`, `jumps` and `routine_line` are for the latest routine.
+data Assembler {
+  code: Code,
+  labels: Map<Word, Size> = Map(),
+  jumps: List<Reference> = [],
+  calls: List<Reference> = [],
+  routine_line: Int = 0,
+  complaint: Complaint? = none,
 }
 
-// This is a pass of its own, since an instruction may name a label or a routine that comes later.
-fn outline(source: Str, max_instructions: Size) -> List<Outline> {
-  var outlines = List<Outline>(), instruction_count = 0
-  for index, whole_line in source.lines() {
-    line = index + 1
-    text = whole_line.cut('#').0.trim()
-    if text.is_empty() { continue }
-    if text.starts_with("routine") and text.words().list() is ["routine", name] {
-      outlines.push(Outline { name, line, labels: Map(), statements: [] })
-      continue
-    }
+pub fn assemble(source: Str, max_instructions: Size = code.max_instructions) -> Code {
+  var assembler = Assembler {
+    code: Code { routines: [], routine_indexes: Map(), instructions: [], lines: [] },
+  }
 
-    edit routine = outlines.last() else fail SourceError { line, mistake: :outside_routine }
-    if text.strip_suffix(":") is some(label) and text.words().count() == 1 {
-      if routine.labels.has(label) { fail SourceError { line, mistake: :duplicate_name(label) } }
-      routine.labels[label] = instruction_count
-    } else if instruction_count < max_instructions {
-      routine.statements.push(Statement { line, text })
-      instruction_count += 1
+  read_lines(edit assembler, source, max_instructions)
+  assembler.end_routine()
+  assembler.resolve_calls()
+  if assembler.complaint is some(complaint) { fail complaint.error }
+  take assembler.code
+}
+
+simd fn read_lines(edit assembler: Assembler, source: Str, max_instructions: Size) {
+  from source
+
+  var words = List<Word>(), rest = source.trim_prefix("\u{feff}").bytes, line = 0
+  while not rest.is_empty() {
+    line += 1
+    rest = split_line(rest, edit words)
+    if words.is_empty() { continue }
+    if words is ["routine", name] {
+      assembler.end_routine()
+      assembler.begin_routine(name.utf8_lossy(), line)
+    } else if assembler.code.routines.is_empty() {
+      fail SourceError { line, mistake: :outside_routine }
+    } else if words is [word] and word.strip_suffix(":") is some(label) {
+      assembler.add_label(label, line)
+    } else if assembler.code.instructions.size < max_instructions {
+      assembler.add_instruction(words, line)
     } else {
       fail SourceError { line, mistake: :too_many_instructions }
     }
   }
-
-  outlines
 }
 
-fn add_routine(edit assembled: Code, routine: Outline) {
-  start = assembled.instructions.size
-  var words = List<Str>()
-  for statement in routine.statements {
-    words.clear()
-    for word in statement.text.words() { words.push(word) }
-    instruction = read_instruction(words, routine.labels, assembled.routine_indexes) catch mistake {
-      fail SourceError { line: statement.line, mistake }
+fn Assembler.complain(edit self, place: Int, line: Int, take mistake: Mistake) {
+  if @complaint is some(earlier) and earlier.place <= place { return }
+  @complaint = Complaint { place, error: SourceError { line, mistake } }
+}
+
+// Odd places are instructions, and even ones are the gaps between them, where routines end.
+fn Assembler.complain_of(edit self, instruction: Size, take mistake: Mistake) {
+  @complain(2 * instruction + 1, @code.lines[instruction], mistake)
+}
+
+fn Assembler.begin_routine(edit self, take name: Text, line: Int) {
+  index = @code.routines.size
+  if @code.routine_indexes.get_or_insert(name, index) != index {
+    @complain(-1, line, :duplicate_name(name))
+  }
+
+  @code.routines.push(Routine {
+    name,
+    start: @code.instructions.size,
+    end: @code.instructions.size,
+  })
+
+  @routine_line = line
+}
+
+fn Assembler.add_label(edit self, label: Word, line: Int) {
+  from label
+
+  known = @labels.size
+  @labels[label] = @code.instructions.size
+  if @labels.size == known {
+    fail SourceError { line, mistake: :duplicate_name(label.utf8_lossy()) }
+  }
+}
+
+fn Assembler.add_instruction(edit self, words: [Word], line: Int) {
+  from words
+
+  index = @code.instructions.size
+  @code.lines.push(line)
+  instruction = read_instruction(words) catch mistake {
+    @complain_of(index, mistake)
+    Instruction.halt
+  }
+
+  @code.instructions.push(instruction)
+  match instruction {
+    :jump(_) | :branch(..) =>
+      @jumps.push(Reference { instruction: index, name: words[words.size - 1] })
+    :call(_) => @calls.push(Reference { instruction: index, name: words[1] })
+    else => {}
+  }
+}
+
+fn Assembler.end_routine(edit self) {
+  if @code.routines.is_empty() { return }
+  end = @code.instructions.size
+  for index in 0..@jumps.size {
+    jump = @jumps[index]
+    match @labels.get(jump.name) {
+      some(target) => set_target(edit @code.instructions[jump.instruction], target)
+      none => @complain_of(jump.instruction, :unknown_label(jump.name.utf8_lossy()))
     }
-
-    assembled.instructions.push(instruction)
-    assembled.lines.push(statement.line)
   }
 
-  end = assembled.instructions.size
-  if start == end
-      or assembled.instructions[end - 1].can_fall_through()
-      or routine.labels.any((_, index) => index == end) {
-    fail SourceError { line: routine.line, mistake: :unfinished_routine(routine.name) }
+  edit routine = @code.routines[@code.routines.size - 1]
+  routine.end = end
+  if routine.start == end
+      or @code.instructions[end - 1].can_fall_through()
+      or @labels.any((_, index) => index == end) {
+    @complain(2 * end, @routine_line, :unfinished_routine(routine.name))
   }
 
-  assembled.routines.push(Routine { name: routine.name, start, end })
+  // Clearing a map takes as long as it ever was large.
+  if @labels.size > 64 { @labels = Map() } else { @labels.clear() }
+  @jumps.clear()
 }
 
-fn read_instruction(
-  words: [Str],
-  labels: Map<Str, Size>,
-  routines: Map<Text, Size>,
-) -> Instruction {
+fn Assembler.resolve_calls(edit self) {
+  for index in 0..@calls.size {
+    call = @calls[index]
+    match @code.routine_indexes.get(call.name.utf8_lossy()) {
+      some(routine) => set_target(edit @code.instructions[call.instruction], routine)
+      none => @complain_of(call.instruction, :unknown_routine(call.name.utf8_lossy()))
+    }
+  }
+}
+
+fn set_target(edit instruction: Instruction, found: Size) {
+  if edit instruction is :jump(target) | :branch(_, _, _, target) | :call(target) { target = found }
+}
+
+// A jump or a call gets a target of 0 for now.
+inline fn read_instruction(words: [Word]) -> Instruction {
   match words {
     [to, "=", from] => read_move(to, from)
     [to, "=", left, symbol, right] => {
-      operator = Operator.all.first_where(each => each.symbol == symbol)
-        else fail Mistake.unknown_instruction
-
+      operator = operator_named(symbol) else fail Mistake.unknown_instruction
       :compute(read_register(to), read_register(left), operator, read_operand(right))
     }
-    ["if", left, symbol, right, "goto", label] => {
-      comparison = Comparison.all.first_where(each => each.symbol == symbol)
-        else fail Mistake.unknown_instruction
-
-      :branch(read_register(left), comparison, read_operand(right), find_label(labels, label))
+    ["if", left, symbol, right, "goto", _] => {
+      comparison = comparison_named(symbol) else fail Mistake.unknown_instruction
+      :branch(read_register(left), comparison, read_operand(right), 0)
     }
-    ["goto", label] => :jump(find_label(labels, label))
-    ["call", name] => :call(routines.get(name) else fail Mistake.unknown_routine(name))
+    ["goto", _] => :jump(0)
+    ["call", _] => :call(0)
     ["return"] => :leave
     ["halt"] => :halt
     else => fail Mistake.unknown_instruction
   }
 }
 
-fn read_move(to: Str, from: Str) -> Instruction {
+// An operator's first byte tells it from the others.
+const operators_by_byte: [Operator?; 256] =
+  arrays.filled_by(byte => Operator.all.first_where(each => each.symbol[0] == byte))
+
+inline fn operator_named(symbol: Word) -> Operator? {
+  operator = try operators_by_byte[symbol[0]]
+  is_shift = operator is :shift_left | :shift_right
+  if symbol.size == 1 + Int(is_shift) and symbol[symbol.size - 1] == symbol[0] {
+    operator
+  } else {
+    none
+  }
+}
+
+inline fn comparison_named(symbol: Word) -> Comparison? {
+  match symbol {
+    "==" => :equal
+    "!=" => :unequal
+    "<" => :less
+    "<=" => :at_most
+    ">" => :greater
+    ">=" => :at_least
+    else => none
+  }
+}
+
+inline fn read_move(to: Word, from: Word) -> Instruction {
   if inside_brackets(to) is some(address) {
     :store(read_operand(address), read_register(from))
   } else if inside_brackets(from) is some(address) {
@@ -142,19 +237,27 @@ fn read_move(to: Str, from: Str) -> Instruction {
   }
 }
 
-fn inside_brackets(word: Str) -> Str? { (try word.strip_prefix("[")).strip_suffix("]") }
+fn inside_brackets(word: Word) -> Word? { (try word.strip_prefix("[")).strip_suffix("]") }
 
-fn find_label(labels: Map<Str, Size>, label: Str) -> Size {
-  labels.get(label) else fail Mistake.unknown_label(label)
+inline fn read_register(word: Word) -> Register {
+  register_named(word) else fail Mistake.not_a_register(word.utf8_lossy())
 }
 
-fn read_register(word: Str) -> Register {
-  register_named(word) else fail Mistake.not_a_register(word)
-}
-
-fn read_operand(word: Str) -> Operand {
+inline fn read_operand(word: Word) -> Operand {
   if register_named(word) is some(register) { return :register(register) }
-  :constant(word.to_int() else fail Mistake.not_an_operand(word))
+  :constant(word.to_int() else fail Mistake.not_an_operand(word.utf8_lossy()))
 }
 
-fn register_named(word: Str) -> Register? { Register.of(try (try word.strip_prefix("r")).to_u64()) }
+inline fn register_named(word: Word) -> Register? {
+  digits = try word.strip_prefix("r")
+  if digits.size is not 1..=2 { return Register.of(try digits.to_u64()) }
+
+  // With one digit, the first and the last are the same.
+  first = Int(digits[0]) - '0'
+  last = Int(digits[digits.size - 1]) - '0'
+  if 0 <= first <= 9 and 0 <= last <= 9 {
+    Register.of(10 * first * (digits.size - 1) + last)
+  } else {
+    none
+  }
+}

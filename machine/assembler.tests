@@ -1,3 +1,7 @@
+import random { Rng }
+import ../tests/plain_assembler
+import ../tests/samples
+
 const sample = """
   # Each kind of instruction.
   routine main
@@ -71,5 +75,117 @@ test "code is accepted up to the limit on instructions" {
   expect assemble(sample, max_instructions: 8) fails SourceError {
     line: 15,
     mistake: :too_many_instructions,
+  }
+}
+
+fn expect_plain_answer(source: Str, max_instructions: Size = 1000) {
+  expected = plain_assembler.assemble(source, max_instructions) catch wanted {
+    _ = assemble(source, max_instructions) catch error {
+      expect error == wanted
+      return
+    }
+
+    panic("this should have been refused: {wanted}")
+  }
+
+  expect assemble(source, max_instructions) == expected
+}
+
+const odd_words: List<Text> = [
+  "r",
+  "r007",
+  "r00",
+  "r15",
+  "r16",
+  "r1:",
+  "r+1",
+  "r/",
+  "r:",
+  "+5",
+  "-0",
+  "9223372036854775808",
+  "[]",
+  "[r1]",
+  "[",
+  "<",
+  "<<",
+  "<>",
+  "<<<",
+  "++",
+  "=",
+  "==",
+  "!",
+  "if",
+  "goto",
+  "call",
+  "routine",
+  "return",
+  ":",
+  "at0",
+  "at0:",
+  "f1",
+  "é",
+  "\u{b}",
+  "\u{feff}",
+  "#",
+  "",
+]
+
+test "each odd word is read as the plain assembler reads it, wherever it is" {
+  line =
+    each("r1 = r2", "r1 = r2 + 3", "if r1 < r2 goto at0", "goto at0", "call f", "routine g", "x:")
+  for index in 0..line.words().count() {
+    for odd in odd_words {
+      var words = line.words().map(word => "{word}")
+      words[index] = odd
+      for padding in ["", " ".repeat(70)] {
+        expect_plain_answer("routine f\nat0:\n{words.join(" ")}\nhalt{padding}")
+      }
+    }
+  }
+}
+
+// Changes the spacing of every line, and spoils a few.
+fn untidy(source: Str, edit rng: Rng) -> Text {
+  mistake_chance = [0.0, 0.01, 0.1][rng.below(3)]
+  var text: Text = if rng.chance(0.1) { "\u{feff}" } else { "" }
+  for line in source.lines() {
+    if rng.chance(mistake_chance) { continue }
+    for word in line.words() {
+      text.add([" ", " ", "\t", " \u{c}\r"][rng.below(4)])
+      if rng.chance(0.05) { text.add(" ".repeat(rng.below(70))) }
+      text.add(if rng.chance(mistake_chance) { odd_words[rng.below(odd_words.size)] } else { word })
+    }
+
+    if rng.chance(0.2) { text.add("#{"é # r1".repeat(rng.below(12))}") }
+    text.add(["\n", "\r\n", "\n\n"][rng.below(3)])
+    if rng.chance(mistake_chance) { text.add("{line}\n") }
+  }
+
+  text
+}
+
+test "untidy source gives the plain assembler's code, or its complaint" (seed: u64) {
+  var rng = random.new(seed)
+  for _ in 0..10 {
+    source = untidy(samples.random_source(edit rng), edit rng)
+    expect_plain_answer(source, if rng.chance(0.1) { rng.below(30) } else { 1000 })
+  }
+}
+
+test "any text gives the plain assembler's answer" (text: Text) {
+  expect_plain_answer(text)
+  expect_plain_answer("routine f\n{text}\nhalt")
+}
+
+test "of several mistakes, the one that's reported is the plain assembler's" {
+  lines = ["routine f", "routine g", "x:", "goto x", "goto y", "call h", "r1 = ?", "r1 = 1", "halt"]
+  first = each(0..lines.size)
+  for second in lines {
+    for third in lines {
+      for fourth in lines {
+        expect_plain_answer("routine f\n{lines[first]}\n{second}\n{third}\n{fourth}")
+      }
+    }
   }
 }

@@ -1,0 +1,43 @@
+// Splits source text into lines and words.
+
+// Most lines end, or start their comment, within this many bytes.
+const window_size = 64
+
+// Puts the first line's words in `words`, without its comment, and returns the lines after it.
+pub inline fn split_line(take text: [u8], edit words: List<[u8]>) -> [u8] {
+  words.clear()
+  if text.size < window_size { return split_any_line(text, edit words) }
+  window = text[..window_size]
+  ends = bits_where(window, byte => (byte == '\n') | (byte == '#'))
+  if ends == 0 { return split_any_line(text, edit words) }
+
+  // A bit is set in `edges` where a word starts, and just past where it ends.
+  end = ends.trailing_zeros()
+  letters = ~bits_where(window, byte => byte.is_space()) & ((u64(1) << end) - 1)
+  var edges = letters ^ (letters << 1)
+  while edges != 0 {
+    start = edges.trailing_zeros()
+    edges &= edges - 1
+    words.push(text[start..edges.trailing_zeros()])
+    edges &= edges - 1
+  }
+
+  if text[end] == '\n' { text[end + 1..] } else { text[end..].cut('\n').1 else "" }
+}
+
+fn split_any_line(take text: [u8], edit words: List<[u8]>) -> [u8] {
+  (line, rest) = text.cut('\n')
+  for word in line.cut('#').0.words() { words.push(word) }
+  rest else ""
+}
+
+inline fn bits_where(window: [u8], is_wanted: fn(u8) -> Bool) -> u64 {
+  require window.size == window_size
+
+  var found: u64 = 0
+  for at in 0..window_size {
+    found |= if is_wanted(window[at]) { u64(1) << at } else { 0 }
+  }
+
+  found
+}
