@@ -1,6 +1,7 @@
 import parallel
 import random { Rng }
 import ./tests/model { Tally }
+import ./tests/plain_placement
 import ./tests/samples
 
 const guarded_division = """
@@ -293,3 +294,19 @@ expect CountsError.all.map(error => "{error}") == [
   "a count doesn't fit in 63 bits",
   "these counts are damaged",
 ]
+
+test "counters go on the edges that the plain version chooses" (seed: u64) {
+  var rng = random.new(seed)
+  for _ in 0..20 {
+    source = if rng.chance(0.5) {
+      samples.random_source(edit rng)
+    } else {
+      samples.structured_source(edit rng)
+    }
+
+    program = Program(source)
+    (counted, edge_count) = plain_placement.counted_edges(program.code)
+    expect program.tree.counted.map(edge => program.flow.edges[edge]) == counted
+    expect program.edge_count() == edge_count
+  }
+}

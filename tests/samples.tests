@@ -21,6 +21,44 @@ pub fn random_source(edit rng: Rng) -> Text {
   source
 }
 
+// Routines as a compiler might write them, with ifs and loops inside each other, and early exits.
+pub fn structured_source(edit rng: Rng, routine_count: Int = 3) -> Text {
+  var source = ""
+  for routine in 0..routine_count {
+    source.add("routine f{routine}\n")
+    add_statements(edit source, "end", 4, edit rng)
+    source.add("end:\nreturn\n")
+  }
+
+  source
+}
+
+fn add_statements(edit source: Text, way_out: Str, depth: Int, edit rng: Rng) {
+  for _ in 0..1 + rng.below(3) {
+    start = "start{source.size}"
+    end = "end{source.size}"
+    condition = "if {random_register(edit rng)} < {rng.below(6)} goto"
+    match rng.below(if depth == 0 { 4 } else { 7 }) {
+      0 => source.add("r1 = r1 + 1\n")
+      1 => source.add("call f0\n")
+      2 => source.add("{condition} {way_out}\n")
+      3 => source.add("{condition} {end}\n{pick(edit rng, ["halt", "return"])}\n{end}:\n")
+      4 => {
+        source.add("{condition} {start}\n")
+        add_statements(edit source, way_out, depth - 1, edit rng)
+        source.add("goto {end}\n{start}:\n")
+        add_statements(edit source, way_out, depth - 1, edit rng)
+        source.add("{end}:\n")
+      }
+      else => {
+        source.add("{start}:\n")
+        add_statements(edit source, end, depth - 1, edit rng)
+        source.add("{pick(edit rng, [condition, "goto"])} {start}\n{end}:\n")
+      }
+    }
+  }
+}
+
 pub fn random_routine(edit rng: Rng) -> Text { "f{rng.below(3)}" }
 
 pub fn random_model(edit rng: Rng) -> Model {
