@@ -7,11 +7,9 @@ pub module
 
 import bytes
 import sha256
-import ./flow/blocks { FlowGraph }
 import ./flow/counts { Fingerprint, check_room, count_into, counts_of_run }
+import ./flow/plan { Plan, few_counters, make_plan }
 import ./flow/report { make_report }
-import ./flow/tree { SpanningTree, heaviest_tree }
-import ./flow/weights { guess_weights }
 import ./machine/assembler
 import ./machine/code { Code }
 import ./machine/interpreter
@@ -36,13 +34,7 @@ pub type UntakenBranch = report.UntakenBranch
 pub type Direction = report.Direction
 
 // Routines that have their counters in place. Running them doesn't change a Program.
-pub type Program {
-  code: Code,
-  flow: FlowGraph,
-  tree: SpanningTree,
-  executable: Executable,
-  fingerprint: Fingerprint,
-}
+pub type Program { code: Code, plan: Plan, executable: Executable, fingerprint: Fingerprint }
 
 // `stopped_at` has the lines of the calls that were waiting, outermost first, and then the line
 // that ended the run. It's empty if the routine returned.
@@ -60,27 +52,26 @@ pub UnknownRoutine is Shown {
 // Assembles the source, and chooses where its counters go.
 pub fn Program.new(source: Str) -> Program fails SourceError {
   assembled = assembler.assemble(source)
-  flow = blocks.split(assembled)
-  chosen = heaviest_tree(flow, guess_weights(flow))
-  executable = link(assembled, flow, chosen.counted)
-  fingerprint = fingerprint_of(assembled, flow, chosen)
-  Program { code: assembled, flow, tree: chosen, executable, fingerprint }
+  chosen = make_plan(assembled, few_counters)
+  executable = link(assembled, chosen)
+  fingerprint = fingerprint_of(assembled, chosen)
+  Program { code: assembled, plan: chosen, executable, fingerprint }
 }
 
 // It leaves out line numbers, so that a new comment doesn't spoil old counts. It has the counted
 // edges, so that a version of this package that picks another tree won't misread them.
-fn fingerprint_of(assembled: Code, flow: FlowGraph, chosen: SpanningTree) -> Fingerprint {
+fn fingerprint_of(assembled: Code, chosen: Plan) -> Fingerprint {
   var hash = sha256.Sha256.new()
   hash.add(bytes.encode(assembled.routines))
   hash.add(bytes.encode(assembled.instructions))
-  hash.add(bytes.encode(chosen.counted.map(edge => flow.edges[edge])))
+  hash.add(bytes.encode(chosen.counted_edges()))
   hash.digest()
 }
 
-pub fn Program.counter_count(self) -> Size { @tree.counted.size }
+pub fn Program.counter_count(self) -> Size { @plan.counter_count }
 
 // How many counters it would take to count every edge directly.
-pub fn Program.edge_count(self) -> Size { @flow.edges.size }
+pub fn Program.edge_count(self) -> Size { @plan.edge_count }
 
 // The counts of no runs, to merge others into.
 pub fn Program.empty_counts(self) -> Counts {
@@ -150,9 +141,9 @@ pub fn Program.report(self, measured: Counts) -> Report fails CountsError {
     fail :different_code
   }
 
-  make_report(@code, @flow, @tree, measured)
+  make_report(@code, @plan, measured)
 }
 
 spec fn Program.owns(self, measured: Counts) -> Bool {
-  measured.fingerprint == @fingerprint and measured.counters.size == @tree.counted.size
+  measured.fingerprint == @fingerprint and measured.counters.size == @plan.counter_count
 }

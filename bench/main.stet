@@ -1,9 +1,7 @@
 // Times four routines with no counters, with the package's counters, and with one on every edge.
 // It imports private modules, since the package only offers the second of those.
 import extra/timing
-import ../flow/blocks { split }
-import ../flow/tree { heaviest_tree }
-import ../flow/weights { guess_weights }
+import ../flow/plan { few_counters, make_plan }
 import ../machine/assembler { assemble }
 import ../machine/interpreter { Count, Limits, Machine, run }
 import ../machine/linker { link }
@@ -21,11 +19,10 @@ fn run_with(executable: Executable, routine: Size, input: Size) -> List<Count> {
 
 fn main() {
   code = assemble(source)
-  flow = split(code)
   versions = [
-    ("no counters", link(code, flow, [])),
-    ("few counters", link(code, flow, heaviest_tree(flow, guess_weights(flow)).counted)),
-    ("every edge", link(code, flow, List.filled_by(flow.edges.size, edge => u32(edge)))),
+    ("no counters", link(code, make_plan(code, flow => flow.edges.map(_ => false)))),
+    ("few counters", link(code, make_plan(code, few_counters))),
+    ("every edge", link(code, make_plan(code, flow => flow.edges.map(_ => true)))),
   ]
 
   for (name, input) in [("sieve", 100_000), ("collatz", 3000), ("sort", 1000), ("fibonacci", 25)] {

@@ -1,11 +1,16 @@
 import ../machine/assembler { assemble }
 
+fn split_routine(index: Size, source: Str) -> FlowGraph {
+  code = assemble(source)
+  split(code, code.routines[index])
+}
+
 fn edge_names(flow: FlowGraph) -> List<Text> {
   flow.edges.map(edge => "{edge.from} {edge.kind.name} {edge.to}")
 }
 
 test "a block ends at a branch, at a call and before a jump's target" {
-  flow = split(assemble("""
+  source = """
     routine main
       r1 = 0
     again:
@@ -16,29 +21,30 @@ test "a block ends at a branch, at a call and before a jump's target" {
       return
     routine stop
       halt
-    """))
+    """
 
-  expect flow.blocks.map(block => (block.start, block.end))
-    == [(0, 1), (1, 3), (3, 4), (4, 5), (5, 6)]
-  expect [0, 1, 2, 3, 4, 5].map(index => flow.block_of(index)) == [0, 1, 1, 2, 3, 4]
+  flow = split_routine(0, source)
+  expect flow.blocks.map(block => block.end) == [1, 3, 4, 5]
   expect edge_names(flow) == [
-    "5 enter 0",
-    "5 enter 4",
+    "4 enter 0",
     "0 fall_through 1",
     "1 fall_through 2",
     "2 jump 1",
     "2 fall_through 3",
-    "3 leave 5",
+    "3 leave 4",
   ]
+
+  stop = split_routine(1, source)
+  expect stop.blocks.map(block => block.end) == [6] and edge_names(stop) == ["1 enter 0"]
 }
 
 test "a branch to the next instruction has two edges" {
-  flow = split(assemble("routine f\nif r1 == 0 goto next\nnext:\nhalt"))
+  flow = split_routine(0, "routine f\nif r1 == 0 goto next\nnext:\nhalt")
   expect edge_names(flow) == ["2 enter 0", "0 jump 1", "0 fall_through 1"]
 }
 
 test "code that can't be reached has blocks but no edges" {
-  flow = split(assemble("routine f\nlive:\nreturn\ndead:\nif r1 == 0 goto dead\ngoto live"))
+  flow = split_routine(0, "routine f\nlive:\nreturn\ndead:\nif r1 == 0 goto dead\ngoto live")
   expect flow.blocks.size == 3
   expect edge_names(flow) == ["3 enter 0", "0 leave 3"]
 }

@@ -1,10 +1,11 @@
 // Turns a few counters into the count of every routine, block, line and branch.
 import ../machine/code { Code }
 import ../machine/interpreter { Count }
-import ./blocks { FlowGraph }
-import ./counts { Counts, CountsError }
+import ./blocks { Block, Edge, edges_of }
+import ./counts { Counts, CountsError, Positive }
+import ./plan { Plan }
 import ./solver { solve }
-import ./tree { SpanningTree }
+import ./tree { tree_of }
 
 // How many times a routine was called or run.
 pub data RoutineCount { name: Text, count: Count }
@@ -45,69 +46,117 @@ pub fn Report.untaken_branches(self) -> List<UntakenBranch> {
   untaken
 }
 
-// The flow through one node. `entered` is just the part of `arrived` that came from outside.
-data Traffic { arrived: i128 = 0, entered: i128 = 0, jumped: i128 = 0, fell_through: i128 = 0 }
+// The flow through one node.
+data Traffic { arrived: i128 = 0, jumped: i128 = 0, fell_through: i128 = 0 }
 
-pub fn make_report(code: Code, flow: FlowGraph, tree: SpanningTree, counts: Counts) -> Report {
-  stopped = stops_by_node(code, flow, counts)
-  traffic = add_up(flow, solve(flow.edges, tree, counts.counters, stopped))
-  var report = Report {}
-  for routine in code.routines {
-    count = to_count(traffic[flow.block_of(routine.start)].entered)
-    report.routines.push(RoutineCount { name: routine.name, count })
+// Each routine is solved by itself, since its graph only touches the others at the outside.
+pub fn make_report(code: Code, plan: Plan, counts: Counts) -> Report {
+  stops = counts.stops.entry_list().sorted_by(entry => entry.key)
+  if stops.any(entry => entry.key >= code.lines.size) { fail CountsError.damaged }
+
+  var report = Report {}, problems = Problems {}
+  report.routines.reserve_exact(code.routines.size)
+  report.blocks.reserve_exact(plan.blocks.size)
+  report.lines.reserve_exact(code.lines.size)
+  report.branches.reserve_exact(plan.blocks.count(block => block.exit == :branch))
+  var entry_counters = counts.counters[..plan.entry_counter_count]
+  var other_counters = counts.counters[plan.entry_counter_count..], later_stops = stops[..]
+  for index, routine in code.routines {
+    blocks = plan.blocks_of(index)
+    edges = edges_of(blocks)
+    tree = tree_of(edges, blocks.size, edges.map(edge => blocks[edge.owner()].counts(edge.kind)))
+    entering = Int(blocks[0].counts(:enter))
+    counters = entry_counters[..entering] + other_counters[..tree.counted.size - entering]
+    entry_counters = entry_counters[entering..]
+    other_counters = other_counters[tree.counted.size - entering..]
+    stop_count = later_stops.find_where(entry => entry.key >= routine.end) else later_stops.size
+    own_stops = later_stops[..stop_count]
+    later_stops = later_stops[stop_count..]
+
+    stopped = stops_by_node(blocks, own_stops)
+    flows = solve(edges, tree, counters, stopped)
+    traffic = add_up(edges, flows, blocks.size + 1)
+    if flows[0] > Int.max_value() { problems.has_huge_routine = true }
+    report.routines.push(RoutineCount { name: routine.name, count: problems.to_count(flows[0]) })
+    report.add_blocks(code.lines, blocks, traffic, stopped, own_stops, edit problems)
   }
 
-  for index, block in flow.blocks {
-    last_line = code.lines[block.end - 1]
-    var count = to_count(traffic[index].arrived)
-    if count < stopped[index] { fail CountsError.damaged }
-    report.blocks.push(BlockCount { first_line: code.lines[block.start], last_line, count })
-    for instruction in block.start..block.end {
-      report.lines.push(LineCount { line: code.lines[instruction], count })
-      if stopped[index] > 0 and counts.stops.get(u32(instruction)) is some(stops) { count -= stops }
-    }
-
-    if code.instructions[block.end - 1] is :branch(..) {
-      report.branches.push(BranchCount {
-        line: last_line,
-        jumped: to_count(traffic[index].jumped),
-        fell_through: to_count(traffic[index].fell_through),
-      })
-    }
-  }
-
+  if problems.has_huge_routine { fail CountsError.too_large }
+  if problems.first is some(problem) { fail problem }
   report
 }
 
-fn stops_by_node(code: Code, flow: FlowGraph, counts: Counts) -> List<i128> {
-  var stopped = List.filled(flow.node_count(), i128(0))
-  for instruction, count in counts.stops {
-    if instruction >= code.instructions.size { fail CountsError.damaged }
-    stopped[flow.block_of(instruction)] += count
+// These wait until every routine is solved, since a negative flow in any is reported before them.
+data Problems { has_huge_routine: Bool = false, first: CountsError? = none }
+
+fn Problems.add(edit self, problem: CountsError) {
+  if @first is none { @first = problem }
+}
+
+// After a problem the report is thrown away, so its counts don't matter.
+fn Problems.to_count(edit self, amount: i128) -> Count {
+  Count.of(amount) else {
+    @add(:too_large)
+    return 0
+  }
+}
+
+// How often runs left an instruction unfinished.
+type Stops = MapEntry<u32, Positive>
+
+fn stops_by_node(blocks: [Block], stops: [Stops]) -> List<i128> {
+  var stopped = List.filled(blocks.size + 1, i128(0))
+  for entry in stops {
+    stopped[blocks.partition_point(block => block.end <= entry.key)] += entry.value
   }
 
   stopped
 }
 
-fn add_up(flow: FlowGraph, flows: [i128]) -> List<Traffic> {
-  var traffic = List.filled(flow.node_count(), Traffic {})
-  for index, edge in flow.edges {
+fn add_up(edges: [Edge], flows: [i128], node_count: Size) -> List<Traffic> {
+  var traffic = List.filled(node_count, Traffic {})
+  for index, edge in edges {
     amount = flows[index]
     if amount < 0 { fail CountsError.damaged }
     traffic[edge.to].arrived += amount
-    match edge.kind {
-      :enter => traffic[edge.to].entered = amount
-      :jump => traffic[edge.from].jumped = amount
-      :fall_through => traffic[edge.from].fell_through = amount
-      :leave => {}
-    }
+    if edge.kind == :jump { traffic[edge.from].jumped = amount }
+    if edge.kind == :fall_through { traffic[edge.from].fell_through = amount }
   }
 
   traffic
 }
 
-fn to_count(amount: i128) -> Count {
-  require amount >= 0
+fn Report.add_blocks(
+  edit self,
+  lines: [Int],
+  blocks: [Block],
+  traffic: [Traffic],
+  stopped: [i128],
+  stops: [Stops],
+  edit problems: Problems,
+) {
+  var next_stop = 0
+  for index, block in blocks {
+    start = @lines.size
+    last_line = lines[block.end - 1]
+    var count = problems.to_count(traffic[index].arrived)
+    if count < stopped[index] { problems.add(:damaged) }
+    if problems.first is not none { return }
+    @blocks.push(BlockCount { first_line: lines[start], last_line, count })
+    for instruction in start..block.end {
+      @lines.push(LineCount { line: lines[instruction], count })
+      if stops.get(next_stop) is some(entry) and entry.key == instruction {
+        count -= entry.value
+        next_stop += 1
+      }
+    }
 
-  Count.of(amount) else fail CountsError.too_large
+    if block.exit == :branch {
+      @branches.push(BranchCount {
+        line: last_line,
+        jumped: problems.to_count(traffic[index].jumped),
+        fell_through: problems.to_count(traffic[index].fell_through),
+      })
+    }
+  }
 }

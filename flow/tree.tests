@@ -20,9 +20,10 @@ fn joined(flow: FlowGraph, edges: [u32], start: Int) -> Set<Int> {
 
 test "the edges without counters are a heaviest spanning tree" (seed: u64) {
   var rng = random.new(seed)
-  flow = split(assemble(samples.random_source(edit rng)))
+  code = assemble(samples.random_source(edit rng))
+  flow = split(code, code.routines[each(0..3)])
   weights = flow.edges.map(_ => u32(rng.below(5)))
-  tree = heaviest_tree(flow, weights)
+  tree = tree_of(flow.edges, flow.outside(), outside_heaviest_tree(flow, weights))
   all_edges = List.filled_by(flow.edges.size, index => u32(index))
   free = tree.links.map(link => link.edge)
   expect (free + tree.counted).sorted() == all_edges

@@ -1,6 +1,5 @@
 // Guesses how busy each edge will be, much as in Ball and Larus, "Optimally Profiling and Tracing
 // Programs". A bad guess makes a run slower, and never makes a count wrong.
-import graph { Network }
 import ./blocks { FlowGraph }
 import ./loops { find_loops }
 
@@ -21,48 +20,56 @@ pub fn guess_weights(flow: FlowGraph) -> List<u32> {
 // Guesses how often each edge is taken in one call of its routine. A loop's exits share the times
 // that it's entered, and any other branch is taken half of the time.
 fn guess_frequencies(flow: FlowGraph) -> List<F64> {
-  network = flow.directed()
-  postorder = network.graph.postorder([flow.outside()])
-  loops = find_loops(network.graph, flow.outside(), postorder)
-  var exit_counts = List.filled(flow.node_count(), 0)
-  for edge in flow.edges {
-    if loops.is_exit(edge.from, edge.to) and not halts(network, edge.to) {
-      exit_counts[loops.innermost(edge.from)] += 1
+  loops = find_loops(flow)
+  var nodes = List.filled(flow.node_count(), Node {})
+  for index in reverse 1..flow.edges.size {
+    edge = flow.edges[index]
+    nodes[edge.from].first_edge = u32(index)
+    if loops.is_exit(edge.from, edge.to) and not halts(flow, edge.to) {
+      nodes[loops.innermost(edge.from)].exit_count += 1
     }
   }
 
+  var frequencies = List.filled(flow.edges.size, 1.0)
+  nodes[0].arrivals = 1.0
+
   // In this order a block comes after all that lead to it, apart from those that close a cycle.
-  var arrivals = List.filled(flow.node_count(), 0.0)
-  var frequencies = List.filled(flow.edges.size, 0.0)
-  var is_done = List.filled(flow.node_count(), false)
-  for node in reverse postorder {
-    is_done[node] = true
-    edges = network.out_edges(node)
-    targets = network.successors(node)
+  for node in reverse flow.postorder {
+    nodes[node].is_done = true
+    block = flow.blocks[node]
+    if block.exit == :halt { continue }
     passes = if loops.is_header(node) { passes_per_loop } else { 1.0 }
-    total = if node == flow.outside() { 1.0 } else { min(arrivals[node] * passes, max_frequency) }
-    for edge in edges { frequencies[edge] = total }
-
-    if node != flow.outside() and targets.size == 2 {
-      header = loops.innermost(node)
-      (rare, frequency) = if targets.find_where(to => halts(network, to)) is some(way) {
-        (way, total * halt_chance)
-      } else if targets.find_where(to => loops.is_exit(node, to)) is some(way) {
-        (way, min(arrivals[header] / F64(exit_counts[header]), total / 2.0))
-      } else {
-        (0, total / 2.0)
-      }
-
-      frequencies[edges[rare]] = frequency
-      frequencies[edges[1 - rare]] = total - frequency
+    total = min(nodes[node].arrivals * passes, max_frequency)
+    first = nodes[node].first_edge
+    if block.exit != :branch {
+      frequencies[first] = total
+      nodes[flow.edges[first].to].arrive(total)
+      continue
     }
 
-    for way, to in targets {
-      if not is_done[to] { arrivals[to] += frequencies[edges[way]] }
+    targets = [block.target, node + 1]
+    (rare, frequency) = if targets.find_where(to => halts(flow, to)) is some(way) {
+      (way, total * halt_chance)
+    } else if targets.find_where(to => loops.is_exit(node, to)) is some(way) {
+      header = nodes[loops.innermost(node)]
+      (way, min(header.arrivals / F64(header.exit_count), total / 2.0))
+    } else {
+      (0, total / 2.0)
     }
+
+    frequencies[first + rare] = frequency
+    frequencies[first + 1 - rare] = total - frequency
+    for way, to in targets { nodes[to].arrive(frequencies[first + way]) }
   }
 
   frequencies
 }
 
-fn halts(network: Network, node: Size) -> Bool { network.successors(node).is_empty() }
+// `exit_count` is for the loop that the node heads.
+data Node { arrivals: F64 = 0.0, first_edge: u32 = 0, exit_count: u32 = 0, is_done: Bool = false }
+
+fn Node.arrive(edit self, frequency: F64) {
+  if not @is_done { @arrivals += frequency }
+}
+
+fn halts(flow: FlowGraph, node: u32) -> Bool { flow.blocks.get(node)?.exit == :halt }

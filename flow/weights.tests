@@ -4,7 +4,7 @@ import ./blocks { split }
 // Names each edge by the line that it leaves from.
 fn guesses(source: Str) -> List<Text> {
   code = assemble(source)
-  flow = split(code)
+  flow = split(code, code.routines[0])
   var named = List<Text>()
   for index, frequency in guess_frequencies(flow) {
     edge = flow.edges[index]
@@ -68,5 +68,7 @@ test "a thousand nested loops still get finite guesses" {
   for level in 0..1000 { source.add("at{level}:\nr1 = r1 + 1\n") }
   for level in reverse 0..1000 { source.add("if r1 == 0 goto at{level}\n") }
   source.add("return")
-  expect guess_frequencies(split(assemble(source))).all(guess => guess.is_finite() and guess >= 0.0)
+  code = assemble(source)
+  expect guess_frequencies(split(code, code.routines[0]))
+    .all(guess => guess.is_finite() and guess >= 0.0)
 }

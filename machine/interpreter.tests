@@ -1,5 +1,5 @@
 import random
-import ../flow/blocks { split }
+import ../flow/plan { make_plan }
 import ../tests/model { Model, Tally }
 import ../tests/samples
 import ./assembler { assemble }
@@ -9,7 +9,13 @@ import ./linker { link }
 fn run_source(source: Str, edit machine: Machine, limits: Limits = Limits {}) -> Ending {
   code = assemble(source)
   var counters = List<Count>()
-  run(link(code, split(code), []), 0, edit machine, limits, edit counters)
+  run(
+    link(code, make_plan(code, flow => flow.edges.map(_ => false))),
+    0,
+    edit machine,
+    limits,
+    edit counters,
+  )
 }
 
 fn compute(left: Int, symbol: Str, right: Int) -> Int {

@@ -1,76 +1,51 @@
-// Lays code out as ops, with a counter on each of the given edges. The other edges cost nothing.
-import ../flow/blocks { FlowGraph }
+// Lays code out as ops, with the counters that a plan asks for. The other edges cost nothing.
+import ../flow/plan { Plan }
 import ./code { Code }
 import ./ops { Address, Executable, LinkedRoutine, target_at, window_size }
 import ./writer { Writer }
 
-// The counters on the ways into and out of one block.
-data BlockCounters {
-  enter: u32? = none,
-  jump: u32? = none,
-  fall_through: u32? = none,
-  leave: u32? = none,
-}
-
-// Counter n counts the edge whose index is counted_edges[n]. Those are in rising order.
-pub fn link(code: Code, flow: FlowGraph, counted_edges: [u32]) -> Executable {
-  counters = counters_by_block(flow, counted_edges)
+pub fn link(code: Code, plan: Plan) -> Executable {
   var output = Writer.new(), routines = List<LinkedRoutine>(), addresses = List<Address>()
   var jumps = List<Size>(), calls = List<Size>()
-  var next_counter = u32(counted_edges.count(edge => flow.edges[edge].kind == :enter))
-  for index, block in flow.blocks {
+  var entry_counters = u32(0), next_counter = u32(plan.entry_counter_count)
+  for index in 0..code.routines.size {
+    blocks = plan.blocks_of(index)
+    entry = output.address()
+    first_counter = next_counter
+
     // A call goes through its routine's entry counter, and a jump to the same instruction doesn't.
-    if code.routines.get(routines.size)?.start == block.start {
-      routines.push(LinkedRoutine {
-        entry: output.address(),
-        entry_counter: counters[index].enter,
-        first_counter: next_counter,
-        end_counter: next_counter,
-      })
-    }
+    entry_counter = number_if(blocks[0].counts(:enter), edit entry_counters)
+    if entry_counter is some(counter) { output.add_count(counter) }
+    for block in blocks {
+      for instruction in code.instructions[addresses.size..block.end - 1] {
+        addresses.push(output.address())
+        output.add(instruction, none)
+      }
 
-    if counters[index].enter is some(counter) { output.add_count(counter) }
-    exit_counter = counters[index].jump else counters[index].leave
-    for instruction in block.start..block.end {
+      last = code.instructions[block.end - 1]
       addresses.push(output.address())
-      output.add(
-        code.instructions[instruction],
-        if instruction == block.end - 1 { exit_counter } else { none },
-      )
+      output.add(last, number_if(block.counts(:jump) or block.counts(:leave), edit next_counter))
+      if block.exit is :jump | :branch { jumps.push(output.last_at) }
+      if last is :call(_) { calls.push(output.last_at) }
+      if number_if(block.counts(:fall_through), edit next_counter) is some(counter) {
+        output.add_count(counter)
+      }
     }
 
-    match code.instructions[block.end - 1] {
-      :jump(_) | :branch(..) => jumps.push(output.last_at)
-      :call(_) => calls.push(output.last_at)
-      else => {}
-    }
-
-    if counters[index].fall_through is some(counter) { output.add_count(counter) }
-    next_counter += u32(exit_counter is not none) + u32(counters[index].fall_through is not none)
-    routines[routines.size - 1].end_counter = next_counter
+    set_targets(edit output.bytes, jumps, addresses)
+    jumps.clear()
+    routines.push(LinkedRoutine { entry, entry_counter, first_counter, end_counter: next_counter })
   }
 
   var bytes = take output.bytes
-  set_targets(edit bytes, jumps, addresses)
   set_targets(edit bytes, calls, routines.map(routine => routine.entry))
   bytes.grow_by(window_size, 0)
-  Executable { bytes, addresses, routines, counter_count: counted_edges.size }
+  Executable { bytes, addresses, routines, counter_count: plan.counter_count }
 }
 
-fn counters_by_block(flow: FlowGraph, counted_edges: [u32]) -> List<BlockCounters> {
-  var counters = List.filled(flow.blocks.size, BlockCounters {})
-  for index, edge_index in counted_edges {
-    edge = flow.edges[edge_index]
-    counter = u32(index)
-    match edge.kind {
-      :enter => counters[edge.to].enter = counter
-      :jump => counters[edge.from].jump = counter
-      :fall_through => counters[edge.from].fall_through = counter
-      :leave => counters[edge.from].leave = counter
-    }
-  }
-
-  counters
+// Takes the next counter's number, if there is to be a counter.
+fn number_if(is_counted: Bool, edit next: u32) -> u32? {
+  if is_counted { replace(edit next, next + 1) } else { none }
 }
 
 // Each of these ops has an index where its target belongs, and gets the address at that index.

@@ -1,5 +1,6 @@
 import random
 import ../flow/blocks { Edge, split }
+import ../flow/plan { make_plan }
 import ../tests/model { Model, Tally }
 import ../tests/samples
 import ./assembler { assemble }
@@ -22,29 +23,28 @@ fn opcodes(executable: Executable) -> List<Opcode> {
 
 test "only the counted edges add to the work of a run" {
   assembled = assemble("routine f\nagain:\nif r1 < 5 goto again\nreturn")
-  flow = split(assembled)
-  expect flow.edges.map(edge => edge.kind) == [:enter, :jump, :fall_through, :leave]
-  expect opcodes(link(assembled, flow, [])) == [:if_less_constant, :leave]
-  expect opcodes(link(assembled, flow, [1, 3])) == [:counted_if_less_constant, :counted_leave]
-  expect opcodes(link(assembled, flow, [0, 2])) == [:count, :if_less_constant, :count, :leave]
+  expect split(assembled, assembled.routines[0]).edges.map(edge => edge.kind)
+    == [:enter, :jump, :fall_through, :leave]
+
+  (is_counted, expected) = each<(List<Bool>, List<Opcode>)>(
+    ([false, false, false, false], [:if_less_constant, :leave]),
+    ([false, true, false, true], [:counted_if_less_constant, :counted_leave]),
+    ([true, false, true, false], [:count, :if_less_constant, :count, :leave]),
+  )
+
+  expect opcodes(link(assembled, make_plan(assembled, _ => copy is_counted))) == expected
 }
 
 // How often the plain machine took an edge, given the lines that it never finished.
-fn times_taken(
-  edge: Edge,
-  assembled: Code,
-  flow: FlowGraph,
-  tally: Tally,
-  unfinished: [Int],
-) -> Int {
+fn times_taken(edge: Edge, assembled: Code, plan: Plan, tally: Tally, unfinished: [Int]) -> Int {
   if edge.kind == :enter {
-    start = flow.blocks[edge.to].start
+    start = Int(plan.blocks.get(Int(edge.to) - 1)?.end else 0)
     return assembled.routines
       .filter(routine => routine.start == start)
       .sum(routine => tally.entered.get(routine.name) else 0)
   }
 
-  last = flow.blocks[edge.from].end - 1
+  last = plan.blocks[edge.from].end - 1
   line = assembled.lines[last]
   if assembled.instructions[last] is :branch(..) {
     return (if edge.kind == :jump { tally.jumped.get(line) } else { tally.fell_through.get(line) })
@@ -55,21 +55,19 @@ fn times_taken(
 }
 
 // Runs the code with counters on these edges, and expects it to do what the plain machine does.
-fn expect_direct_counts(source: Str, counted: [u32], take model: Model, call_limit: Size = 0) {
+fn expect_direct_counts(source: Str, plan: Plan, take model: Model, call_limit: Size = 0) {
   assembled = assemble(source)
-  flow = split(assembled)
   var machine = Machine { memory: model.memory }, tally = Tally {}
   machine.registers.copy_from(model.registers)
   limits = Limits { fuel: model.fuel, call_depth: model.call_depth }
-  var counters = List<Count>.filled(counted.size, 0)
-  ending = run(link(assembled, flow, counted), 0, edit machine, limits, edit counters, call_limit)
+  var counters = List<Count>.filled(plan.counter_count, 0)
+  ending = run(link(assembled, plan), 0, edit machine, limits, edit counters, call_limit)
 
   expect ending.outcome.name == model.run(source, "f0", edit tally)
   expect machine.registers[..] == model.registers and machine.memory == model.memory
   expect ending.unfinished.map(instruction => assembled.lines[instruction]) == model.waiting_lines
-  for counter, edge in counted {
-    expect counters[counter]
-      == times_taken(flow.edges[edge], assembled, flow, tally, model.waiting_lines)
+  for counter, edge in plan.counted_edges() {
+    expect counters[counter] == times_taken(edge, assembled, plan, tally, model.waiting_lines)
   }
 
   calls = tally.entered.values().sum() - 1
@@ -80,8 +78,12 @@ fn expect_direct_counts(source: Str, counted: [u32], take model: Model, call_lim
   }
 }
 
-fn all_edges(source: Str) -> List<u32> {
-  List.filled_by(split(assemble(source)).edges.size, index => u32(index))
+// Gives each edge this chance of having a counter.
+fn random_plan(source: Str, chance: F64, seed: u64) -> Plan {
+  make_plan(assemble(source), flow => {
+    var rng = random.new(seed ^ u64(flow.blocks[0].end))
+    flow.edges.map(_ => rng.chance(chance))
+  })
 }
 
 test "a counter on any edge counts it and changes nothing else, whether or not calls are noted" (
@@ -90,9 +92,8 @@ test "a counter on any edge counts it and changes nothing else, whether or not c
   var rng = random.new(seed)
   for _ in 0..20 {
     source = samples.random_source(edit rng)
-    edges = all_edges(source)
-    counted = rng.sample(edges, rng.below(edges.size + 1)).sorted()
-    expect_direct_counts(source, counted, samples.random_model(edit rng), rng.below(8))
+    plan = random_plan(source, rng.float(), seed)
+    expect_direct_counts(source, plan, samples.random_model(edit rng), rng.below(8))
   }
 }
 
@@ -117,8 +118,8 @@ test "any op can follow any other, with or without counters" {
       + (if first == "middle:" { "goto start\n" } else { "" })
       + (if second == "middle:" { "goto middle\n" } else { "" })
       + "routine f1\nreturn"
-    for counted in [[], all_edges(source)] {
-      expect_direct_counts(source, counted, samples.random_model(edit rng))
+    for chance in [0.0, 1.0] {
+      expect_direct_counts(source, random_plan(source, chance, 1), samples.random_model(edit rng))
     }
   }
 }
