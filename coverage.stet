@@ -5,9 +5,9 @@
 
 pub module
 
-import bytes
-import sha256
+import parallel
 import ./flow/counts { Fingerprint, check_room, count_into, counts_of_run }
+import ./flow/fingerprint { fingerprint_of, hash_code }
 import ./flow/plan { Plan, few_counters, make_plan }
 import ./flow/report { make_report }
 import ./machine/assembler
@@ -52,20 +52,17 @@ pub UnknownRoutine is Shown {
 // Assembles the source, and chooses where its counters go.
 pub fn Program.new(source: Str) -> Program fails SourceError {
   assembled = assembler.assemble(source)
-  chosen = make_plan(assembled, few_counters)
-  executable = link(assembled, chosen)
-  fingerprint = fingerprint_of(assembled, chosen)
-  Program { code: assembled, plan: chosen, executable, fingerprint }
-}
+  ((chosen, executable), code_hash) = parallel.both_complete(
+    () => {
+      chosen = make_plan(assembled, few_counters)
+      executable = link(assembled, chosen)
+      (chosen, executable)
+    },
+    () => hash_code(assembled),
+  )
 
-// It leaves out line numbers, so that a new comment doesn't spoil old counts. It has the counted
-// edges, so that a version of this package that picks another tree won't misread them.
-fn fingerprint_of(assembled: Code, chosen: Plan) -> Fingerprint {
-  var hash = sha256.Sha256.new()
-  hash.add(bytes.encode(assembled.routines))
-  hash.add(bytes.encode(assembled.instructions))
-  hash.add(bytes.encode(chosen.counted_edges()))
-  hash.digest()
+  fingerprint = fingerprint_of(code_hash, chosen)
+  Program { code: assembled, plan: chosen, executable, fingerprint }
 }
 
 pub fn Program.counter_count(self) -> Size { @plan.counter_count }

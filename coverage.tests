@@ -1,4 +1,3 @@
-import parallel
 import random { Rng }
 import ./tests/model { Tally }
 import ./tests/plain_placement
