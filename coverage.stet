@@ -11,10 +11,10 @@ import ./flow/fingerprint { fingerprint_of, hash_code }
 import ./flow/plan { Plan, few_counters, make_plan }
 import ./flow/report { make_report }
 import ./machine/assembler
-import ./machine/code { Code }
 import ./machine/interpreter
 import ./machine/linker { link }
 import ./machine/ops { Executable }
+import ./machine/rising { Rising }
 
 pub type SourceError = assembler.SourceError
 pub type Mistake = assembler.Mistake
@@ -34,7 +34,13 @@ pub type UntakenBranch = report.UntakenBranch
 pub type Direction = report.Direction
 
 // Routines that have their counters in place. Running them doesn't change a Program.
-pub type Program { code: Code, plan: Plan, executable: Executable, fingerprint: Fingerprint }
+pub type Program {
+  routine_indexes: Map<Text, Size>,
+  lines: Rising,
+  plan: Plan,
+  executable: Executable,
+  fingerprint: Fingerprint,
+}
 
 // `stopped_at` has the lines of the calls that were waiting, outermost first, and then the line
 // that ended the run. It's empty if the routine returned.
@@ -62,7 +68,13 @@ pub fn Program.new(source: Str) -> Program fails SourceError {
   )
 
   fingerprint = fingerprint_of(code_hash, chosen)
-  Program { code: assembled, plan: chosen, executable, fingerprint }
+  Program {
+    routine_indexes: take assembled.routine_indexes,
+    lines: take assembled.lines,
+    plan: chosen,
+    executable,
+    fingerprint,
+  }
 }
 
 pub fn Program.counter_count(self) -> Size { @plan.counter_count }
@@ -123,11 +135,11 @@ pub fn Program.run_into(
 }
 
 fn Program.find_routine(self, name: Str) -> Size fails UnknownRoutine {
-  @code.routine_indexes.get(name) else fail UnknownRoutine { name }
+  @routine_indexes.get(name) else fail UnknownRoutine { name }
 }
 
 fn Program.lines_of(self, instructions: [u32]) -> List<Int> {
-  instructions.map(instruction => @code.lines[instruction])
+  instructions.map(instruction => @lines.at(instruction))
 }
 
 // Works out every count from those of one run, or of many that were merged.
@@ -138,7 +150,7 @@ pub fn Program.report(self, measured: Counts) -> Report fails CountsError {
     fail :different_code
   }
 
-  make_report(@code, @plan, measured)
+  make_report(@routine_indexes, @lines, @plan, measured)
 }
 
 spec fn Program.owns(self, measured: Counts) -> Bool {

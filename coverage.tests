@@ -304,7 +304,7 @@ test "counters go on the edges that the plain version chooses" (seed: u64) {
     }
 
     program = Program(source)
-    (counted, edge_count) = plain_placement.counted_edges(program.code)
+    (counted, edge_count) = plain_placement.counted_edges(assembler.assemble(source))
     expect program.plan.counted_edges() == counted
     expect program.edge_count() == edge_count
   }

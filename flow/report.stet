@@ -1,6 +1,6 @@
 // Turns a few counters into the count of every routine, block, line and branch.
-import ../machine/code { Code }
 import ../machine/interpreter { Count }
+import ../machine/rising { Rising }
 import ./blocks { Block, Edge, edges_of }
 import ./counts { Counts, CountsError, Positive }
 import ./plan { Plan }
@@ -50,18 +50,19 @@ pub fn Report.untaken_branches(self) -> List<UntakenBranch> {
 data Traffic { arrived: i128 = 0, jumped: i128 = 0, fell_through: i128 = 0 }
 
 // Each routine is solved by itself, since its graph only touches the others at the outside.
-pub fn make_report(code: Code, plan: Plan, counts: Counts) -> Report {
+// `routines` has their indexes, in rising order.
+pub fn make_report(routines: Map<Text, Size>, lines: Rising, plan: Plan, counts: Counts) -> Report {
   stops = counts.stops.entry_list().sorted_by(entry => entry.key)
-  if stops.any(entry => entry.key >= code.lines.size) { fail CountsError.damaged }
+  if stops.any(entry => entry.key >= lines.size()) { fail CountsError.damaged }
 
   var report = Report {}, problems = Problems {}
-  report.routines.reserve_exact(code.routines.size)
+  report.routines.reserve_exact(routines.size)
   report.blocks.reserve_exact(plan.blocks.size)
-  report.lines.reserve_exact(code.lines.size)
+  report.lines.reserve_exact(lines.size())
   report.branches.reserve_exact(plan.blocks.count(block => block.exit == :branch))
   var entry_counters = counts.counters[..plan.entry_counter_count]
   var other_counters = counts.counters[plan.entry_counter_count..], later_stops = stops[..]
-  for index, routine in code.routines {
+  for name, index in routines {
     blocks = plan.blocks_of(index)
     edges = edges_of(blocks)
     tree = tree_of(edges, blocks.size, edges.map(edge => blocks[edge.owner()].counts(edge.kind)))
@@ -69,7 +70,8 @@ pub fn make_report(code: Code, plan: Plan, counts: Counts) -> Report {
     counters = entry_counters[..entering] + other_counters[..tree.counted.size - entering]
     entry_counters = entry_counters[entering..]
     other_counters = other_counters[tree.counted.size - entering..]
-    stop_count = later_stops.find_where(entry => entry.key >= routine.end) else later_stops.size
+    end = blocks[blocks.size - 1].end
+    stop_count = later_stops.find_where(entry => entry.key >= end) else later_stops.size
     own_stops = later_stops[..stop_count]
     later_stops = later_stops[stop_count..]
 
@@ -77,8 +79,8 @@ pub fn make_report(code: Code, plan: Plan, counts: Counts) -> Report {
     flows = solve(edges, tree, counters, stopped)
     traffic = add_up(edges, flows, blocks.size + 1)
     if flows[0] > Int.max_value() { problems.has_huge_routine = true }
-    report.routines.push(RoutineCount { name: routine.name, count: problems.to_count(flows[0]) })
-    report.add_blocks(code.lines, blocks, traffic, stopped, own_stops, edit problems)
+    report.routines.push(RoutineCount { name, count: problems.to_count(flows[0]) })
+    report.add_blocks(lines, blocks, traffic, stopped, own_stops, edit problems)
   }
 
   if problems.has_huge_routine { fail CountsError.too_large }
@@ -128,7 +130,7 @@ fn add_up(edges: [Edge], flows: [i128], node_count: Size) -> List<Traffic> {
 
 fn Report.add_blocks(
   edit self,
-  lines: [Int],
+  lines: Rising,
   blocks: [Block],
   traffic: [Traffic],
   stopped: [i128],
@@ -138,13 +140,13 @@ fn Report.add_blocks(
   var next_stop = 0
   for index, block in blocks {
     start = @lines.size
-    last_line = lines[block.end - 1]
+    last_line = lines.at(block.end - 1)
     var count = problems.to_count(traffic[index].arrived)
     if count < stopped[index] { problems.add(:damaged) }
     if problems.first is not none { return }
-    @blocks.push(BlockCount { first_line: lines[start], last_line, count })
+    @blocks.push(BlockCount { first_line: lines.at(start), last_line, count })
     for instruction in start..block.end {
-      @lines.push(LineCount { line: lines[instruction], count })
+      @lines.push(LineCount { line: lines.at(instruction), count })
       if stops.get(next_stop) is some(entry) and entry.key == instruction {
         count -= entry.value
         next_stop += 1

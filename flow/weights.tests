@@ -9,7 +9,7 @@ fn guesses(source: Str) -> List<Text> {
   for index, frequency in guess_frequencies(flow) {
     edge = flow.edges[index]
     if edge.kind == :enter { continue }
-    line = code.lines[flow.blocks[edge.from].end - 1]
+    line = code.lines.at(flow.blocks[edge.from].end - 1)
     named.push("{line} {edge.kind.name} {frequency.to_fixed(2)}")
   }
 

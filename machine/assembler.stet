@@ -1,5 +1,6 @@
 // Reads the machine's source text, and refuses code that could run past the end of a routine.
 import arrays
+import ./rising { Rising }
 import ./words { split_line }
 import ./code { Code, Comparison, Instruction, Operand, Operator, Register, Routine }
 
@@ -55,10 +56,16 @@ data Assembler {
 }
 
 pub fn assemble(source: Str, max_instructions: Size = code.max_instructions) -> Code {
+  // Room that's never written takes no memory, and a list that grew would be held twice over.
+  room = min(
+    source.bytes.count(byte => byte == '\n'),
+    min(source.size / "halt\n".size, max_instructions),
+  )
   var assembler = Assembler {
-    code: Code { routines: [], routine_indexes: Map(), instructions: [], lines: [] },
+    code: Code { routines: [], routine_indexes: Map(), instructions: [], lines: Rising.new(room) },
   }
 
+  assembler.code.instructions.reserve_exact(room)
   read_lines(edit assembler, source, max_instructions)
   assembler.end_routine()
   assembler.resolve_calls()
@@ -96,7 +103,7 @@ fn Assembler.complain(edit self, place: Int, line: Int, take mistake: Mistake) {
 
 // Odd places are instructions, and even ones are the gaps between them, where routines end.
 fn Assembler.complain_of(edit self, instruction: Size, take mistake: Mistake) {
-  @complain(2 * instruction + 1, @code.lines[instruction], mistake)
+  @complain(2 * instruction + 1, @code.lines.at(instruction), mistake)
 }
 
 fn Assembler.begin_routine(edit self, take name: Text, line: Int) {

@@ -34,7 +34,7 @@ test "each kind of instruction is read, and labels belong to their routine" {
     :halt,
   ]
 
-  expect assembled.lines == [3, 5, 6, 7, 8, 9, 10, 13, 15]
+  expect List.filled_by(9, index => assembled.lines.at(index)) == [3, 5, 6, 7, 8, 9, 10, 13, 15]
   expect assembled.routines
     == [Routine { name: "main", start: 0, end: 7 }, Routine { name: "stop", start: 7, end: 9 }]
 }

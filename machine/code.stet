@@ -1,5 +1,6 @@
 // The invented machine's instructions. README.md shows how each one is written.
 import bytes { Bytes }
+import ./rising { Rising }
 
 pub const register_count = 16
 
@@ -59,5 +60,5 @@ pub data Code {
   routines: List<Routine>,
   routine_indexes: Map<Text, Size>,
   instructions: List<Instruction>,
-  lines: List<Int>,
+  lines: Rising,
 }

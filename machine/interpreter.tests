@@ -95,7 +95,7 @@ test "random programs do what the plain machine does" (seed: u64) {
     expect ending.outcome.name == model.run(source, "f0", edit tally)
     expect machine.registers[..] == model.registers and machine.memory == model.memory
     lines = assemble(source).lines
-    expect ending.unfinished.map(instruction => lines[instruction]) == model.waiting_lines
+    expect ending.unfinished.map(instruction => lines.at(instruction)) == model.waiting_lines
   }
 }
 

@@ -2,10 +2,13 @@
 import ../flow/plan { Plan }
 import ./code { Code }
 import ./ops { Address, Executable, LinkedRoutine, target_at, window_size }
+import ./rising { Rising }
 import ./writer { Writer }
 
 pub fn link(code: Code, plan: Plan) -> Executable {
-  var output = Writer.new(), routines = List<LinkedRoutine>(), addresses = List<Address>()
+  var output = Writer.new(code.instructions.size)
+  var routines = List<LinkedRoutine>()
+  var addresses = Rising.new(code.instructions.size)
   var jumps = List<Size>(), calls = List<Size>()
   var entry_counters = u32(0), next_counter = u32(plan.entry_counter_count)
   for index in 0..code.routines.size {
@@ -17,7 +20,7 @@ pub fn link(code: Code, plan: Plan) -> Executable {
     entry_counter = number_if(blocks[0].counts(:enter), edit entry_counters)
     if entry_counter is some(counter) { output.add_count(counter) }
     for block in blocks {
-      for instruction in code.instructions[addresses.size..block.end - 1] {
+      for instruction in code.instructions[addresses.size()..block.end - 1] {
         addresses.push(output.address())
         output.add(instruction, none)
       }
@@ -32,13 +35,13 @@ pub fn link(code: Code, plan: Plan) -> Executable {
       }
     }
 
-    set_targets(edit output.bytes, jumps, addresses)
+    set_targets(edit output.bytes, jumps, to => Address(addresses.at(to)))
     jumps.clear()
     routines.push(LinkedRoutine { entry, entry_counter, first_counter, end_counter: next_counter })
   }
 
   var bytes = take output.bytes
-  set_targets(edit bytes, calls, routines.map(routine => routine.entry))
+  set_targets(edit bytes, calls, index => routines[index].entry)
   bytes.grow_by(window_size, 0)
   Executable { bytes, addresses, routines, counter_count: plan.counter_count }
 }
@@ -48,9 +51,9 @@ fn number_if(is_counted: Bool, edit next: u32) -> u32? {
   if is_counted { replace(edit next, next + 1) } else { none }
 }
 
-// Each of these ops has an index where its target belongs, and gets the address at that index.
-fn set_targets(edit bytes: [u8], op_starts: [Size], addresses: [Address]) {
+// Each of these ops has an index where its target belongs, and gets the address for that index.
+fn set_targets(edit bytes: [u8], op_starts: [Size], address_of: fn(u32) -> Address) {
   for start in op_starts {
-    bytes.store_le32(start + target_at, addresses[bytes.load_le32(start + target_at)])
+    bytes.store_le32(start + target_at, address_of(bytes.load_le32(start + target_at)))
   }
 }

@@ -45,7 +45,7 @@ fn times_taken(edge: Edge, assembled: Code, plan: Plan, tally: Tally, unfinished
   }
 
   last = plan.blocks[edge.from].end - 1
-  line = assembled.lines[last]
+  line = assembled.lines.at(last)
   if assembled.instructions[last] is :branch(..) {
     return (if edge.kind == :jump { tally.jumped.get(line) } else { tally.fell_through.get(line) })
       else 0
@@ -65,7 +65,8 @@ fn expect_direct_counts(source: Str, plan: Plan, take model: Model, call_limit: 
 
   expect ending.outcome.name == model.run(source, "f0", edit tally)
   expect machine.registers[..] == model.registers and machine.memory == model.memory
-  expect ending.unfinished.map(instruction => assembled.lines[instruction]) == model.waiting_lines
+  expect ending.unfinished.map(instruction => assembled.lines.at(instruction))
+    == model.waiting_lines
   for counter, edge in plan.counted_edges() {
     expect counters[counter] == times_taken(edge, assembled, plan, tally, model.waiting_lines)
   }

@@ -1,6 +1,7 @@
 // Code in the form that the interpreter runs. An op is the two-byte number of its handler, and then
 // just the operands that it needs. A register takes one byte, and a number takes four.
 import ./code { register_count }
+import ./rising { Rising }
 
 // Two registers more than the code can name. One always holds 0, and the other holds a constant
 // that the next op has no room for.
@@ -111,14 +112,14 @@ pub data LinkedRoutine { entry: Address, entry_counter: u32?, first_counter: u32
 // `addresses` has the address of each instruction.
 pub data Executable {
   bytes: List<u8>,
-  addresses: List<Address>,
+  addresses: Rising,
   routines: List<LinkedRoutine>,
   counter_count: Size,
 }
 
 // The instruction whose ops include this address.
 pub fn Executable.instruction_at(self, address: Address) -> u32 {
-  u32(@addresses.partition_point(start => start <= address) - 1)
+  u32(@addresses.count_up_to(address) - 1)
 }
 
 // The counters in these routines, in rising order.

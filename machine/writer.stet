@@ -1,12 +1,19 @@
 // Turns instructions into ops.
 import ./code { Comparison, Instruction, Operand, Operator }
 import ./handlers { handler_before, handler_of }
-import ./ops { Address, Opcode, constant_slot, zero_slot }
+import ./ops { Address, Opcode, constant_slot, window_size, zero_slot }
 
 // `last_at` is where the latest op starts.
 pub type Writer { pub bytes: List<u8> = [], last: Opcode? = none, pub readonly last_at: Size = 0 }
 
-pub fn Writer.new() -> Writer { Writer {} }
+// Most code takes less than this for each instruction.
+const usual_size = 12
+
+pub fn Writer.new(instruction_count: Size) -> Writer {
+  var writer = Writer {}
+  writer.bytes.reserve_exact(usual_size * instruction_count + window_size)
+  writer
+}
 
 // The address that the next op will have.
 pub fn Writer.address(self) -> Address { Address(@bytes.size / 2) }

@@ -2,6 +2,7 @@
 // The fast one has to give the same code, and complain of the same mistake.
 import ../machine/assembler { Mistake, SourceError }
 import ../machine/code { Code, Comparison, Instruction, Operand, Operator, Register, Routine }
+import ../machine/rising { Rising }
 
 // A line that holds an instruction, without its comment.
 data Statement { line: Int, text: Str }
@@ -20,7 +21,7 @@ pub fn assemble(source: Str, max_instructions: Size = code.max_instructions) -> 
     routine_indexes[routine.name] = index
   }
 
-  var assembled = Code { routines: [], routine_indexes, instructions: [], lines: [] }
+  var assembled = Code { routines: [], routine_indexes, instructions: [], lines: Rising.new() }
   for routine in outlines { add_routine(edit assembled, routine) }
   assembled
 }
