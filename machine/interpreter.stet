@@ -75,9 +75,9 @@ pub fn run(
       }
     } else {
       machine.registers.copy_from(registers[..register_count])
-      var unfinished = stack[..progress.depth].map(after => executable.instruction_at(after - 1))
+      var unfinished = stack[..progress.depth].map(after => executable.call_before(after))
       if outcome != :returned {
-        unfinished.push(executable.instruction_at(Address(progress.address)))
+        unfinished.push(executable.instruction_with(Address(progress.address)))
       }
 
       if not is_watching { return Ending { outcome, unfinished } }
@@ -186,14 +186,14 @@ inline fn steer(
     return
   }
 
-  fuel = Count.of(progress.fuel - 1) else fail :out_of_fuel
+  if progress.fuel == 0 { fail :out_of_fuel }
   if opcode.action == :call {
     edit return_address = stack.get(progress.depth) else fail :too_deep
     return_address = Address(progress.address + opcode.size / 2)
     progress.depth += 1
   }
 
-  progress.fuel = fuel
+  progress.fuel -= 1
   tested = registers[op[ops.tested_at]]
   other = if opcode.has_constant {
     constant_at(op, ops.bound_at)

@@ -20,14 +20,15 @@ pub fn link(code: Code, plan: Plan) -> Executable {
     entry_counter = number_if(blocks[0].counts(:enter), edit entry_counters)
     if entry_counter is some(counter) { output.add_count(counter) }
     for block in blocks {
-      for instruction in code.instructions[addresses.size()..block.end - 1] {
+      for at in addresses.size()..block.end - 1 {
         addresses.push(output.address())
-        output.add(instruction, none)
+        output.add(code.instructions[at], at, none)
       }
 
       last = code.instructions[block.end - 1]
       addresses.push(output.address())
-      output.add(last, number_if(block.counts(:jump) or block.counts(:leave), edit next_counter))
+      exit_counter = number_if(block.counts(:jump) or block.counts(:leave), edit next_counter)
+      output.add(last, block.end - 1, exit_counter)
       if block.exit is :jump | :branch { jumps.push(output.last_at) }
       if last is :call(_) { calls.push(output.last_at) }
       if number_if(block.counts(:fall_through), edit next_counter) is some(counter) {

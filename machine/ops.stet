@@ -15,12 +15,13 @@ pub const left_at = 3
 pub const right_at = 4
 
 // An `if` has the register that it tests, and a register or a number to compare that with. A call
-// has the index of its routine. Whichever op has a counter ends with it.
+// has the indexes of its routine and of itself. Whichever op has a counter ends with it.
 pub const tested_at = 2
 pub const other_at = 3
 pub const target_at = 4
 pub const bound_at = 8
 pub const routine_at = 8
+pub const instruction_at = 12
 
 // The interpreter checks once that it can read this many bytes, which is enough for any handler.
 pub const window_size = 32
@@ -96,7 +97,7 @@ pub table Opcode               | size: Size | action: Action | has_constant: Boo
   counted_if_at_least_constant | 16         | :if_at_least   | true               | true
   jump                         | 8          | :jump          | false              | false
   counted_jump                 | 12         | :jump          | false              | true
-  call                         | 12         | :call          | false              | false
+  call                         | 16         | :call          | false              | false
   leave                        | 2          | :leave         | false              | false
   counted_leave                | 6          | :leave         | false              | true
   halt                         | 2          | :halt          | false              | false
@@ -117,8 +118,13 @@ pub data Executable {
   counter_count: Size,
 }
 
+// The call that returns to this address. A stack may have a million, so they aren't searched for.
+pub fn Executable.call_before(self, address: Address) -> u32 {
+  @bytes.load_le32(2 * Int(address) - Opcode.call.size + instruction_at)
+}
+
 // The instruction whose ops include this address.
-pub fn Executable.instruction_at(self, address: Address) -> u32 {
+pub fn Executable.instruction_with(self, address: Address) -> u32 {
   u32(@addresses.count_up_to(address) - 1)
 }
 

@@ -25,7 +25,7 @@ pub fn Writer.add_count(edit self, counter: u32) {
 
 // The counter is for the instruction's jump or return. Where the op's target belongs, this leaves
 // the index of the instruction or the routine that it goes to, for the linker to replace.
-pub fn Writer.add(edit self, instruction: Instruction, counter: u32?) {
+pub fn Writer.add(edit self, instruction: Instruction, index: Size, counter: u32?) {
   match instruction {
     :set(to, :constant(value)) => @set(to, value)
     :set(to, :register(from)) => @put_constant_op(:add_constant, to, from, 0)
@@ -38,12 +38,13 @@ pub fn Writer.add(edit self, instruction: Instruction, counter: u32?) {
     :call(routine) => {
       @put_jump_op(:call, 0, 0, routine)
       @bytes.put_le32(u32(routine))
+      @bytes.put_le32(u32(index))
     }
     :leave => @begin(if counter is none { :leave } else { :counted_leave })
     :halt => @begin(:halt)
   }
 
-  if counter is some(index) { @bytes.put_le32(index) }
+  if counter is some(number) { @bytes.put_le32(number) }
 }
 
 fn Writer.set(edit self, to: u8, value: Int) {
