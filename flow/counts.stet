@@ -48,7 +48,7 @@ pub fn counts_of_run(
   claim result.fingerprint == fingerprint and result.counters == old counters
 
   var stops = Map<u32, Positive>()
-  add_stops(edit stops, unfinished)
+  count_stops(edit stops, unfinished)
   Counts { fingerprint, counters, stops, touched }
 }
 
@@ -57,12 +57,12 @@ pub fn Counts.merge(edit self, other: Counts) fails CountsError {
   spec before = old self
 
   claim (fails :different_code) == not is_same_code(before, other)
-  claim if fails { identical(self, before) }
-  tested claim if other.is_tidy() {
+  claim if fails { identical(self, before) } else { @is_tidy() }
+  claim if other.is_tidy() {
     succeeds == (is_same_code(before, other) and sums_fit(before, other))
   }
 
-  tested claim if other.is_tidy() and succeeds { is_sum(self, before, other) }
+  claim if other.is_tidy() and succeeds { is_sum(self, before, other) }
 
   if @fingerprint != other.fingerprint or @counters.size != other.counters.size {
     fail :different_code
@@ -84,14 +84,45 @@ pub fn Counts.merge(edit self, other: Counts) fails CountsError {
 
   @touched = none
   @has_room = false
-  if other.touched is some(touched) {
-    for index in touched { @counters[index] += other.counters[index] }
-  } else {
-    for index, count in other.counters { @counters[index] += count }
+  add_counters(edit @counters, other)
+  add_stops(edit @stops, other.stops)
+}
+
+fn add_stops(edit stops: Map<u32, Positive>, more: Map<u32, Positive>) {
+  claim every instruction: u32 {
+    (stops.get(instruction) else 0)
+      == ((old stops).get(instruction) else 0) + (more.get(instruction) else 0)
   }
 
-  for instruction, count in other.stops {
-    @stops[instruction] = (@stops.get(instruction) else 0) + count
+  for instruction, count in more { stops[instruction] = (stops.get(instruction) else 0) + count }
+}
+
+fn add_counters(edit counters: [Count], other: Counts) {
+  require counters.size == other.counters.size
+  claim if other.is_tidy() {
+    every index in 0..counters.size {
+      counters[index] == (old counters)[index] + other.counters[index]
+    }
+  }
+
+  if other.touched is some(touched) {
+    for done, index in touched {
+      invariant if other.is_tidy() {
+        every each in 0..counters.size {
+          counters[each]
+            == (old counters)[each]
+              + (if touched[..done].any(earlier => earlier == each) {
+                other.counters[each]
+              } else {
+                0
+              })
+        }
+      }
+
+      counters[index] += other.counters[index]
+    }
+  } else {
+    for index, count in other.counters { counters[index] += count }
   }
 }
 
@@ -112,11 +143,11 @@ pub fn check_room(edit total: Counts) -> Bool {
 pub fn count_into(edit total: Counts, run: fn(edit [Count]) -> Ending) -> Ending {
   total.touched = none
   ending = run(edit total.counters)
-  add_stops(edit total.stops, ending.unfinished)
+  count_stops(edit total.stops, ending.unfinished)
   ending
 }
 
-fn add_stops(edit stops: Map<u32, Positive>, unfinished: [u32]) {
+fn count_stops(edit stops: Map<u32, Positive>, unfinished: [u32]) {
   for instruction in unfinished { stops[instruction] = (stops.get(instruction) else 0) + 1 }
 }
 
@@ -148,11 +179,11 @@ pub fn Counts.from_bytes(saved: [u8]) -> Counts fails CountsError {
 
 pub spec fn Counts.stops_at(self, instruction: u32) -> Int { @stops.get(instruction) else 0 }
 
-// A list of touched counters has each at most once, and leaves out only counters that are 0.
+// A list of touched counters is in rising order, and leaves out only counters that are 0.
 pub spec fn Counts.is_tidy(self) -> Bool {
   if @touched is some(touched) {
     (every i in 0..touched.size {
-      every j in 0..i { touched[j] < touched[i] }
+      touched[i] < @counters.size and every j in 0..i { touched[j] < touched[i] }
     })
       and every index in 0..@counters.size {
         @counters[index] == 0 or touched.any(each => each == index)
