@@ -1,5 +1,5 @@
 import random { Rng }
-import ./tests/model { Tally }
+import ./tests/model { Model, Tally }
 import ./tests/plain_placement
 import ./tests/samples
 
@@ -308,4 +308,33 @@ test "counters go on the edges that the plain version chooses" (seed: u64) {
     expect program.plan.counted_edges() == counted
     expect program.edge_count() == edge_count
   }
+}
+
+test "a program that's planned in several batches gets the plain counters, and direct counts" {
+  set_time_limit(120s)
+  var rng = random.new(1), tally = Tally {}
+  source = samples.structured_source(edit rng, 300)
+  program = Program(source)
+  (counted, edge_count) = plain_placement.counted_edges(assembler.assemble(source))
+  expect program.plan.counted_edges() == counted and program.edge_count() == edge_count
+
+  var total = program.empty_counts()
+  for routine in ["f0", "f127", "f128", "f256", "f299"] {
+    var model = Model { registers: List.filled(16, 0), memory: [], fuel: 50, call_depth: 3 }
+    var machine = Machine {}
+    end = program.run_into(routine, edit machine, edit total, Limits { fuel: 50, call_depth: 3 })
+    expect end.outcome.name == model.run(source, routine, edit tally)
+  }
+
+  found = program.report(total)
+  expect found.lines.all(each => each.count == (tally.reached.get(each.line) else 0))
+  expect found.routines.all(each => each.count == (tally.entered.get(each.name) else 0))
+}
+
+test "a negative count in any routine is reported before a count that's too large in another" {
+  branching = "if r1 == 0 goto end\nr1 = 0\nend:\nr2 = [0]\nreturn"
+  program = Program("routine f\n{branching}\nroutine g\n{branching}")
+  most = Int.max_value()
+  expect program.report(counts_of_run(program.fingerprint, [most, most, 0, 0], [])) fails :too_large
+  expect program.report(counts_of_run(program.fingerprint, [most, most, 0, 0], [6])) fails :damaged
 }
