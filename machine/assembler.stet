@@ -1,5 +1,4 @@
 // Reads the machine's source text, and refuses code that could run past the end of a routine.
-import arrays
 import ./rising { Rising }
 import ./words { split_line }
 import ./code { Code, Comparison, Instruction, Operand, Operator, Register, Routine }
@@ -209,8 +208,8 @@ inline fn read_instruction(words: [Word]) -> Instruction {
 }
 
 // An operator's first byte tells it from the others.
-const operators_by_byte: [Operator?; 256] =
-  arrays.filled_by(byte => Operator.all.first_where(each => each.symbol[0] == byte))
+const operators_by_byte: List<Operator?> =
+  List.filled_by(256, byte => Operator.all.first_where(each => each.symbol[0] == byte))
 
 inline fn operator_named(symbol: Word) -> Operator? {
   operator = try operators_by_byte[symbol[0]]
