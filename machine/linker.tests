@@ -54,9 +54,21 @@ fn times_taken(edge: Edge, assembled: Code, plan: Plan, tally: Tally, unfinished
   (tally.reached.get(line) else 0) - unfinished.count(each => each == line)
 }
 
-// Runs the code with counters on these edges, and expects it to do what the plain machine does.
-fn expect_direct_counts(source: Str, plan: Plan, take model: Model, call_limit: Size = 0) {
+// Gives each edge this chance of having a counter, and expects a run to do what the plain machine
+// does.
+fn expect_direct_counts(
+  source: Str,
+  chance: F64,
+  seed: u64,
+  take model: Model,
+  call_limit: Size = 0,
+) {
   assembled = assemble(source)
+  plan = make_plan(assembled, flow => {
+    var rng = random.new(seed ^ u64(flow.blocks[0].end))
+    flow.edges.map(_ => rng.chance(chance))
+  })
+
   var machine = Machine { memory: model.memory }, tally = Tally {}
   machine.registers.copy_from(model.registers)
   limits = Limits { fuel: model.fuel, call_depth: model.call_depth }
@@ -79,22 +91,13 @@ fn expect_direct_counts(source: Str, plan: Plan, take model: Model, call_limit: 
   }
 }
 
-// Gives each edge this chance of having a counter.
-fn random_plan(source: Str, chance: F64, seed: u64) -> Plan {
-  make_plan(assemble(source), flow => {
-    var rng = random.new(seed ^ u64(flow.blocks[0].end))
-    flow.edges.map(_ => rng.chance(chance))
-  })
-}
-
 test "a counter on any edge counts it and changes nothing else, whether or not calls are noted" (
   seed: u64,
 ) {
   var rng = random.new(seed)
   for _ in 0..20 {
     source = samples.random_source(edit rng)
-    plan = random_plan(source, rng.float(), seed)
-    expect_direct_counts(source, plan, samples.random_model(edit rng), rng.below(8))
+    expect_direct_counts(source, rng.float(), seed, samples.random_model(edit rng), rng.below(8))
   }
 }
 
@@ -120,7 +123,7 @@ test "any op can follow any other, with or without counters" {
       + (if second == "middle:" { "goto middle\n" } else { "" })
       + "routine f1\nreturn"
     for chance in [0.0, 1.0] {
-      expect_direct_counts(source, random_plan(source, chance, 1), samples.random_model(edit rng))
+      expect_direct_counts(source, chance, 1, samples.random_model(edit rng))
     }
   }
 }
