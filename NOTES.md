@@ -3,6 +3,7 @@
 ## Open questions
 - SPEC.md doesn't say whether a block that a run stopped in has run. Here a block's count is the times that it was entered, and a line's count is the times that it was reached, even if the run stopped on it.
 - SPEC.md doesn't say what makes code different. Here it's any change to an instruction, or to a routine's name or position. Comments, spacing and the names of labels don't matter.
+- `Counts.counters` is a public list with every counter, so `run` has to clear one for each run, and that's over half of the time for many short runs of a large program. It stays so that callers still compile. If it may become a method, `run` and `merge` could be about as fast as `run_into`.
 
 ## Rules that must always hold
 1. The counts that I get are the ones that I'd get by counting every branch directly, even if a run halts, faults or runs out of fuel in the middle of a call.
@@ -16,5 +17,6 @@
 - Code that can't be reached is reported with a count of 0, and gets no counters.
 - An `if` that was never reached has both of its ways listed as untaken. An `if` that runs out of fuel went neither way.
 - Counts made by a version of the package that places its counters differently are refused as different code.
+- `run_into` doesn't run the routine if the total is from different code. If a sum doesn't fit, the routine has run and the total is unchanged.
 - Equal counts are saved as equal bytes.
-- Source with more than 2^28 instructions is refused, since the graph library couldn't hold its edges.
+- Source with more than 2^28 instructions is refused, since its edges and addresses might not fit in 32 bits.

@@ -23,8 +23,7 @@ fn main() {
   for input in [3, 8] {
     var machine = Machine {}
     machine.registers[0] = input
-    run = program.run("magnitude", edit machine)
-    total.merge(run.counts)
+    _ = program.run_into("magnitude", edit machine, edit total)
   }
 
   saved = total.to_bytes()  // Another process can read these and merge them.
@@ -47,6 +46,7 @@ demo/main.stet is a longer example, which prints a listing with each line's coun
 |-|-|
 | `Program(source)` | Assembles the source and places the counters. A `SourceError` has the line of a mistake. |
 | `program.run(name, edit machine, limits)` | Runs a routine, and returns its `outcome`, the lines that it `stopped_at`, and its `counts`. |
+| `program.run_into(name, edit machine, edit total, limits)` | Runs a routine and adds its counts to `total`, with the same results and failures as `run` and then `merge`. On a large program it's much faster. |
 | `total.merge(counts)` | Adds counts up. It fails with `:different_code`, or `:too_large` past 2^63 - 1. |
 | `program.report(counts)` | Returns the counts of `routines`, `blocks`, `lines` and `branches`. It fails in the same two ways, or with `:damaged` if a count would be negative. |
 | `report.untaken_branches()` | Lists each way of each `if` that no run went. |
@@ -70,26 +70,39 @@ It has sixteen 64-bit registers, `r0` to `r15`, and a list of words for memory, 
 A run's outcome is `returned`, `halted`, `divided_by_zero`, `bad_address`, `out_of_fuel` or `too_deep`. `Limits { fuel, call_depth }` sets the last two. Each `goto`, `if` and `call` uses one unit of fuel. By default a run may go on for ever, and 2^20 calls may be waiting, so set `fuel` for code that might not end.
 
 ## Speed
+bench/suite.stet is a test suite's load: a program of 10,000 routines and 330,000 instructions gets 100,000 runs of 600 instructions and 20 runs of 20 million. These are the best of five runs, taken in turns on a busy machine, so trust the ratios more than the times. When it was quiet, the first version took 6.3 s.
+
+| | Prepare | Short runs | Long runs | Save and report | Total | Peak memory |
+|-|-:|-:|-:|-:|-:|-:|
+| `run_into` | 0.07 s | 0.50 s | 0.87 s | 0.01 s | 1.5 s | 29 MB |
+| `run` and `merge` | 0.08 s | 2.7 s | 0.89 s | 0.01 s | 3.7 s | 29 MB |
+| The first version | 0.18 s | 7.6 s | 1.15 s | 0.02 s | 9.2 s | 61 MB |
+
+`run` returns a list of all the program's counters, and clearing that takes 14 µs or more for this one's 68,000, however short the run is. So use `run_into` unless you need each run's own counts. About 18 MB of the peak is the load's own source text and machine memory.
+
 bench/main.stet times four routines, against the same interpreter with no counters.
 
 | Routine | Increments | With every edge counted | Time | With every edge counted |
 |-|-:|-:|-:|-:|
-| Sieve | 293,075 | 705,334 | 1.13x | 1.37x |
-| Collatz | 218,062 | 651,189 | 1.11x | 1.61x |
-| Insertion sort | 260,414 | 782,234 | 1.04x | 1.32x |
-| Recursive Fibonacci | 242,785 | 1,213,924 | 1.14x | 1.77x |
+| Sieve | 293,075 | 705,334 | 1.06x | 1.21x |
+| Collatz | 218,062 | 651,189 | 1.22x | 1.32x |
+| Insertion sort | 260,414 | 782,234 | 1.08x | 1.22x |
+| Recursive Fibonacci | 242,785 | 1,213,924 | 1.09x | 1.58x |
 
-A program of a million instructions takes about 0.5 s to prepare and 0.1 s to report on (test/large.stet). Each run gets fresh counters, so even a short run and its merge take time in proportion to the program's size, up to a few milliseconds for that one.
+Preparing a program uses several cores if it can. One routine of a million instructions takes about 0.4 s to prepare and 0.1 s to report on (test/large.stet). The interpreter has 359 handlers, which add about 10 s to the first optimized build of a program that uses it.
 
 ## What's proved
 These hold for calls that return. That no call panics is only tested.
-- A merge adds every counter and every stop exactly. It's refused just when the counts are from different code or a sum doesn't fit, and then it changes nothing.
-- If some runs can be merged in one order, they can be in any other, and the totals are the same (proved.stet).
+- A merge that's refused changes nothing, and it's refused as `:different_code` just when the counts are from different code.
+- Otherwise a merge adds every counter and every stop exactly, and is refused just when a sum doesn't fit. A short run lists the counters that it can have touched, and a merge skips the others, so this assumes that the list is complete and has no repeats. That it is, is only tested.
+- On the same assumption, if some runs can be merged in one order, they can be in any other, and the totals are the same (proved.stet).
 - A report is refused as `:different_code` just when the counts are from different code. Here and above, that means another fingerprint or another number of counters.
 - Given a spanning tree, and counters and stops from edge counts that obey conservation of flow, the solver returns exactly those edge counts (flow/solver.stet).
 
 ## What's only tested
 - That the whole package gives the same counts as counting directly, and doesn't change what the code does. Random programs, with runs that stop in each of the six ways, are compared with a plain machine that counts every line and branch (tests/model.tests). This covers what comes before and after the solver: splitting blocks, placing counters, noting stops and making the report.
+- That `run_into` gives what `run` and `merge` do. None of the proofs about merging cover it.
+- That the assembler, the choice of counters and the fingerprint give what the first version's did, so its saved counts still open. The plain versions are in tests/.
 - That the edges without counters are a spanning tree, and the heaviest by the guessed weights.
 - That different code gets a different fingerprint, which is a SHA-256 hash of the instructions, the routines' names and the counted edges.
 - That saved counts read back the same, and damaged ones are refused. The checksum catches accidents, and not forgery.

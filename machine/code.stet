@@ -4,7 +4,8 @@ import ./rising { Rising }
 
 pub const register_count = 16
 
-// The graph library takes up to 2^30 edges, and an instruction can bring three.
+// The graph library takes up to 2^30 edges, and an instruction can bring three. The addresses of
+// ops have to fit in a u32 too.
 pub const max_instructions = 1 << 28
 
 pub type Register = u8 where it < register_count
