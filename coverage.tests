@@ -137,9 +137,13 @@ fn expect_direct_counts(found: Report, source: Str, tally: Tally) {
 
   expect Report { ..found, blocks: [] } == direct and found.untaken_branches() == untaken
   expect found.blocks.all(block => block.count == (tally.reached.get(block.first_line) else 0))
-  expect direct.lines.all(
-    each => found.blocks.count(block => block.first_line <= each.line <= block.last_line) == 1
-  )
+
+  var blocks_at = Map<Int, Int>()
+  for block in found.blocks {
+    for line in block.first_line..=block.last_line { blocks_at.increment(line) }
+  }
+
+  expect direct.lines.all(each => blocks_at.get(each.line) == 1)
 }
 
 test "recovered counts equal direct ones, however runs end and in any order of merging" (
@@ -157,14 +161,18 @@ test "recovered counts equal direct ones, however runs end and in any order of m
       expect_direct_counts(program.report(total), source, tally)
     }
 
-    // This merges totals into totals, as well as changing the order.
-    while runs.size > 1 {
-      other = runs.swap_remove(rng.below(runs.size))
-      runs[rng.below(runs.size)].merge(other)
-    }
-
-    expect runs[0] == total
+    expect merge_in_pairs(runs, edit rng) == total
   }
+}
+
+// This merges totals into totals, as well as changing the order.
+fn merge_in_pairs(take runs: List<Counts>, edit rng: Rng) -> Counts {
+  while runs.size > 1 {
+    other = runs.swap_remove(rng.below(runs.size))
+    runs[rng.below(runs.size)].merge(other)
+  }
+
+  runs[0]
 }
 
 // Gives a program so many counters that its short runs list the ones that they touch.
@@ -326,9 +334,41 @@ test "a program that's planned in several batches gets the plain counters, and d
     expect end.outcome.name == model.run(source, routine, edit tally)
   }
 
-  found = program.report(total)
-  expect found.lines.all(each => each.count == (tally.reached.get(each.line) else 0))
-  expect found.routines.all(each => each.count == (tally.entered.get(each.name) else 0))
+  expect_direct_counts(program.report(total), source, tally)
+}
+
+test "short runs of scattered routines give direct counts, however they're added up" (seed: u64) {
+  set_time_limit(120s)
+  var rng = random.new(seed), tally = Tally {}
+  source = with_padding(samples.wide_source(edit rng, 200))
+  program = Program(source)
+  var counted_into = program.empty_counts(), runs = List<Counts>(), scattered_runs = 0
+
+  // A scattered run calls other routines, and is still short enough to list its counters.
+  while scattered_runs < 10 {
+    routine = "f{rng.below(200)}"
+    var model = samples.random_model(edit rng), machine = Machine { memory: model.memory }
+    machine.registers.copy_from(model.registers)
+    var same_machine = copy machine
+    limits = Limits { fuel: model.fuel, call_depth: model.call_depth }
+    run = program.run(routine, edit machine, limits)
+    expect program.run_into(routine, edit same_machine, edit counted_into, limits)
+      == RunEnd { outcome: run.outcome, stopped_at: run.stopped_at }
+
+    entered = tally.entered.values().sum()
+    expect run.outcome.name == model.run(source, routine, edit tally)
+    expect run.stopped_at == model.waiting_lines and same_machine == machine
+    expect machine.registers[..] == model.registers and machine.memory == model.memory
+    calls = tally.entered.values().sum() - entered - 1
+    scattered_runs += Int(0 < calls < program.counter_count() / counters_per_call)
+    runs.push(run.counts)
+  }
+
+  rng.shuffle(edit runs)
+  var merged = program.empty_counts()
+  for run in runs { merged.merge(run) }
+  expect_direct_counts(program.report(merged), source, tally)
+  expect counted_into == merged and merge_in_pairs(runs, edit rng) == merged
 }
 
 test "a negative count in any routine is reported before a count that's too large in another" {

@@ -101,6 +101,14 @@ test "a counter on any edge counts it and changes nothing else, whether or not c
   }
 }
 
+test "each of the sixteen registers keeps its own value" (seed: u64) {
+  var rng = random.new(seed)
+  for _ in 0..10 {
+    source = samples.wide_source(edit rng, 6)
+    expect_direct_counts(source, rng.float(), seed, samples.random_model(edit rng), rng.below(8))
+  }
+}
+
 // One line for each opcode. A label that's jumped to puts a count there, if edges are counted.
 fn every_kind_of_line() -> List<Text> {
   var lines: List<Text> = ["r1 = 5000000000", "r1 = [r2]", "[r1] = r2", "middle:"]

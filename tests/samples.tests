@@ -4,13 +4,23 @@ import random { Rng }
 import ./model { Model }
 
 // The routines are named f0, f1 and f2.
-pub fn random_source(edit rng: Rng) -> Text {
+pub fn random_source(edit rng: Rng) -> Text { source_with(edit rng, 3, few_registers) }
+
+// Any routine may call any other, and they use all the registers.
+pub fn wide_source(edit rng: Rng, routine_count: Int) -> Text {
+  source_with(edit rng, routine_count, List.filled_by(16, index => "r{index}"))
+}
+
+// With so few, one instruction often reads what another wrote.
+const few_registers: List<Text> = ["r0", "r1", "r2", "r15"]
+
+fn source_with(edit rng: Rng, routine_count: Int, registers: [Text]) -> Text {
   var source = ""
-  for routine in 0..3 {
+  for routine in 0..routine_count {
     size = 1 + rng.below(if rng.chance(0.2) { 60 } else { 12 })
     source.add("routine f{routine}\n")
     for index in 0..size - 1 {
-      source.add("at{index}:\n{random_instruction(edit rng, size)}\n")
+      source.add("at{index}:\n{random_instruction(edit rng, size, routine_count, registers)}\n")
     }
 
     last =
@@ -37,7 +47,7 @@ fn add_statements(edit source: Text, way_out: Str, depth: Int, edit rng: Rng) {
   for _ in 0..1 + rng.below(3) {
     start = "start{source.size}"
     end = "end{source.size}"
-    condition = "if {random_register(edit rng)} < {rng.below(6)} goto"
+    condition = "if {pick(edit rng, few_registers)} < {rng.below(6)} goto"
     match rng.below(if depth == 0 { 4 } else { 7 }) {
       0 => source.add("r1 = r1 + 1\n")
       1 => source.add("call f0\n")
@@ -70,15 +80,20 @@ pub fn random_model(edit rng: Rng) -> Model {
   }
 }
 
-fn random_instruction(edit rng: Rng, routine_size: Int) -> Text {
-  register = random_register(edit rng)
-  operand = if rng.chance(0.5) { random_register(edit rng) } else { "{rng.below(10) - 1}" }
+fn random_instruction(
+  edit rng: Rng,
+  routine_size: Int,
+  routine_count: Int,
+  registers: [Text],
+) -> Text {
+  register = pick(edit rng, registers)
+  operand = if rng.chance(0.5) { pick(edit rng, registers) } else { "{rng.below(10) - 1}" }
   label = "at{rng.below(routine_size)}"
   match rng.below(40) {
     0 => "halt"
     1 | 2 => "return"
     3 | 4 => "goto {label}"
-    5..=9 => "call {random_routine(edit rng)}"
+    5..=9 => "call f{rng.below(routine_count)}"
     10..=21 =>
       "if {register} {pick(edit rng, ["==", "!=", "<", "<=", ">", ">="])} {operand} goto {label}"
     22 | 23 => "{register} = [{operand}]"
@@ -87,11 +102,9 @@ fn random_instruction(edit rng: Rng, routine_size: Int) -> Text {
     27..=30 => "{register} = {register} + 1"
     else => {
       symbol = pick(edit rng, ["+", "-", "*", "/", "%", "&", "|", "^", "<<", ">>"])
-      "{register} = {random_register(edit rng)} {symbol} {operand}"
+      "{register} = {pick(edit rng, registers)} {symbol} {operand}"
     }
   }
 }
-
-fn random_register(edit rng: Rng) -> Text { pick(edit rng, ["r0", "r1", "r2", "r15"]) }
 
 fn pick(edit rng: Rng, choices: [Text]) -> Text { choices[rng.below(choices.size)] }
