@@ -3,7 +3,7 @@ import ./flow/counts { Counts, is_same_code }
 
 // If some runs can be merged in one order, they can be in any other, and the totals are the same.
 pub proof fn order_is_ignored(start: Counts, runs: [Counts], shuffled: [Counts]) {
-  require is_permutation(runs, shuffled), every run in runs { run.is_tidy() }
+  require is_permutation(runs, shuffled)
   claim if merge_all(start, runs) is some(one) {
     merge_all(start, shuffled) is some(other)
       and one.fingerprint == other.fingerprint
@@ -13,7 +13,6 @@ pub proof fn order_is_ignored(start: Counts, runs: [Counts], shuffled: [Counts])
 }
 
 pub fn merge_all(start: Counts, runs: [Counts]) -> Counts? {
-  proved require every run in runs { run.is_tidy() }
   claim (result is not none) == can_merge(start, runs)
   claim if result is some(total) { is_total(total, start, runs) }
 

@@ -20,6 +20,8 @@ pub type Counts {
   // Whether check_room has found the counts small since they were last merged.
   has_room: Bool = false,
 }
+  // A merge never skips a counter that has something in it, or adds one twice.
+  claim if @touched is some(touched) { is_tidy(touched, @counters) }
 
 pub Counts is Equal {
   fn equals(self, other: Self) -> Bool {
@@ -45,6 +47,7 @@ pub fn counts_of_run(
   unfinished: [u32],
   take touched: List<u32>? = none,
 ) -> Counts {
+  proved require if touched is some(listed) { is_tidy(listed, counters) }
   claim result.fingerprint == fingerprint and result.counters == old counters
 
   var stops = Map<u32, Positive>()
@@ -57,12 +60,9 @@ pub fn Counts.merge(edit self, other: Counts) fails CountsError {
   spec before = old self
 
   claim (fails :different_code) == not is_same_code(before, other)
-  claim if fails { identical(self, before) } else { @is_tidy() }
-  claim if other.is_tidy() {
-    succeeds == (is_same_code(before, other) and sums_fit(before, other))
-  }
-
-  claim if other.is_tidy() and succeeds { is_sum(self, before, other) }
+  claim if fails { identical(self, before) }
+  claim succeeds == (is_same_code(before, other) and sums_fit(before, other))
+  claim if succeeds { is_sum(self, before, other) }
 
   if @fingerprint != other.fingerprint or @counters.size != other.counters.size {
     fail :different_code
@@ -99,24 +99,20 @@ fn add_stops(edit stops: Map<u32, Positive>, more: Map<u32, Positive>) {
 
 fn add_counters(edit counters: [Count], other: Counts) {
   require counters.size == other.counters.size
-  claim if other.is_tidy() {
-    every index in 0..counters.size {
-      counters[index] == (old counters)[index] + other.counters[index]
-    }
+  claim every index in 0..counters.size {
+    counters[index] == (old counters)[index] + other.counters[index]
   }
 
   if other.touched is some(touched) {
     for done, index in touched {
-      invariant if other.is_tidy() {
-        every each in 0..counters.size {
-          counters[each]
-            == (old counters)[each]
-              + (if touched[..done].any(earlier => earlier == each) {
-                other.counters[each]
-              } else {
-                0
-              })
-        }
+      invariant every each in 0..counters.size {
+        counters[each]
+          == (old counters)[each]
+            + (if touched[..done].any(earlier => earlier == each) {
+              other.counters[each]
+            } else {
+              0
+            })
       }
 
       counters[index] += other.counters[index]
@@ -180,17 +176,13 @@ pub fn Counts.from_bytes(saved: [u8]) -> Counts fails CountsError {
 pub spec fn Counts.stops_at(self, instruction: u32) -> Int { @stops.get(instruction) else 0 }
 
 // A list of touched counters is in rising order, and leaves out only counters that are 0.
-pub spec fn Counts.is_tidy(self) -> Bool {
-  if @touched is some(touched) {
-    (every i in 0..touched.size {
-      touched[i] < @counters.size and every j in 0..i { touched[j] < touched[i] }
-    })
-      and every index in 0..@counters.size {
-        @counters[index] == 0 or touched.any(each => each == index)
-      }
-  } else {
-    true
-  }
+spec fn is_tidy(touched: [u32], counters: [Count]) -> Bool {
+  (every i in 0..touched.size {
+    touched[i] < counters.size and every j in 0..i { touched[j] < touched[i] }
+  })
+    and every index in 0..counters.size {
+      counters[index] == 0 or touched.any(each => each == index)
+    }
 }
 
 pub spec fn is_same_code(a: Counts, b: Counts) -> Bool {

@@ -1,7 +1,7 @@
 // Runs linked code, and says where each routine that was still active stopped.
 import ./code { register_count }
 import ./handlers { dispatch }
-import ./ops { Address, Executable, Opcode, window_size }
+import ./ops { Address, Executable, LinkedRoutine, Opcode, window_size }
 
 // All routines share the registers and the memory. The caller puts a run's input there, and finds
 // its output there.
@@ -26,8 +26,9 @@ pub data Ending { outcome: Outcome, unfinished: List<u32>, touched: List<u32>? =
 // There's one for each value of a byte, so that an op's operand needs no check.
 type Registers = [Int; 256]
 
-// How far a run has got. `depth` is the number of calls that are waiting to return.
-data Progress { address: Size, fuel: Count, depth: Size = 0 }
+// How far a run has got. `depth` is the number of calls that are waiting to return, and
+// `first_counter` is the number of the first counter in the slice that the interpreter is given.
+data Progress { address: Size, fuel: Count, depth: Size = 0, first_counter: u32 = 0 }
 
 const first_stack_size = 32
 
@@ -42,35 +43,56 @@ pub fn run(
   call_limit: Size = 0,
 ) -> Ending {
   require routine < executable.routines.size
+  claim if result.touched is some(touched) { lists_changes(touched, old counters, counters) }
 
   var registers: Registers = [0; 256]
   var stack = List<Address>.filled(min(first_stack_size, limits.call_depth), 0)
   var progress = Progress { address: executable.routines[routine].entry, fuel: limits.fuel }
-  var callees = List<u32>()
+  var visited = List<u32>(), calls_left = call_limit
   registers[..register_count].copy_from(machine.registers)
   loop {
-    // With no room on its stack, the interpreter comes back here at each call and return.
-    is_watching = callees.size < call_limit
-    hidden = if is_watching { replace(edit progress.depth, 0) } else { 0 }
-    room = if is_watching { 0 } else { stack.size }
-    outcome = interpret(
-      executable.bytes,
-      edit progress,
-      edit registers,
-      edit machine.memory,
-      edit stack[..room],
-      edit counters,
-    )
+    invariant if calls_left > 0 {
+      every index in 0..counters.size {
+        counters[index] == (old counters)[index] or executable.any_has_counter(visited, index)
+      }
+    }
 
-    progress.depth += hidden
+    is_watching = calls_left > 0
+    outcome = if is_watching {
+      current = if progress.depth == 0 {
+        u32(routine)
+      } else {
+        executable.callee_before(stack[progress.depth - 1])
+      }
+
+      visited.push(current)
+      interpret_within(
+        executable.routines[current],
+        executable.bytes,
+        edit progress,
+        edit registers,
+        edit machine.memory,
+        edit counters,
+      )
+    } else {
+      interpret(
+        executable.bytes,
+        edit progress,
+        edit registers,
+        edit machine.memory,
+        edit stack,
+        edit counters,
+      )
+    }
+
     op = executable.bytes[2 * progress.address..]
     if outcome == :returned and progress.depth > 0 {
       progress.depth -= 1
       progress.address = stack[progress.depth]
     } else if outcome == :too_deep and progress.depth < limits.call_depth {
       if progress.depth == stack.size { stack.grow_to(min(2 * stack.size, limits.call_depth), 0) }
-      if is_watching { callees.push(op.load_le32(ops.routine_at)) }
-      steer(:call, op, edit progress, registers, edit stack, edit counters) catch _ {
+      if is_watching { calls_left -= 1 }
+      steer(:call, op, edit progress, registers, edit stack, edit counters[..0]) catch _ {
         panic("the call has fuel and room")
       }
     } else {
@@ -81,10 +103,60 @@ pub fn run(
       }
 
       if not is_watching { return Ending { outcome, unfinished } }
-      callees.push(u32(routine))
-      return Ending { outcome, unfinished, touched: executable.counters_of(callees) }
+      touched = executable.counters_of(visited)
+      if touched.last() is some(last) and last >= counters.size {
+        panic("there's a place for each of the code's counters")
+      }
+
+      return Ending { outcome, unfinished, touched }
     }
   }
+}
+
+// The list is in rising order, and leaves out only counters that haven't changed.
+pub spec fn lists_changes(touched: [u32], before: [Count], after: [Count]) -> Bool {
+  before.size == after.size
+    and (every i in 0..touched.size {
+      touched[i] < after.size and every j in 0..i { touched[j] < touched[i] }
+    })
+    and every index in 0..after.size {
+      after[index] == before[index] or touched.any(each => each == index)
+    }
+}
+
+// Runs one routine's ops, up to a call or a return, since the interpreter is given no stack. It's
+// given only that routine's counters too, so it can't change any others.
+fn interpret_within(
+  routine: LinkedRoutine,
+  bytes: [u8],
+  edit progress: Progress,
+  edit registers: Registers,
+  edit memory: [Int],
+  edit counters: [Count],
+) -> Outcome {
+  claim every index in 0..counters.size {
+    counters[index] == (old counters)[index] or routine.has_counter(index)
+  }
+
+  // The counter on the way in lies apart from the others, so its op is done here.
+  if progress.address == routine.entry and routine.entry_counter is some(counter) {
+    counters[counter] += 1
+    progress.address += Opcode.count.size / 2
+  }
+
+  var no_stack = List<Address>()
+  var within = Progress { ..progress, depth: 0, first_counter: routine.first_counter }
+  outcome = interpret(
+    bytes,
+    edit within,
+    edit registers,
+    edit memory,
+    edit no_stack,
+    edit counters[routine.first_counter..routine.end_counter],
+  )
+
+  (progress.address, progress.fuel) = (within.address, within.fuel)
+  outcome
 }
 
 // Runs ops until one can't go on. The stack holds the addresses that calls will return to. A call
@@ -143,7 +215,7 @@ inline fn work(
   }
 
   match opcode.action {
-    :count => count(opcode, op, edit counters)
+    :count => count(opcode, op, edit counters, progress.first_counter)
     :store => {
       edit word = memory.get(left) else fail :bad_address
       word = registers[slot]
@@ -180,7 +252,7 @@ inline fn steer(
 ) fails Outcome {
   if opcode.action == :halt { fail :halted }
   if opcode.action == :leave {
-    if opcode.is_counted { count(opcode, op, edit counters) }
+    if opcode.is_counted { count(opcode, op, edit counters, progress.first_counter) }
     progress.address = stack.get(progress.depth - 1) else fail :returned
     progress.depth -= 1
     return
@@ -210,7 +282,7 @@ inline fn steer(
   }
 
   if is_taken {
-    if opcode.is_counted { count(opcode, op, edit counters) }
+    if opcode.is_counted { count(opcode, op, edit counters, progress.first_counter) }
     progress.address = op.load_le32(ops.target_at)
   } else {
     progress.address += opcode.size / 2
@@ -219,6 +291,6 @@ inline fn steer(
 
 inline fn constant_at(op: [u8], at: Size) -> Int { i32.wrap(op.load_le32(at)) }
 
-inline fn count(opcode: Opcode, op: [u8], edit counters: [Count]) {
-  counters[op.load_le32(opcode.size - 4)] += 1
+inline fn count(opcode: Opcode, op: [u8], edit counters: [Count], first_counter: u32) {
+  counters[Int(op.load_le32(opcode.size - 4)) - first_counter] += 1
 }

@@ -123,6 +123,11 @@ pub fn Executable.call_before(self, address: Address) -> u32 {
   @bytes.load_le32(2 * Int(address) - Opcode.call.size + instruction_at)
 }
 
+// The routine that's called by the call that returns to this address.
+pub fn Executable.callee_before(self, address: Address) -> u32 {
+  @bytes.load_le32(2 * Int(address) - Opcode.call.size + routine_at)
+}
+
 // The instruction whose ops include this address.
 pub fn Executable.instruction_with(self, address: Address) -> u32 {
   u32(@addresses.count_up_to(address) - 1)
@@ -130,16 +135,63 @@ pub fn Executable.instruction_with(self, address: Address) -> u32 {
 
 // The counters in these routines, in rising order.
 pub fn Executable.counters_of(self, take routines: List<u32>) -> List<u32> {
+  claim every i in 0..result.size {
+    every j in 0..i { result[j] < result[i] }
+  }
+
+  claim every counter: Int {
+    if @any_has_counter(old routines, counter) { result.any(each => each == counter) }
+  }
+
   routines.sort()
   routines.dedup()
   var counters = routines.filter_map(index => @routines[index].entry_counter)
   counters.reserve(
     routines.sum(index => Int(@routines[index].end_counter - @routines[index].first_counter))
   )
-  for index in routines {
-    routine = @routines[index]
-    for counter in routine.first_counter..routine.end_counter { counters.push(u32(counter)) }
+
+  spec entries = counters
+  prove every index in routines {
+    if @routines[index].entry_counter is some(counter) { entries.has(counter) }
   }
 
+  for done, index in routines {
+    invariant every counter: u32 {
+      if entries.has(counter) or @any_has_counter(routines[..done], counter) {
+        counters.has(counter)
+      }
+    }
+
+    @routines[index].list_other_counters(edit counters)
+  }
+
+  prove every index in old routines { routines.has(index) }
+  prove every counter: u32 {
+    if @any_has_counter(old routines, counter) { counters.has(counter) }
+  }
+
+  // The linker numbers them so that these find nothing to do, but a merge mustn't depend on that.
+  counters.sort()
+  counters.dedup()
   counters
+}
+
+fn LinkedRoutine.list_other_counters(self, edit counters: List<u32>) {
+  claim every counter: u32 {
+    counters.has(counter)
+      == ((old counters).has(counter) or @first_counter <= counter < @end_counter)
+  }
+
+  for counter in @first_counter..@end_counter { counters.push(u32(counter)) }
+}
+
+pub spec fn LinkedRoutine.has_counter(self, counter: Int) -> Bool {
+  (@entry_counter is some(entering) and entering == counter)
+    or @first_counter <= counter < @end_counter
+}
+
+pub spec fn Executable.any_has_counter(self, routines: [u32], counter: Int) -> Bool {
+  any index in routines {
+    @routines.get(index) is some(routine) and routine.has_counter(counter)
+  }
 }
