@@ -1,7 +1,10 @@
 // Runs linked code, and says where each routine that was still active stopped.
 import ./code { register_count }
 import ./handlers { dispatch }
-import ./ops { Address, Executable, LinkedRoutine, Opcode, window_size }
+import ./ops {
+  Address, Executable, LinkedRoutine, Opcode, constant_slot, first_register_slot, window_size,
+  zero_slot,
+}
 
 // All routines share the registers and the memory. The caller puts a run's input there, and finds
 // its output there.
@@ -23,8 +26,10 @@ pub type Count = Int where it >= 0
 // If there's a list of `touched` counters, it's in rising order, and the run changed no others.
 pub data Ending { outcome: Outcome, unfinished: List<u32>, touched: List<u32>? = none }
 
-// There's one for each value of a byte, so that an op's operand needs no check.
-type Registers = [Int; 256]
+// There's one for whatever a byte can name, so that an op's operand needs no check.
+const slot_count = first_register_slot + 256
+
+type Registers = [Int; slot_count]
 
 // How far a run has got. `depth` is the number of calls that are waiting to return, and
 // `first_counter` is the number of the first counter in the slice that the interpreter is given.
@@ -45,12 +50,13 @@ pub fn run(
   require routine < executable.routines.size
   claim if result.touched is some(touched) { lists_changes(touched, old counters, counters) }
 
-  var registers: Registers = [0; 256]
+  var registers: Registers = [0; slot_count]
   var stack = List<Address>.filled(min(first_stack_size, limits.call_depth), 0)
   var progress = Progress { address: executable.routines[routine].entry, fuel: limits.fuel }
   var visited = List<u32>(), calls_left = call_limit
-  registers[..register_count].copy_from(machine.registers)
+  registers[first_register_slot..constant_slot].copy_from(machine.registers)
   loop {
+    invariant registers[zero_slot] == 0
     invariant if calls_left > 0 {
       every index in 0..counters.size {
         counters[index] == (old counters)[index] or executable.any_has_counter(visited, index)
@@ -96,7 +102,7 @@ pub fn run(
         panic("the call has fuel and room")
       }
     } else {
-      machine.registers.copy_from(registers[..register_count])
+      machine.registers.copy_from(registers[first_register_slot..constant_slot])
       var unfinished = stack[..progress.depth].map(after => executable.call_before(after))
       if outcome != :returned {
         unfinished.push(executable.instruction_with(Address(progress.address)))
@@ -134,6 +140,8 @@ fn interpret_within(
   edit memory: [Int],
   edit counters: [Count],
 ) -> Outcome {
+  proved require registers[zero_slot] == 0
+  claim registers[zero_slot] == 0
   claim every index in 0..counters.size {
     counters[index] == (old counters)[index] or routine.has_counter(index)
   }
@@ -170,11 +178,17 @@ fn interpret(
   edit counters: [Count],
 ) -> Outcome {
   require bytes.size >= window_size
+  proved require registers[zero_slot] == 0
+
+  // Whatever the bytes are, no op writes the slot that has to hold 0.
+  claim registers[zero_slot] == 0
 
   var progress = saved
   last_address = (bytes.size - window_size) >> 1
   {
     loop {
+      invariant registers[zero_slot] == 0
+
       address = progress.address
       if address > last_address { panic("the linker pads the code") }
       window = bytes[2 * address..2 * address + window_size]
@@ -206,7 +220,9 @@ inline fn work(
   edit memory: [Int],
   edit counters: [Count],
 ) fails Outcome {
-  slot = op[ops.data_at]
+  claim registers[zero_slot] == (old registers)[zero_slot]
+
+  slot = first_register_slot + Int(op[ops.data_at])
   left = registers[op[ops.left_at]]
   right = if opcode.has_constant {
     constant_at(op, ops.right_at)

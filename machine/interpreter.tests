@@ -136,3 +136,16 @@ test "the stack grows until it reaches the limit on depth" {
     expect ending.outcome == :returned and machine.registers[2] == 100
   }
 }
+
+test "no byte in an op makes it write the slot that holds 0" {
+  code = assemble("routine f\nr1 = 7\nr2 = 5\nreturn")
+  var executable = link(code, make_plan(code, flow => flow.edges.map(_ => false)))
+  for byte in 0..256 {
+    executable.bytes[ops.data_at] = u8(byte)
+    var machine = Machine {}, counters = List<Count>()
+    _ = run(executable, 0, edit machine, Limits {}, edit counters)
+
+    // A register is set by adding its constant to that slot.
+    expect machine.registers[2] == 5
+  }
+}

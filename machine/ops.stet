@@ -1,12 +1,21 @@
 // Code in the form that the interpreter runs. An op is the two-byte number of its handler, and then
 // just the operands that it needs. A register takes one byte, and a number takes four.
-import ./code { register_count }
+import ./code { Register, register_count }
 import ./rising { Rising }
 
-// Two registers more than the code can name. One always holds 0, and the other holds a constant
-// that the next op has no room for.
-pub const zero_slot = register_count
-pub const constant_slot = register_count + 1
+// The interpreter has two registers more than the code can name. The first always holds 0, and the
+// last holds a constant that the next op has no room for.
+pub const zero_slot = 0
+pub const first_register_slot = 1
+pub const constant_slot = first_register_slot + register_count
+
+pub type Slot = u8 where it <= constant_slot
+
+// A slot that an op writes, or saves in memory. The op holds its distance from the first register's
+// slot, so no byte there can mean the zero slot.
+pub type DataSlot = Slot where it >= first_register_slot
+
+pub fn slot_of(register: Register) -> DataSlot { first_register_slot + register }
 
 // Where the operands are in an op. One that computes, loads or stores has the register that it
 // writes or saves, then the one with its left operand or address, and then its right operand.

@@ -1,7 +1,7 @@
 // Turns instructions into ops.
 import ./code { Comparison, Instruction, Operand, Operator }
 import ./handlers { handler_before, handler_of }
-import ./ops { Address, Opcode, constant_slot, window_size, zero_slot }
+import ./ops { Address, DataSlot, Opcode, Slot, constant_slot, slot_of, window_size, zero_slot }
 
 // `last_at` is where the latest op starts.
 pub type Writer { pub bytes: List<u8> = [], last: Opcode? = none, pub readonly last_at: Size = 0 }
@@ -27,13 +27,13 @@ pub fn Writer.add_count(edit self, counter: u32) {
 // the index of the instruction or the routine that it goes to, for the linker to replace.
 pub fn Writer.add(edit self, instruction: Instruction, index: Size, counter: u32?) {
   match instruction {
-    :set(to, :constant(value)) => @set(to, value)
-    :set(to, :register(from)) => @put_constant_op(:add_constant, to, from, 0)
-    :compute(to, left, operator, right) => @compute(to, left, operator, right)
-    :load(to, address) => @put_op(:load, to, @slot_with(address))
-    :store(address, from) => @put_op(:store, from, @slot_with(address))
+    :set(to, :constant(value)) => @set(slot_of(to), value)
+    :set(to, :register(from)) => @put_constant_op(:add_constant, slot_of(to), slot_of(from), 0)
+    :compute(to, left, operator, right) => @compute(slot_of(to), slot_of(left), operator, right)
+    :load(to, address) => @put_op(:load, slot_of(to), @slot_with(address))
+    :store(address, from) => @put_op(:store, slot_of(from), @slot_with(address))
     :branch(left, comparison, right, to) =>
-      @branch(left, comparison, right, to, counter is not none)
+      @branch(slot_of(left), comparison, right, to, counter is not none)
     :jump(to) => @put_jump_op(if counter is none { :jump } else { :counted_jump }, 0, 0, to)
     :call(routine) => {
       @put_jump_op(:call, 0, 0, routine)
@@ -47,7 +47,7 @@ pub fn Writer.add(edit self, instruction: Instruction, index: Size, counter: u32
   if counter is some(number) { @bytes.put_le32(number) }
 }
 
-fn Writer.set(edit self, to: u8, value: Int) {
+fn Writer.set(edit self, to: DataSlot, value: Int) {
   if i32.of(value) is some(narrow) {
     @put_constant_op(:add_constant, to, zero_slot, narrow)
   } else {
@@ -57,9 +57,9 @@ fn Writer.set(edit self, to: u8, value: Int) {
 }
 
 // Returns a register that holds the operand, and adds an op to put it there if it has to.
-fn Writer.slot_with(edit self, operand: Operand) -> u8 {
+fn Writer.slot_with(edit self, operand: Operand) -> Slot {
   match operand {
-    :register(register) => register
+    :register(register) => slot_of(register)
     :constant(value) => {
       @set(constant_slot, value)
       constant_slot
@@ -67,7 +67,7 @@ fn Writer.slot_with(edit self, operand: Operand) -> u8 {
   }
 }
 
-fn Writer.compute(edit self, to: u8, left: u8, operator: Operator, right: Operand) {
+fn Writer.compute(edit self, to: DataSlot, left: Slot, operator: Operator, right: Operand) {
   if right is :constant(value) {
     (opcode, constant) = computing_with(operator, value)
     if i32.of(constant) is some(narrow) {
@@ -84,7 +84,7 @@ fn Writer.compute(edit self, to: u8, left: u8, operator: Operator, right: Operan
 // No op tests <= or >. They become < or >=, with the next constant or with the sides swapped.
 fn Writer.branch(
   edit self,
-  left: u8,
+  left: Slot,
   comparison: Comparison,
   right: Operand,
   to: Size,
@@ -102,19 +102,20 @@ fn Writer.branch(
   @put_jump_op(comparing(comparison, is_counted), tested, other, to)
 }
 
-fn Writer.put_constant_op(edit self, opcode: Opcode, to: u8, left: u8, constant: i32) {
+fn Writer.put_constant_op(edit self, opcode: Opcode, to: DataSlot, left: Slot, constant: i32) {
   @put_op(opcode, to, left)
   @bytes.put_le32(u32.wrap(constant))
 }
 
-fn Writer.put_jump_op(edit self, opcode: Opcode, tested: u8, other: u8, to: Size) {
-  @put_op(opcode, tested, other)
+fn Writer.put_jump_op(edit self, opcode: Opcode, tested: Slot, other: Slot, to: Size) {
+  @begin(opcode)
+  @bytes.extend([tested, other])
   @bytes.put_le32(u32(to))
 }
 
-fn Writer.put_op(edit self, opcode: Opcode, first: u8, second: u8) {
+fn Writer.put_op(edit self, opcode: Opcode, data_slot: DataSlot, left: Slot) {
   @begin(opcode)
-  @bytes.extend([first, second])
+  @bytes.extend([data_slot - ops.first_register_slot, left])
 }
 
 fn Writer.begin(edit self, opcode: Opcode) {
