@@ -96,6 +96,9 @@ const counters_per_call = 128
 // Runs a routine until it returns or the machine stops. The counts are exact either way.
 pub fn Program.run(self, routine: Str, edit machine: Machine, limits: Limits = Limits {}) -> Run
     fails UnknownRoutine {
+  claim succeeds == @routine_indexes.has(routine)
+  claim if succeeds { @owns(result.counts) }
+
   index = @find_routine(routine)
   var counters = List<Count>.filled(@counter_count(), 0)
   call_limit = counters.size / counters_per_call
@@ -116,6 +119,19 @@ pub fn Program.run_into(
   edit total: Counts,
   limits: Limits = Limits {},
 ) -> RunEnd fails UnknownRoutine | CountsError {
+  spec is_known = @routine_indexes.has(routine)
+
+  claim (fails UnknownRoutine) == not is_known
+  claim (fails CountsError.different_code) == (is_known and not @owns(old total))
+  claim if is_known and @owns(old total) and (old total).is_small() { succeeds }
+
+  // A refusal leaves the total as it was. Unless a sum didn't fit, nothing has run either.
+  claim if fails { identical(total, old total) }
+  claim if fails { fails CountsError.too_large or machine == old machine }
+
+  // Nothing that was counted before is lost.
+  claim if succeeds { @owns(total) and total.is_at_least(old total) }
+
   index = @find_routine(routine)
   if total.fingerprint != @fingerprint or total.counters.size != @counter_count() {
     fail CountsError.different_code

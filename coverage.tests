@@ -237,6 +237,30 @@ test "a run into a total that's full or from different code leaves it as it was"
   expect total == full
 }
 
+test "counts with the right fingerprint and another number of counters are refused" {
+  program = Program(guarded_division)
+  forged = counts_of_run(program.fingerprint, List.filled(each(0, 1, 3), 0), [])
+  var machine = Machine {}, total = copy forged
+  expect program.run_into("main", edit machine, edit total) fails :different_code
+  expect total == forged and machine == Machine {}
+  expect program.report(forged) fails :different_code
+}
+
+test "a run into a total whose stops are full is refused, though its counters have room" {
+  program = Program("routine main\nhalt")
+  var machine = Machine {}, total = program.empty_counts()
+  for _ in 0..63 {
+    total.merge(copy total)
+    _ = program.run_into("main", edit machine, edit total)
+  }
+
+  expect total.stops.values() == [Int.max_value()]
+  if each(false, true) { total = Counts.from_bytes(total.to_bytes()) }
+  full = copy total
+  expect program.run_into("main", edit machine, edit total) fails :too_large
+  expect total == full
+}
+
 test "saved counts can be merged by a later Program of the same code, and of no other" {
   saved = divide_by(Program(guarded_division), -1).counts.to_bytes()
   later = Program(guarded_division)

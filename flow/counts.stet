@@ -62,7 +62,7 @@ pub fn Counts.merge(edit self, other: Counts) fails CountsError {
   claim (fails :different_code) == not is_same_code(before, other)
   claim if fails { identical(self, before) }
   claim succeeds == (is_same_code(before, other) and sums_fit(before, other))
-  claim if succeeds { is_sum(self, before, other) }
+  claim if succeeds { is_sum(self, before, other) and not @has_room }
 
   if @fingerprint != other.fingerprint or @counters.size != other.counters.size {
     fail :different_code
@@ -127,6 +127,9 @@ const small_count = 1 << 62
 
 // Whether runs can count straight into this total. They can't be refused halfway, as a merge can.
 pub fn check_room(edit total: Counts) -> Bool {
+  claim result == (old total.has_room or (old total).is_small())
+  claim identical(total, Counts { ..old total, has_room: result })
+
   if not total.has_room {
     total.has_room = total.counters.all(count => count < small_count)
       and total.stops.all((_, count) => count < small_count)
@@ -144,6 +147,11 @@ pub fn count_into(edit total: Counts, run: fn(edit [Count]) -> Ending) -> Ending
 }
 
 fn count_stops(edit stops: Map<u32, Positive>, unfinished: [u32]) {
+  claim every instruction: u32 {
+    (stops.get(instruction) else 0)
+      == ((old stops).get(instruction) else 0) + unfinished.count_of(instruction)
+  }
+
   for instruction in unfinished { stops[instruction] = (stops.get(instruction) else 0) + 1 }
 }
 
@@ -174,6 +182,17 @@ pub fn Counts.from_bytes(saved: [u8]) -> Counts fails CountsError {
 }
 
 pub spec fn Counts.stops_at(self, instruction: u32) -> Int { @stops.get(instruction) else 0 }
+
+pub spec fn Counts.is_small(self) -> Bool {
+  (every count in @counters { count < small_count })
+    and every _, count in @stops { count < small_count }
+}
+
+pub spec fn Counts.is_at_least(self, other: Counts) -> Bool {
+  is_same_code(self, other)
+    and (every index in 0..@counters.size { @counters[index] >= other.counters[index] })
+    and every instruction: u32 { @stops_at(instruction) >= other.stops_at(instruction) }
+}
 
 // A list of touched counters is in rising order, and leaves out only counters that are 0.
 spec fn is_tidy(touched: [u32], counters: [Count]) -> Bool {

@@ -48,6 +48,7 @@ pub fn run(
   call_limit: Size = 0,
 ) -> Ending {
   require routine < executable.routines.size
+  claim none_fell(old counters, counters)
   claim if result.touched is some(touched) { lists_changes(touched, old counters, counters) }
 
   var registers: Registers = [0; slot_count]
@@ -57,6 +58,7 @@ pub fn run(
   registers[first_register_slot..constant_slot].copy_from(machine.registers)
   loop {
     invariant registers[zero_slot] == 0
+    invariant none_fell(old counters, counters)
     invariant if calls_left > 0 {
       every index in 0..counters.size {
         counters[index] == (old counters)[index] or executable.any_has_counter(visited, index)
@@ -119,6 +121,10 @@ pub fn run(
   }
 }
 
+spec fn none_fell(before: [Count], after: [Count]) -> Bool {
+  before.size == after.size and every index in 0..after.size { after[index] >= before[index] }
+}
+
 // The list is in rising order, and leaves out only counters that haven't changed.
 pub spec fn lists_changes(touched: [u32], before: [Count], after: [Count]) -> Bool {
   before.size == after.size
@@ -142,6 +148,7 @@ fn interpret_within(
 ) -> Outcome {
   proved require registers[zero_slot] == 0
   claim registers[zero_slot] == 0
+  claim none_fell(old counters, counters)
   claim every index in 0..counters.size {
     counters[index] == (old counters)[index] or routine.has_counter(index)
   }
@@ -179,6 +186,7 @@ fn interpret(
 ) -> Outcome {
   require bytes.size >= window_size
   proved require registers[zero_slot] == 0
+  claim none_fell(old counters, counters)
 
   // Whatever the bytes are, no op writes the slot that has to hold 0.
   claim registers[zero_slot] == 0
@@ -188,6 +196,7 @@ fn interpret(
   {
     loop {
       invariant registers[zero_slot] == 0
+      invariant none_fell(old counters, counters)
 
       address = progress.address
       if address > last_address { panic("the linker pads the code") }
@@ -220,6 +229,7 @@ inline fn work(
   edit memory: [Int],
   edit counters: [Count],
 ) fails Outcome {
+  claim none_fell(old counters, counters)
   claim registers[zero_slot] == (old registers)[zero_slot]
 
   slot = first_register_slot + Int(op[ops.data_at])
@@ -266,6 +276,8 @@ inline fn steer(
   edit stack: [Address],
   edit counters: [Count],
 ) fails Outcome {
+  claim none_fell(old counters, counters)
+
   if opcode.action == :halt { fail :halted }
   if opcode.action == :leave {
     if opcode.is_counted { count(opcode, op, edit counters, progress.first_counter) }
