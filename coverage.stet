@@ -166,7 +166,7 @@ pub fn Program.report(self, measured: Counts) -> Report fails CountsError {
     fail :different_code
   }
 
-  make_report(@routine_indexes, @lines, @plan, measured)
+  make_report(@routine_indexes, @lines, @plan, @executable.routines, measured)
 }
 
 spec fn Program.owns(self, measured: Counts) -> Bool {

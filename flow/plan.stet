@@ -61,9 +61,14 @@ fn Plan.add_routine(edit self, flow: FlowGraph, is_counted: [Bool]) {
   @entry_counter_count += Int(is_counted[0])
 }
 
-fn Plan.first_block(self, routine: Size) -> u32 {
+pub fn Plan.first_block(self, routine: Size) -> u32 {
   if routine == 0 { 0 } else { @routine_ends[routine - 1] }
 }
+
+pub spec fn Plan.blocks_before(self, routine: Int) -> Int { @routine_ends.get(routine - 1) else 0 }
+
+// A block's first instruction.
+pub fn Plan.start_of(self, block: Size) -> u32 { @blocks.get(block - 1)?.end else 0 }
 
 pub fn Plan.blocks_of(self, routine: Size) -> [Block] {
   @blocks[@first_block(routine)..@routine_ends[routine]]

@@ -1,11 +1,12 @@
 // Turns a few counters into the count of every routine, block, line and branch.
 import ../machine/interpreter { Count }
+import ../machine/ops { LinkedRoutine }
 import ../machine/rising { Rising }
-import ./blocks { Block, Edge, edges_of }
+import ./blocks { Block, Edge }
 import ./counts { Counts, CountsError, Positive }
 import ./plan { Plan }
+import ./routine_graph { rebuild }
 import ./solver { solve }
-import ./tree { tree_of }
 
 // How many times a routine was called or run.
 pub data RoutineCount { name: Text, count: Count }
@@ -51,7 +52,13 @@ data Traffic { arrived: i128 = 0, jumped: i128 = 0, fell_through: i128 = 0 }
 
 // Each routine is solved by itself, since its graph only touches the others at the outside.
 // `routines` has their indexes, in rising order.
-pub fn make_report(routines: Map<Text, Size>, lines: Rising, plan: Plan, counts: Counts) -> Report {
+pub fn make_report(
+  routines: Map<Text, Size>,
+  lines: Rising,
+  plan: Plan,
+  linked: [LinkedRoutine],
+  counts: Counts,
+) -> Report {
   stops = counts.stops.entry_list().sorted_by(entry => entry.key)
   if stops.any(entry => entry.key >= lines.size()) { fail CountsError.damaged }
 
@@ -60,24 +67,19 @@ pub fn make_report(routines: Map<Text, Size>, lines: Rising, plan: Plan, counts:
   report.blocks.reserve_exact(plan.blocks.size)
   report.lines.reserve_exact(lines.size())
   report.branches.reserve_exact(plan.blocks.count(block => block.exit == :branch))
-  var entry_counters = counts.counters[..plan.entry_counter_count]
-  var other_counters = counts.counters[plan.entry_counter_count..], later_stops = stops[..]
+  var later_stops = stops[..]
   for name, index in routines {
     blocks = plan.blocks_of(index)
-    edges = edges_of(blocks)
-    tree = tree_of(edges, blocks.size, edges.map(edge => blocks[edge.owner()].counts(edge.kind)))
-    entering = Int(blocks[0].counts(:enter))
-    counters = entry_counters[..entering] + other_counters[..tree.counted.size - entering]
-    entry_counters = entry_counters[entering..]
-    other_counters = other_counters[tree.counted.size - entering..]
+    graph = rebuild(plan, linked, lines.size(), index)
+    counters = graph.counters.map(counter => counts.counters[counter])
     end = blocks[blocks.size - 1].end
     stop_count = later_stops.find_where(entry => entry.key >= end) else later_stops.size
     own_stops = later_stops[..stop_count]
     later_stops = later_stops[stop_count..]
 
     stopped = stops_by_node(blocks, own_stops)
-    flows = solve(edges, tree, counters, stopped)
-    traffic = add_up(edges, flows, blocks.size + 1)
+    flows = solve(graph.edges, graph.tree, counters, stopped)
+    traffic = add_up(graph.edges, flows, blocks.size + 1)
     if flows[0] > Int.max_value() { problems.has_huge_routine = true }
     report.routines.push(RoutineCount { name, count: problems.to_count(flows[0]) })
     report.add_blocks(lines, blocks, traffic, stopped, own_stops, edit problems)

@@ -4,6 +4,9 @@ import ../machine/interpreter { Count }
 import ./blocks { Edge }
 import ./tree { SpanningTree }
 
+// With no more edges than this in a routine, sums of their flows fit in an i128.
+pub const max_edges = 1 << 30
+
 // Returns how often each edge was taken. `stopped` says, for each node, how many times a routine
 // was in it when a run ended. The numbers are wide so that no counts can overflow them.
 pub fn solve(edges: [Edge], tree: SpanningTree, counters: [Count], stopped: [i128]) -> List<i128> {

@@ -185,6 +185,15 @@ pub fn Executable.counters_of(self, take routines: List<u32>) -> List<u32> {
   counters
 }
 
+// A routine's counters, in the order of their edges.
+pub fn LinkedRoutine.counters(self) -> List<u32> {
+  var counters = List<u32>()
+  counters.reserve(1 + Int(@end_counter - @first_counter))
+  if @entry_counter is some(counter) { counters.push(counter) }
+  @list_other_counters(edit counters)
+  counters
+}
+
 fn LinkedRoutine.list_other_counters(self, edit counters: List<u32>) {
   claim every counter: u32 {
     counters.has(counter)
