@@ -9,7 +9,8 @@ import parallel
 import ./flow/counts { Fingerprint, check_room, count_into, counts_of_run }
 import ./flow/fingerprint { fingerprint_of, hash_code }
 import ./flow/plan { Plan, few_counters, make_plan }
-import ./flow/report { make_report }
+import ./flow/report { covers, is_exact_for, is_possible, make_report }
+import ./flow/routine_graph { rebuild }
 import ./machine/assembler
 import ./machine/interpreter
 import ./machine/linker { link }
@@ -162,11 +163,33 @@ fn Program.lines_of(self, instructions: [u32]) -> List<Int> {
 pub fn Program.report(self, measured: Counts) -> Report fails CountsError {
   claim (fails :different_code) == not @owns(measured)
 
+  // The report has every routine, block, line and branch. Whichever counts of a routine's edges
+  // gave these counters and stops, those are the counts that it shows.
+  claim if succeeds { covers(result, @routine_indexes.size, @plan) }
+  claim if succeeds {
+    every routine in 0..@routine_indexes.size {
+      if rebuild(@plan, @executable.routines, @lines.size(), routine) returns graph {
+        is_exact_for(result, routine, graph, @plan, measured)
+      }
+    }
+  }
+
+  // Counts that runs could have made are never refused, unless they're too large to show.
+  spec is_real = @owns(measured)
+    and (every instruction, _ in measured.stops { instruction < @lines.size() })
+    and every routine in 0..@routine_indexes.size {
+      if rebuild(@plan, @executable.routines, @lines.size(), routine) returns graph {
+        is_possible(graph, @plan, measured)
+      }
+    }
+
+  claim if is_real { succeeds }
+
   if measured.fingerprint != @fingerprint or measured.counters.size != @counter_count() {
     fail :different_code
   }
 
-  make_report(@routine_indexes, @lines, @plan, @executable.routines, measured)
+  make_report(@routine_indexes.keys(), @lines, @plan, @executable.routines, measured)
 }
 
 spec fn Program.owns(self, measured: Counts) -> Bool {

@@ -1,12 +1,14 @@
 // Turns a few counters into the count of every routine, block, line and branch.
+part report_rules
+
 import ../machine/interpreter { Count }
 import ../machine/ops { LinkedRoutine }
 import ../machine/rising { Rising }
-import ./blocks { Block, Edge }
-import ./counts { Counts, CountsError, Positive }
+import ./blocks { Edge, EdgeKind }
+import ./counts { Counts, CountsError }
 import ./plan { Plan }
-import ./routine_graph { rebuild }
-import ./solver { solve }
+import ./routine_graph { RoutineGraph, rebuild }
+import ./solver { net_outflow, solution_is_exact, solve }
 
 // How many times a routine was called or run.
 pub data RoutineCount { name: Text, count: Count }
@@ -51,116 +53,280 @@ pub fn Report.untaken_branches(self) -> List<UntakenBranch> {
 data Traffic { arrived: i128 = 0, jumped: i128 = 0, fell_through: i128 = 0 }
 
 // Each routine is solved by itself, since its graph only touches the others at the outside.
-// `routines` has their indexes, in rising order.
 pub fn make_report(
-  routines: Map<Text, Size>,
+  names: [Text],
   lines: Rising,
   plan: Plan,
   linked: [LinkedRoutine],
   counts: Counts,
-) -> Report {
-  stops = counts.stops.entry_list().sorted_by(entry => entry.key)
-  if stops.any(entry => entry.key >= lines.size()) { fail CountsError.damaged }
+) -> Report fails CountsError {
+  require counts.counters.size == plan.counter_count
+  claim never fails :different_code
+  claim if succeeds { covers(result, names.size, plan) }
+  claim if succeeds {
+    every routine in 0..names.size {
+      if rebuild(plan, linked, lines.size(), routine) returns graph {
+        is_exact_for(result, routine, graph, plan, counts)
+      }
+    }
+  }
 
-  var report = Report {}, problems = Problems {}
-  report.routines.reserve_exact(routines.size)
+  spec is_real = (every instruction, _ in counts.stops { instruction < lines.size() })
+    and every routine in 0..names.size {
+      if rebuild(plan, linked, lines.size(), routine) returns graph {
+        is_possible(graph, plan, counts)
+      }
+    }
+
+  claim if is_real { succeeds }
+
+  stops = list_stops(counts, lines.size())
+  var report = Report {}
+  report.routines.reserve_exact(names.size)
   report.blocks.reserve_exact(plan.blocks.size)
   report.lines.reserve_exact(lines.size())
   report.branches.reserve_exact(plan.blocks.count(block => block.exit == :branch))
-  var later_stops = stops[..]
-  for name, index in routines {
-    blocks = plan.blocks_of(index)
-    graph = rebuild(plan, linked, lines.size(), index)
-    counters = graph.counters.map(counter => counts.counters[counter])
-    end = blocks[blocks.size - 1].end
-    stop_count = later_stops.find_where(entry => entry.key >= end) else later_stops.size
-    own_stops = later_stops[..stop_count]
-    later_stops = later_stops[stop_count..]
 
-    stopped = stops_by_node(blocks, own_stops)
-    flows = solve(graph.edges, graph.tree, counters, stopped)
-    traffic = add_up(graph.edges, flows, blocks.size + 1)
-    if flows[0] > Int.max_value() { problems.has_huge_routine = true }
-    report.routines.push(RoutineCount { name, count: problems.to_count(flows[0]) })
-    report.add_blocks(lines, blocks, traffic, stopped, own_stops, edit problems)
+  // This waits until every routine is solved, since a negative flow in any is reported before it.
+  var problem: CountsError? = none
+  for index, name in names {
+    invariant problem != :different_code
+    invariant if is_real { problem is none }
+    invariant if problem is none { covers(report, index, plan) }
+    invariant if problem is none {
+      every routine in 0..index {
+        if rebuild(plan, linked, lines.size(), routine) returns done {
+          is_exact_for(report, routine, done, plan, counts)
+        }
+      }
+    }
+
+    graph = rebuild(plan, linked, lines.size(), index)
+    stopped = stops_by_node(graph, plan, stops, proof_only(counts))
+    flows = flows_of(graph, proof_only(plan), counts, stopped)
+    prove if is_real {
+      could_give(flows, graph, plan, counts) and can_be_shown(flows, graph)
+    }
+
+    prove every node in 0..graph.block_count {
+      if is_real {
+        stopped[node] <= flow_into(graph.edges, flows, flows.size, node)
+          and flow_from(graph.edges, flows, flows.size, node, :jump) <= Int.max_value()
+          and flow_from(graph.edges, flows, flows.size, node, :fall_through) <= Int.max_value()
+      }
+    } by {
+      part_of_outflow(graph.edges, flows, node, :jump)
+      part_of_outflow(graph.edges, flows, node, :fall_through)
+    }
+
+    traffic = add_up(graph, flows)
+    if flows[0] > Int.max_value() { problem = :too_large }
+    if problem is none {
+      problem = first_problem(traffic[..graph.block_count], stopped)
+    }
+
+    if problem is not none { continue }
+
+    spec before = report
+    report.routines.push(RoutineCount { name, count: Count(flows[0]) })
+    report.add_blocks(graph, plan, lines, traffic, stops, proof_only(counts))
+    prove report.shows(index, graph, plan, flows, counts)
+    prove is_exact_for(report, index, graph, plan, counts)
+    prove every routine in 0..index {
+      if rebuild(plan, linked, lines.size(), routine) returns done {
+        is_exact_for(report, routine, done, plan, counts)
+      }
+    } by {
+      if rebuild(plan, linked, lines.size(), routine) returns done {
+        stays_exact(before, report, routine, done, plan, counts)
+      }
+    }
   }
 
-  if problems.has_huge_routine { fail CountsError.too_large }
-  if problems.first is some(problem) { fail problem }
+  if problem is some(error) { fail error }
   report
 }
 
-// These wait until every routine is solved, since a negative flow in any is reported before them.
-data Problems { has_huge_routine: Bool = false, first: CountsError? = none }
+// How often runs left each instruction unfinished.
+fn list_stops(counts: Counts, instruction_count: Size) -> List<Count> fails CountsError {
+  claim (fails :damaged) == any instruction, _ in counts.stops { instruction >= instruction_count }
+  claim fails :damaged
+    or (succeeds and result.size == instruction_count and lists_stops(result, counts))
 
-fn Problems.add(edit self, problem: CountsError) {
-  if @first is none { @first = problem }
-}
+  var stops = List<Count>.filled(instruction_count, 0)
+  for instruction, count in counts.stops {
+    invariant every each in 0..stops.size {
+      stops[each]
+        == if each <= u32.max_value() and _rest.has(u32(each)) { 0 } else { stops_on(counts, each) }
+    }
 
-// After a problem the report is thrown away, so its counts don't matter.
-fn Problems.to_count(edit self, amount: i128) -> Count {
-  Count.of(amount) else {
-    @add(:too_large)
-    return 0
+    if instruction >= instruction_count { fail :damaged }
+    stops[instruction] = count
   }
+
+  stops
 }
 
-// How often runs left an instruction unfinished.
-type Stops = MapEntry<u32, Positive>
+fn stops_by_node(
+  graph: RoutineGraph,
+  plan: Plan,
+  stops: [Count],
+  counts: ProofOnly<Counts>,
+) -> List<i128> {
+  proved require graph.is_part_of(plan, stops.size), lists_stops(stops, counts)
+  claim sums_stops(result, graph, plan, counts)
 
-fn stops_by_node(blocks: [Block], stops: [Stops]) -> List<i128> {
-  var stopped = List.filled(blocks.size + 1, i128(0))
-  for entry in stops {
-    stopped[blocks.partition_point(block => block.end <= entry.key)] += entry.value
+  var stopped = List.filled(Int(graph.block_count) + 1, i128(0))
+  for node in 0..graph.block_count {
+    invariant every done in 0..node {
+      stopped[done] == stops_in(counts, plan, graph.first_block + done)
+    }
+
+    block = graph.first_block + node
+    stopped[node] = add_stops(stops, plan.start_of(block), plan.blocks[block].end, counts)
   }
 
   stopped
 }
 
-fn add_up(edges: [Edge], flows: [i128], node_count: Size) -> List<Traffic> {
-  var traffic = List.filled(node_count, Traffic {})
-  for index, edge in edges {
+inline fn add_stops(stops: [Count], start: u32, end: u32, counts: ProofOnly<Counts>) -> i128 {
+  proved require start <= end <= stops.size, lists_stops(stops, counts)
+  claim result == stops_between(counts, start, end)
+
+  var total = i128(0)
+  for instruction in start..end {
+    invariant total == stops_between(counts, start, instruction)
+
+    total += stops[instruction]
+  }
+
+  total
+}
+
+fn flows_of(
+  graph: RoutineGraph,
+  plan: ProofOnly<Plan>,
+  counts: Counts,
+  stopped: [i128],
+) -> List<i128> {
+  proved require sums_stops(stopped, graph, plan, counts)
+  proved require every counter in graph.counters { counter < counts.counters.size }
+  claim result.size == graph.edges.size
+  claim every actual: List<i128> {
+    if could_give(actual, graph, plan, counts) { result == actual }
+  }
+
+  counters = graph.counters.map(counter => counts.counters[counter])
+  flows = solve(graph.edges, graph.tree, counters, stopped)
+  prove every actual: List<i128> {
+    if could_give(actual, graph, plan, counts) { flows == actual }
+  } by {
+    solution_is_exact(actual, graph.edges, graph.tree, counters, stopped)
+  }
+
+  flows
+}
+
+fn add_up(graph: RoutineGraph, flows: [i128]) -> List<Traffic> fails CountsError {
+  proved require flows.size == graph.edges.size
+  claim (fails :damaged) == flows.any(amount => amount < 0)
+  claim fails :damaged or (succeeds and adds_up(result, graph, flows, flows.size))
+
+  var traffic = List.filled(Int(graph.block_count) + 1, Traffic {})
+  for index, edge in graph.edges {
+    invariant adds_up(traffic, graph, flows, index)
+
     amount = flows[index]
-    if amount < 0 { fail CountsError.damaged }
+    if amount < 0 { fail :damaged }
     traffic[edge.to].arrived += amount
-    if edge.kind == :jump { traffic[edge.from].jumped = amount }
-    if edge.kind == :fall_through { traffic[edge.from].fell_through = amount }
+    if edge.kind == :jump { traffic[edge.from].jumped += amount }
+    if edge.kind == :fall_through { traffic[edge.from].fell_through += amount }
   }
 
   traffic
 }
 
+fn first_problem(traffic: [Traffic], stopped: [i128]) -> CountsError? {
+  proved require traffic.size <= stopped.size
+  claim result != :different_code
+  claim (result is none)
+    == every node, each in traffic { each.fits() and stopped[node] <= each.arrived }
+
+  for node, each in traffic {
+    if each.arrived > Int.max_value() { return :too_large }
+    if each.arrived < stopped[node] { return :damaged }
+    if max(each.jumped, each.fell_through) > Int.max_value() { return :too_large }
+  }
+
+  none
+}
+
 fn Report.add_blocks(
   edit self,
+  graph: RoutineGraph,
+  plan: Plan,
   lines: Rising,
-  blocks: [Block],
   traffic: [Traffic],
-  stopped: [i128],
-  stops: [Stops],
-  edit problems: Problems,
+  stops: [Count],
+  counts: ProofOnly<Counts>,
 ) {
-  var next_stop = 0
-  for index, block in blocks {
-    start = @lines.size
-    last_line = lines.at(block.end - 1)
-    var count = problems.to_count(traffic[index].arrived)
-    if count < stopped[index] { problems.add(:damaged) }
-    if problems.first is not none { return }
-    @blocks.push(BlockCount { first_line: lines.at(start), last_line, count })
-    for instruction in start..block.end {
-      @lines.push(LineCount { line: lines.at(instruction), count })
-      if stops.get(next_stop) is some(entry) and entry.key == instruction {
-        count -= entry.value
-        next_stop += 1
-      }
+  proved require graph.is_part_of(plan, stops.size), lists_stops(stops, counts)
+  proved require @ends_before(graph.first_block, plan), graph.block_count <= traffic.size
+  proved require stops.size == lines.size()
+  claim @extends(old self) and @routines == old @routines
+  claim @ends_before(graph.first_block + graph.block_count, plan)
+  claim every node in 0..graph.block_count {
+    @shows_traffic(graph.first_block + node, traffic[node], plan, counts)
+  }
+
+  for node in 0..graph.block_count {
+    invariant @extends(old self) and @routines == old @routines
+    invariant @ends_before(graph.first_block + node, plan)
+    invariant every done in 0..node {
+      @shows_traffic(graph.first_block + done, traffic[done], plan, counts)
     }
 
-    if block.exit == :branch {
-      @branches.push(BranchCount {
-        line: last_line,
-        jumped: problems.to_count(traffic[index].jumped),
-        fell_through: problems.to_count(traffic[index].fell_through),
-      })
+    @add_block(graph.first_block + node, plan, lines, traffic[node], stops, counts)
+  }
+}
+
+inline fn Report.add_block(
+  edit self,
+  block: Size,
+  plan: Plan,
+  lines: Rising,
+  traffic: Traffic,
+  stops: [Count],
+  counts: ProofOnly<Counts>,
+) {
+  proved require block < plan.blocks.size,
+    plan.start_of(block) < plan.blocks[block].end <= stops.size
+  proved require @ends_before(block, plan), lists_stops(stops, counts), stops.size == lines.size()
+  claim @extends(old self) and @routines == old @routines
+  claim @ends_before(block + 1, plan)
+  claim @shows_traffic(block, traffic, plan, counts)
+
+  start = plan.start_of(block)
+  end = plan.blocks[block].end
+  last_line = lines.at(end - 1)
+  var count = Count(traffic.arrived)
+  @blocks.push(BlockCount { first_line: lines.at(start), last_line, count })
+  for instruction in start..end {
+    invariant @lines.size == instruction and (old @lines).is_prefix_of(@lines)
+    invariant count == traffic.arrived - stops_between(counts, start, instruction)
+    invariant every done in start..instruction {
+      @lines[done].count == traffic.arrived - stops_between(counts, start, done)
     }
+
+    @lines.push(LineCount { line: lines.at(instruction), count })
+    count -= stops[instruction]
+  }
+
+  if plan.blocks[block].exit == :branch {
+    @branches.push(BranchCount {
+      line: last_line,
+      jumped: Count(traffic.jumped),
+      fell_through: Count(traffic.fell_through),
+    })
   }
 }

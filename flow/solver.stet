@@ -79,7 +79,7 @@ spec fn outflow_at(flows: [i128], edges: [Edge], index: Int, node: Int) -> Int {
   }
 }
 
-spec fn net_outflow(flows: [i128], edges: [Edge], node: Int) -> Int {
+pub spec fn net_outflow(flows: [i128], edges: [Edge], node: Int) -> Int {
   range_list(0, edges.size).sum(e => outflow_at(flows, edges, e, node))
 }
 
