@@ -6,15 +6,17 @@
 pub module
 
 import parallel
+import ./flow/blocks { edges_of }
 import ./flow/counts { Fingerprint, check_room, count_into, counts_of_run }
 import ./flow/fingerprint { fingerprint_of, hash_code }
 import ./flow/plan { Plan, few_counters, make_plan }
 import ./flow/report { covers, is_exact_for, is_possible, make_report }
 import ./flow/routine_graph { rebuild }
+import ./flow/tree { tree_of }
 import ./machine/assembler
 import ./machine/interpreter
 import ./machine/linker { link }
-import ./machine/ops { Executable }
+import ./machine/ops { Executable, LinkedRoutine }
 import ./machine/rising { Rising }
 
 pub type SourceError = assembler.SourceError
@@ -161,6 +163,17 @@ fn Program.lines_of(self, instructions: [u32]) -> List<Int> {
 
 // Works out every count from those of one run, or of many that were merged.
 pub fn Program.report(self, measured: Counts) -> Report fails CountsError {
+  // No counts can make it panic, since these only rebuild a graph from the plan, and never see
+  // them.
+  claim never panics except [
+    rebuild,
+    Plan.first_block,
+    Plan.blocks_of,
+    edges_of,
+    tree_of,
+    LinkedRoutine.counters,
+  ]
+
   claim (fails :different_code) == not @owns(measured)
 
   // The report has every routine, block, line and branch. Whichever counts of a routine's edges

@@ -96,6 +96,29 @@ test "a worked-out count that doesn't fit is refused" {
   expect program.report(counts_of_run(program.fingerprint, [most, most], [8])) fails :too_large
 }
 
+test "forged counts are refused, or give a report in which the counts agree" (seed: u64) {
+  var rng = random.new(seed)
+  program = Program(samples.random_source(edit rng))
+  amounts = [0, 1, 2, 5, 1 << 62, Int.max_value()]
+  for _ in 0..20 {
+    choices = 1 + rng.below(amounts.size)
+    counters = List<Count>.filled_by(program.counter_count(), _ => amounts[rng.below(choices)])
+    stops = List.filled_by(rng.below(3), _ => u32(rng.below(program.lines.size() + 1)))
+    forged = Counts.from_bytes(counts_of_run(program.fingerprint, counters, stops).to_bytes())
+    found = program.report(forged) catch error {
+      expect error == :damaged or (error == :too_large and counters.any(count => count > 5))
+      continue
+    }
+
+    // Whatever reaches an `if` goes one way or the other, or stops there.
+    for instruction, each in found.lines {
+      branch = found.branches.first_where(other => other.line == each.line) else continue
+      expect each.count - branch.jumped - branch.fell_through
+        == stops.count(stop => stop == instruction)
+    }
+  }
+}
+
 // Runs a random routine on both machines, and expects them to do the same.
 fn run_beside_model(program: Program, source: Str, edit tally: Tally, edit rng: Rng) -> Counts {
   routine = samples.random_routine(edit rng)

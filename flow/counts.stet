@@ -59,6 +59,7 @@ pub fn counts_of_run(
 pub fn Counts.merge(edit self, other: Counts) fails CountsError {
   spec before = old self
 
+  claim never panics
   claim (fails :different_code) == not is_same_code(before, other)
   claim if fails { identical(self, before) }
   claim succeeds == (is_same_code(before, other) and sums_fit(before, other))
@@ -89,6 +90,11 @@ pub fn Counts.merge(edit self, other: Counts) fails CountsError {
 }
 
 fn add_stops(edit stops: Map<u32, Positive>, more: Map<u32, Positive>) {
+  proved require every instruction, count in more {
+    (stops.get(instruction) else 0) + count <= Int.max_value()
+  }
+
+  claim never panics
   claim every instruction: u32 {
     (stops.get(instruction) else 0)
       == ((old stops).get(instruction) else 0) + (more.get(instruction) else 0)
@@ -99,6 +105,8 @@ fn add_stops(edit stops: Map<u32, Positive>, more: Map<u32, Positive>) {
 
 fn add_counters(edit counters: [Count], other: Counts) {
   require counters.size == other.counters.size
+  proved require every index, count in other.counters { counters[index] + count <= Int.max_value() }
+  claim never panics
   claim every index in 0..counters.size {
     counters[index] == (old counters)[index] + other.counters[index]
   }
@@ -164,6 +172,8 @@ data SavedCounts is Bytes {
 // Equal counts give equal bytes, whatever order their runs were merged in. They end with a
 // checksum, since a damaged counter would otherwise give a report that looks right.
 pub fn Counts.to_bytes(self) -> List<u8> {
+  claim never panics
+
   stops =
     Map.of(@stops.entry_list().sorted_by(entry => entry.key), entry => (entry.key, entry.value))
   var saved = bytes.encode(SavedCounts { fingerprint: @fingerprint, counters: @counters, stops })
@@ -173,12 +183,26 @@ pub fn Counts.to_bytes(self) -> List<u8> {
 
 // Reads what to_bytes wrote. Whose counts they are is checked when they're merged or reported.
 pub fn Counts.from_bytes(saved: [u8]) -> Counts fails CountsError {
+  claim never panics
+  claim if succeeds { not result.has_room } else { fails :damaged }
+
   checksum = saved.le32(saved.size - 4) else fail :damaged
   body = saved[..saved.size - 4]
   if crc.crc32(0, body) != checksum { fail :damaged }
   SavedCounts { fingerprint, counters, stops } =
     bytes.try_decode<SavedCounts>(body) else fail :damaged
   Counts { fingerprint, counters, stops }
+}
+
+// Saved counts are never refused, and read back the same.
+pub proof fn reads_back(counts: Counts) {
+  claim if counts.to_bytes() returns saved {
+    is_same_code(Counts.from_bytes(saved), counts)
+      and Counts.from_bytes(saved).counters == counts.counters
+      and every instruction: u32 {
+        Counts.from_bytes(saved).stops_at(instruction) == counts.stops_at(instruction)
+      }
+  }
 }
 
 pub spec fn Counts.stops_at(self, instruction: u32) -> Int { @stops.get(instruction) else 0 }

@@ -8,7 +8,7 @@ import ./blocks { Edge, EdgeKind }
 import ./counts { Counts, CountsError }
 import ./plan { Plan }
 import ./routine_graph { RoutineGraph, rebuild }
-import ./solver { net_outflow, solution_is_exact, solve }
+import ./solver { max_flow, net_outflow, solution_is_exact, solve, total_magnitude }
 
 // How many times a routine was called or run.
 pub data RoutineCount { name: Text, count: Count }
@@ -35,6 +35,14 @@ pub data Report {
 
 // The ways that no run went. An `if` that was never reached is here twice.
 pub fn Report.untaken_branches(self) -> List<UntakenBranch> {
+  claim never panics
+  claim every way: UntakenBranch {
+    result.has(way) == any branch in @branches {
+      branch.line == way.line
+        and (if way.direction == :jump { branch.jumped } else { branch.fell_through }) == 0
+    }
+  }
+
   var untaken = List<UntakenBranch>()
   for branch in @branches {
     if branch.jumped == 0 {
@@ -174,6 +182,7 @@ fn stops_by_node(
   counts: ProofOnly<Counts>,
 ) -> List<i128> {
   proved require graph.is_part_of(plan, stops.size), lists_stops(stops, counts)
+  claim never panics
   claim sums_stops(result, graph, plan, counts)
 
   var stopped = List.filled(Int(graph.block_count) + 1, i128(0))
@@ -182,7 +191,10 @@ fn stops_by_node(
       stopped[done] == stops_in(counts, plan, graph.first_block + done)
     }
 
-    block = graph.first_block + node
+    invariant total_magnitude(stopped)
+      <= instructions_before(plan, graph.first_block + node) * (1 << 63)
+
+    block = Int(graph.first_block) + node
     stopped[node] = add_stops(stops, plan.start_of(block), plan.blocks[block].end, counts)
   }
 
@@ -211,7 +223,8 @@ fn flows_of(
 ) -> List<i128> {
   proved require sums_stops(stopped, graph, plan, counts)
   proved require every counter in graph.counters { counter < counts.counters.size }
-  claim result.size == graph.edges.size
+  claim never panics
+  claim result.size == graph.edges.size and every amount in result { amount <= max_flow }
   claim every actual: List<i128> {
     if could_give(actual, graph, plan, counts) { result == actual }
   }
@@ -228,13 +241,19 @@ fn flows_of(
 }
 
 fn add_up(graph: RoutineGraph, flows: [i128]) -> List<Traffic> fails CountsError {
-  proved require flows.size == graph.edges.size
+  proved require flows.size == graph.edges.size, every amount in flows { amount <= max_flow }
+  claim never panics
+  claim if succeeds {
+    every each in result { each.is_within(graph.edges.size * max_flow) }
+  }
+
   claim (fails :damaged) == flows.any(amount => amount < 0)
   claim fails :damaged or (succeeds and adds_up(result, graph, flows, flows.size))
 
   var traffic = List.filled(Int(graph.block_count) + 1, Traffic {})
   for index, edge in graph.edges {
     invariant adds_up(traffic, graph, flows, index)
+    invariant every each in traffic { each.is_within(index * max_flow) }
 
     amount = flows[index]
     if amount < 0 { fail :damaged }
@@ -273,6 +292,11 @@ fn Report.add_blocks(
   proved require graph.is_part_of(plan, stops.size), lists_stops(stops, counts)
   proved require @ends_before(graph.first_block, plan), graph.block_count <= traffic.size
   proved require stops.size == lines.size()
+  proved require every node in 0..graph.block_count {
+    traffic[node].can_be_shown(graph.first_block + node, plan, counts)
+  }
+
+  claim never panics
   claim @extends(old self) and @routines == old @routines
   claim @ends_before(graph.first_block + graph.block_count, plan)
   claim every node in 0..graph.block_count {
@@ -286,7 +310,7 @@ fn Report.add_blocks(
       @shows_traffic(graph.first_block + done, traffic[done], plan, counts)
     }
 
-    @add_block(graph.first_block + node, plan, lines, traffic[node], stops, counts)
+    @add_block(Int(graph.first_block) + node, plan, lines, traffic[node], stops, counts)
   }
 }
 
@@ -302,6 +326,8 @@ inline fn Report.add_block(
   proved require block < plan.blocks.size,
     plan.start_of(block) < plan.blocks[block].end <= stops.size
   proved require @ends_before(block, plan), lists_stops(stops, counts), stops.size == lines.size()
+  proved require traffic.can_be_shown(block, plan, counts)
+  claim never panics
   claim @extends(old self) and @routines == old @routines
   claim @ends_before(block + 1, plan)
   claim @shows_traffic(block, traffic, plan, counts)
@@ -319,6 +345,7 @@ inline fn Report.add_block(
     }
 
     @lines.push(LineCount { line: lines.at(instruction), count })
+    proof stops_only_grow(counts, start, instruction + 1, end)
     count -= stops[instruction]
   }
 

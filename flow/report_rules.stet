@@ -142,7 +142,7 @@ spec fn stops_in(counts: Counts, plan: Plan, block: Int) -> Int {
 
 spec fn stops_between(counts: Counts, start: Int, end: Int) -> Int {
   decreases end - start
-  claim result >= 0
+  claim 0 <= result <= max(end - start, 0) * (1 << 63)
 
   if end <= start {
     0
@@ -162,9 +162,11 @@ spec fn lists_stops(stops: [Count], counts: Counts) -> Bool {
 }
 
 spec fn sums_stops(stopped: [i128], graph: RoutineGraph, plan: Plan, counts: Counts) -> Bool {
-  stopped.size == graph.block_count + 1 and every node in 0..graph.block_count {
-    stopped[node] == stops_in(counts, plan, graph.first_block + node)
-  }
+  stopped.size == graph.block_count + 1
+    and total_magnitude(stopped) <= 1 << 95
+    and every node in 0..graph.block_count {
+      stopped[node] == stops_in(counts, plan, graph.first_block + node)
+    }
 }
 
 spec fn adds_up(traffic: [Traffic], graph: RoutineGraph, flows: [i128], size: Int) -> Bool {
@@ -173,6 +175,14 @@ spec fn adds_up(traffic: [Traffic], graph: RoutineGraph, flows: [i128], size: In
       and traffic[node].jumped == flow_from(graph.edges, flows, size, node, :jump)
       and traffic[node].fell_through == flow_from(graph.edges, flows, size, node, :fall_through)
   }
+}
+
+spec fn Traffic.is_within(self, most: Int) -> Bool {
+  0 <= @arrived <= most and 0 <= @jumped <= most and 0 <= @fell_through <= most
+}
+
+spec fn Traffic.can_be_shown(self, block: Int, plan: Plan, counts: Counts) -> Bool {
+  @is_within(Int.max_value()) and stops_in(counts, plan, block) <= @arrived
 }
 
 spec fn Traffic.fits(self) -> Bool {
@@ -213,4 +223,12 @@ proof fn part_of_outflow(edges: [Edge], flows: [i128], node: Int, kind: EdgeKind
   claim 0
     <= flow_from(edges, flows, flows.size, node, kind)
     <= net_outflow(flows, edges, node) + flow_into(edges, flows, flows.size, node)
+}
+
+proof fn stops_only_grow(counts: Counts, start: Int, middle: Int, end: Int) {
+  require middle <= end
+  decreases end - middle
+  claim stops_between(counts, start, middle) <= stops_between(counts, start, end)
+
+  if middle < end { stops_only_grow(counts, start, middle, end - 1) }
 }

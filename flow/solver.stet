@@ -7,14 +7,21 @@ import ./tree { SpanningTree }
 // With no more edges than this in a routine, sums of their flows fit in an i128.
 pub const max_edges = 1 << 30
 
+// No flow is more than all the stops and twice all the counters.
+pub const max_flow = i128(1) << 96
+
 // Returns how often each edge was taken. `stopped` says, for each node, how many times a routine
 // was in it when a run ended. The numbers are wide so that no counts can overflow them.
 pub fn solve(edges: [Edge], tree: SpanningTree, counters: [Count], stopped: [i128]) -> List<i128> {
   require counters.size == tree.counted.size
 
   spec is_sound = is_leaves_first(edges, tree)
+  spec is_safe = is_sound and is_in_bounds(edges, counters, stopped)
 
   claim if is_sound { explains(result, edges, tree, counters, stopped) }
+  claim if is_safe {
+    every amount in result { magnitude(amount) <= max_flow }
+  }
 
   // What has left each node or stopped there, less what has entered it, by the edges known so far.
   var deficits = copy stopped
@@ -25,6 +32,15 @@ pub fn solve(edges: [Edge], tree: SpanningTree, counters: [Count], stopped: [i12
       every i in 0..counters.size {
         flows[tree.counted[i]] == if i < index { counters[i] } else { 0 }
       }
+    }
+
+    invariant if is_safe { total_magnitude(deficits) <= (1 << 95) + index * (1 << 64) }
+    invariant if is_safe {
+      every amount in flows { magnitude(amount) <= max_flow }
+    }
+
+    invariant if is_safe {
+      every link in tree.links { flows[link.edge] == 0 }
     }
 
     add_flow(edges, edge, counters[index], edit flows, edit deficits)
@@ -41,6 +57,16 @@ pub fn solve(edges: [Edge], tree: SpanningTree, counters: [Count], stopped: [i12
       every i in 0..done { deficits.get(tree.links[i].node) == 0 }
     }
 
+    invariant if is_safe { total_magnitude(deficits) <= max_flow }
+    invariant if is_safe {
+      every each in flows { magnitude(each) <= max_flow }
+    }
+
+    invariant if is_safe {
+      every i in done..tree.links.size { flows[tree.links[i].edge] == 0 }
+    }
+
+    proof each_is_within_total(deficits)
     deficit = deficits[link.node]
     amount = if edges[link.edge].to == link.node { deficit } else { -deficit }
     add_flow(edges, link.edge, amount, edit flows, edit deficits)
@@ -62,9 +88,32 @@ fn add_flow(edges: [Edge], index: u32, amount: i128, edit flows: [i128], edit de
     )
   }
 
+  spec edge = edges[index]
+  claim total_magnitude(deficits) <= total_magnitude(old deficits) + 2 * magnitude(amount)
+
+  // Moving a node's whole deficit to its neighbor can only cancel some of that one's.
+  claim if edge.from != edge.to and (deficits[edge.from] == 0 or deficits[edge.to] == 0) {
+    total_magnitude(deficits) <= total_magnitude(old deficits)
+  }
+
+  proof each_is_within_total(deficits)
   flows[index] += amount
   deficits[edges[index].from] += amount
   deficits[edges[index].to] -= amount
+}
+
+spec fn is_in_bounds(edges: [Edge], counters: [Count], stopped: [i128]) -> Bool {
+  counters.size <= max_edges
+    and total_magnitude(stopped) <= 1 << 95
+    and every edge in edges { edge.from < stopped.size and edge.to < stopped.size }
+}
+
+pub spec fn magnitude(amount: Int) -> Int { max(amount, -amount) }
+
+pub spec fn total_magnitude(amounts: [i128]) -> Int { amounts.sum(amount => magnitude(amount)) }
+
+proof fn each_is_within_total(amounts: [i128]) {
+  claim every amount in amounts { magnitude(amount) <= total_magnitude(amounts) }
 }
 
 spec fn outflow(edge: Edge, amount: Int, node: Int) -> Int {

@@ -8,10 +8,12 @@ const far = u16.max_value()
 
 // Each number is an offset from the first in its group, unless it's in `far_numbers`.
 pub type Rising {
-  firsts: List<Int> = [],
+  firsts: List<Size> = [],
   offsets: List<u16> = [],
   far_numbers: Map<Int, Int> = Map(),
 }
+  claim @firsts.size == @offsets.size.ceil_div(group_size)
+  claim every index, offset in @offsets { offset != far or @far_numbers.has(index) }
 
 pub fn Rising.new(capacity: Size = 0) -> Rising {
   var rising = Rising {}
