@@ -7,15 +7,18 @@ pub module
 
 import parallel
 import ./flow/blocks { edges_of }
-import ./flow/counts { Fingerprint, check_room, count_into, counts_of_run }
+import ./flow/counts {
+  Fingerprint, can_add, check_room, count_into, counts_of_run, has_added, is_just,
+}
 import ./flow/fingerprint { fingerprint_of, hash_code }
 import ./flow/plan { Plan, few_counters, make_plan }
 import ./flow/report { covers, is_exact_for, is_possible, make_report }
 import ./flow/routine_graph { rebuild }
 import ./flow/tree { tree_of }
 import ./machine/assembler
-import ./machine/interpreter
+import ./machine/interpreter { Ending }
 import ./machine/linker { link }
+import ./machine/meaning
 import ./machine/ops { Executable, LinkedRoutine }
 import ./machine/rising { Rising }
 
@@ -101,6 +104,13 @@ pub fn Program.run(self, routine: Str, edit machine: Machine, limits: Limits = L
     fails UnknownRoutine {
   claim succeeds == @routine_indexes.has(routine)
   claim if succeeds { @owns(result.counts) }
+  claim if succeeds {
+    any ending: Ending {
+      @ends_with(ending, routine, old machine, limits, machine)
+        and @tells_of(ending, result.outcome, result.stopped_at)
+        and is_just(result.counts, ending)
+    }
+  }
 
   index = @find_routine(routine)
   var counters = List<Count>.filled(@counter_count(), 0)
@@ -132,8 +142,21 @@ pub fn Program.run_into(
   claim if fails { identical(total, old total) }
   claim if fails { fails CountsError.too_large or machine == old machine }
 
-  // Nothing that was counted before is lost.
+  // It adds just what the run counted. proved.stet compares that with `run` and `merge`.
   claim if succeeds { @owns(total) and total.is_at_least(old total) }
+  claim if succeeds {
+    any ending: Ending {
+      @ends_with(ending, routine, old machine, limits, machine)
+        and @tells_of(ending, result.outcome, result.stopped_at)
+        and has_added(total, old total, ending)
+    }
+  }
+
+  claim if fails CountsError.too_large {
+    any ending: Ending {
+      @ends_with(ending, routine, old machine, limits, machine) and not can_add(old total, ending)
+    }
+  }
 
   index = @find_routine(routine)
   if total.fingerprint != @fingerprint or total.counters.size != @counter_count() {
@@ -207,4 +230,56 @@ pub fn Program.report(self, measured: Counts) -> Report fails CountsError {
 
 spec fn Program.owns(self, measured: Counts) -> Bool {
   measured.fingerprint == @fingerprint and measured.counters.size == @plan.counter_count
+}
+
+// This is how the routine's run ends, by what its linked code means, and the machine that it
+// leaves.
+spec fn Program.ends_with(
+  self,
+  ending: Ending,
+  routine: Str,
+  before: Machine,
+  limits: Limits,
+  after: Machine,
+) -> Bool {
+  opaque
+
+  @routine_indexes.get(routine) is some(index)
+    and meaning.is_the_end(ending.end, @executable, index, before, limits)
+    and ending.end.outcome == ending.outcome
+    and ending.end.leaves(after)
+    and ending.end.stopped_in(ending.unfinished, @executable)
+}
+
+spec fn Program.tells_of(self, ending: Ending, outcome: Outcome, stopped_at: [Int]) -> Bool {
+  outcome == ending.outcome
+    and stopped_at.size == ending.unfinished.size
+    and every i, instruction in ending.unfinished {
+      instruction < @lines.size() and stopped_at[i] == @lines.at(instruction)
+    }
+}
+
+proof fn ends_one_way(
+  program: Program,
+  routine: Str,
+  before: Machine,
+  limits: Limits,
+  one: Ending,
+  one_after: Machine,
+  other: Ending,
+  other_after: Machine,
+) {
+  require program.ends_with(one, routine, before, limits, one_after)
+  require program.ends_with(other, routine, before, limits, other_after)
+
+  about program.ends_with(one, routine, before, limits, one_after),
+    program.ends_with(other, routine, before, limits, other_after)
+  claim one.end.hits == other.end.hits and one.outcome == other.outcome
+  claim one.unfinished == other.unfinished and one_after == other_after
+
+  if program.routine_indexes.get(routine) is some(index)
+      and program.executable.routines.get(index) is some(linked) {
+    rules = meaning.Rules { bytes: program.executable.bytes, call_depth: limits.call_depth }
+    meaning.has_one_end(rules, meaning.start_of(linked.entry, before, limits), one.end, other.end)
+  }
 }

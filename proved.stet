@@ -1,5 +1,50 @@
 // Laws about several calls. This file is only here for its proofs, and users can't import it.
-import ./flow/counts { Counts, is_same_code }
+import ./coverage { Limits, Machine, Program, RunEnd, UnknownRoutine }
+import ./flow/counts { Counts, CountsError, is_same_code }
+
+// Whatever the total holds, `run_into` ends as `run` and then `merge` do, and leaves the same
+// total. It leaves the same machine too, except that it runs nothing for a total from different
+// code.
+pub fn run_into_is_run_and_merge(
+  program: Program,
+  routine: Str,
+  machine: Machine,
+  total: Counts,
+  limits: Limits,
+) -> ProofOnly<Bool> {
+  claim result
+
+  var one_machine = copy machine, one = copy total, other_machine = copy machine, other = copy total
+  direct = Answer.ran(program.run_into(routine, edit one_machine, edit one, limits)) catch error {
+    match error {
+      UnknownRoutine(_) => Answer.unknown_routine
+      CountsError(reason) => Answer.refused(reason)
+    }
+  }
+
+  merged = run_and_merge(program, routine, edit other_machine, edit other, limits)
+  proof_only(
+    direct == merged
+      and one_machine == (if direct == :refused(:different_code) { machine } else { other_machine })
+      and one.fingerprint == other.fingerprint
+      and one.counters == other.counters
+      and every instruction: u32 { one.stops_at(instruction) == other.stops_at(instruction) }
+  )
+}
+
+type Answer = ran(RunEnd) | unknown_routine | refused(CountsError)
+
+inline fn run_and_merge(
+  program: Program,
+  routine: Str,
+  edit machine: Machine,
+  edit total: Counts,
+  limits: Limits,
+) -> Answer {
+  run = program.run(routine, edit machine, limits) catch _ { return :unknown_routine }
+  total.merge(run.counts) catch reason { return :refused(reason) }
+  :ran(RunEnd { outcome: run.outcome, stopped_at: run.stopped_at })
+}
 
 // If some runs can be merged in one order, they can be in any other, and the totals are the same.
 pub proof fn order_is_ignored(start: Counts, runs: [Counts], shuffled: [Counts]) {

@@ -218,6 +218,33 @@ pub spec fn Counts.is_at_least(self, other: Counts) -> Bool {
     and every instruction: u32 { @stops_at(instruction) >= other.stops_at(instruction) }
 }
 
+pub spec fn is_just(counts: Counts, ending: Ending) -> Bool {
+  (every index, count in counts.counters { count == ending.end.hits.count_of(index) })
+    and every instruction: u32 {
+      counts.stops_at(instruction) == ending.unfinished.count_of(instruction)
+    }
+}
+
+pub spec fn has_added(total: Counts, before: Counts, ending: Ending) -> Bool {
+  is_same_code(total, before)
+    and (every index, count in before.counters {
+      total.counters[index] == count + ending.end.hits.count_of(index)
+    })
+    and every instruction: u32 {
+      total.stops_at(instruction)
+        == before.stops_at(instruction) + ending.unfinished.count_of(instruction)
+    }
+}
+
+pub spec fn can_add(total: Counts, ending: Ending) -> Bool {
+  (every index, count in total.counters {
+    count + ending.end.hits.count_of(index) <= Int.max_value()
+  })
+    and every instruction: u32 {
+      total.stops_at(instruction) + ending.unfinished.count_of(instruction) <= Int.max_value()
+    }
+}
+
 // A list of touched counters is in rising order, and leaves out only counters that are 0.
 spec fn is_tidy(touched: [u32], counters: [Count]) -> Bool {
   (every i in 0..touched.size {

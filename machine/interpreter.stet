@@ -1,6 +1,9 @@
 // Runs linked code, and says where each routine that was still active stopped.
+part tracking
+
 import ./code { register_count }
-import ./handlers { dispatch }
+import ./handlers { dispatch, handler_of }
+import ./meaning { Rules, State, Storage, reaches, reaches_its_start, reaches_the_next, resumed }
 import ./ops {
   Address, Executable, LinkedRoutine, Opcode, constant_slot, first_register_slot, window_size,
   zero_slot,
@@ -24,16 +27,28 @@ pub type Count = Int where it >= 0
 // `unfinished` has the instructions that were reached and never finished: the calls that were
 // waiting, outermost first, and then the one that ended the run. It's empty if the run returned.
 // If there's a list of `touched` counters, it's in rising order, and the run changed no others.
-pub data Ending { outcome: Outcome, unfinished: List<u32>, touched: List<u32>? = none }
+pub data Ending {
+  outcome: Outcome,
+  unfinished: List<u32>,
+  touched: List<u32>? = none,
+  end: ProofOnly<State>,
+}
 
 // There's one for whatever a byte can name, so that an op's operand needs no check.
-const slot_count = first_register_slot + 256
+pub const slot_count = first_register_slot + 256
 
-type Registers = [Int; slot_count]
+pub type Registers = [Int; slot_count]
 
 // How far a run has got. `depth` is the number of calls that are waiting to return, and
 // `first_counter` is the number of the first counter in the slice that the interpreter is given.
-data Progress { address: Size, fuel: Count, depth: Size = 0, first_counter: u32 = 0 }
+data Progress {
+  address: Size,
+  fuel: Count,
+  depth: Size = 0,
+  first_counter: u32 = 0,
+  context: ProofOnly<Context>,
+  state: ProofOnly<State>,
+}
 
 const first_stack_size = 32
 
@@ -51,12 +66,40 @@ pub fn run(
   claim none_fell(old counters, counters)
   claim if result.touched is some(touched) { lists_changes(touched, old counters, counters) }
 
+  // It does what the code means, whatever the counters held and whatever the limit on calls is.
+  claim meaning.is_the_end(result.end, executable, routine, old machine, limits)
+  claim result.end.outcome == result.outcome and result.end.leaves(machine)
+  claim result.end.stopped_in(result.unfinished, executable)
+  claim every index in 0..counters.size {
+    counters[index] == (old counters)[index] + result.end.hits.count_of(index)
+  }
+
   var registers: Registers = [0; slot_count]
   var stack = List<Address>.filled(min(first_stack_size, limits.call_depth), 0)
-  var progress = Progress { address: executable.routines[routine].entry, fuel: limits.fuel }
   var visited = List<u32>(), calls_left = call_limit
   registers[first_register_slot..constant_slot].copy_from(machine.registers)
+  entry = executable.routines[routine].entry
+  spec rules = Rules { bytes: executable.bytes, call_depth: limits.call_depth }
+  spec start = State {
+    address: entry,
+    fuel: limits.fuel,
+    storage: Storage { registers, memory: machine.memory },
+  }
+
+  var progress = Progress {
+    address: entry,
+    fuel: limits.fuel,
+    context: proof_only(Context { rules, start, first_counts: counters, hidden_counts: counters }),
+    state: proof_only(start),
+  }
+
+  prove start == meaning.start_of(entry, machine, limits)
+  proof reaches_its_start(rules, start)
   loop {
+    invariant is_on_track(progress, registers, machine.memory, stack, counters)
+    invariant progress.state.outcome is none and hides_nothing(progress, counters)
+    invariant progress.context.rules == rules and progress.context.start == start
+    invariant progress.context.first_counts == old counters
     invariant registers[zero_slot] == 0
     invariant none_fell(old counters, counters)
     invariant if calls_left > 0 {
@@ -80,6 +123,7 @@ pub fn run(
         edit progress,
         edit registers,
         edit machine.memory,
+        proof_only(stack),
         edit counters,
       )
     } else {
@@ -93,14 +137,16 @@ pub fn run(
       )
     }
 
+    proof reaches_the_next(rules, start, progress.state)
     op = executable.bytes[2 * progress.address..]
     if outcome == :returned and progress.depth > 0 {
       progress.depth -= 1
       progress.address = stack[progress.depth]
+      progress.state = proof_only(resumed(rules, progress.state))
     } else if outcome == :too_deep and progress.depth < limits.call_depth {
       if progress.depth == stack.size { stack.grow_to(min(2 * stack.size, limits.call_depth), 0) }
       if is_watching { calls_left -= 1 }
-      steer(:call, op, edit progress, registers, edit stack, edit counters[..0]) catch _ {
+      steer(:call, op, edit progress, registers, edit stack, edit counters) catch _ {
         panic("the call has fuel and room")
       }
     } else {
@@ -110,13 +156,13 @@ pub fn run(
         unfinished.push(executable.instruction_with(Address(progress.address)))
       }
 
-      if not is_watching { return Ending { outcome, unfinished } }
+      if not is_watching { return Ending { outcome, unfinished, end: progress.state } }
       touched = executable.counters_of(visited)
       if touched.last() is some(last) and last >= counters.size {
         panic("there's a place for each of the code's counters")
       }
 
-      return Ending { outcome, unfinished, touched }
+      return Ending { outcome, unfinished, touched, end: progress.state }
     }
   }
 }
@@ -144,8 +190,12 @@ fn interpret_within(
   edit progress: Progress,
   edit registers: Registers,
   edit memory: [Int],
+  stack: ProofOnly<List<Address>>,
   edit counters: [Count],
 ) -> Outcome {
+  proved require is_on_track(progress, registers, memory, stack, counters),
+    hides_nothing(progress, counters)
+  proved require progress.state.outcome is none, progress.context.rules.bytes == bytes
   proved require registers[zero_slot] == 0
   claim registers[zero_slot] == 0
   claim none_fell(old counters, counters)
@@ -153,14 +203,23 @@ fn interpret_within(
     counters[index] == (old counters)[index] or routine.has_counter(index)
   }
 
-  // The counter on the way in lies apart from the others, so its op is done here.
-  if progress.address == routine.entry and routine.entry_counter is some(counter) {
-    counters[counter] += 1
-    progress.address += Opcode.count.size / 2
+  claim is_on_track(progress, registers, memory, stack, counters)
+  claim keeps_context(progress, old progress) and progress.state.outcome == result
+
+  if routine.entry_counter is some(counter) {
+    count_entry(counter, bytes, edit progress, edit counters)
   }
 
   var no_stack = List<Address>()
-  var within = Progress { ..progress, depth: 0, first_counter: routine.first_counter }
+  var within = Progress {
+    ..progress,
+    depth: 0,
+    first_counter: routine.first_counter,
+    context: proof_only(
+      Context { ..progress.context, hidden_counts: counters, hidden_depth: progress.depth }
+    ),
+  }
+
   outcome = interpret(
     bytes,
     edit within,
@@ -171,7 +230,41 @@ fn interpret_within(
   )
 
   (progress.address, progress.fuel) = (within.address, within.fuel)
+  progress.state = within.state
   outcome
+}
+
+// The counter on the way into a routine lies apart from its others. If its op is next, this runs
+// it.
+fn count_entry(counter: u32, bytes: [u8], edit progress: Progress, edit counters: [Count]) {
+  spec before = old progress
+
+  proved require progress.context.rules.bytes == bytes, progress.first_counter == 0
+  proved require progress.state.outcome is none, progress.state.address == progress.address
+  proved require has_counts(progress.context, progress.state.hits, 0, counters)
+  proved require reaches(progress.context.rules, progress.context.start, progress.state)
+  claim keeps_context(progress, before)
+    and progress.fuel == before.fuel
+    and progress.depth == before.depth
+  claim progress.state
+    == State { ..before.state, address: progress.address, hits: progress.state.hits }
+  claim has_counts(progress.context, progress.state.hits, 0, counters)
+  claim reaches(progress.context.rules, progress.context.start, progress.state)
+  claim every index in 0..counters.size {
+    index == counter or counters[index] == (old counters)[index]
+  }
+
+  op = bytes[2 * progress.address..2 * progress.address + window_size]
+  if op.load_le16(0) != handler_of(:count) or op.load_le32(Opcode.count.size - 4) != counter {
+    return
+  }
+
+  proof reaches_the_next(progress.context.rules, progress.context.start, progress.state)
+  prove meaning.stepped(progress.context.rules, progress.state)
+    == meaning.worked(:count, op, progress.state)
+  progress.state = proof_only(meaning.worked(:count, op, progress.state))
+  counters[counter] += 1
+  progress.address += Opcode.count.size / 2
 }
 
 // Runs ops until one can't go on. The stack holds the addresses that calls will return to. A call
@@ -191,32 +284,119 @@ fn interpret(
   // Whatever the bytes are, no op writes the slot that has to hold 0.
   claim registers[zero_slot] == 0
 
+  spec was_right = is_on_track(old saved, old registers, old memory, old stack, old counters)
+    and (old saved).state.outcome is none
+    and (old saved).context.rules.bytes == bytes
+
+  claim keeps_context(saved, old saved)
+  claim if was_right {
+    is_on_track(saved, registers, memory, stack, counters) and saved.state.outcome == result
+  }
+
+  claim if was_right and stack.size == 0 { saved.state.waiting == (old saved).state.waiting }
+
   var progress = saved
   last_address = (bytes.size - window_size) >> 1
   {
     loop {
       invariant registers[zero_slot] == 0
       invariant none_fell(old counters, counters)
+      invariant keeps_context(progress, old saved)
+      invariant if was_right {
+        is_on_track(progress, registers, memory, stack, counters) and progress.state.outcome is none
+      }
+
+      invariant if was_right and stack.size == 0 {
+        progress.state.waiting == (old saved).state.waiting
+      }
 
       address = progress.address
       if address > last_address { panic("the linker pads the code") }
       window = bytes[2 * address..2 * address + window_size]
-      dispatch(window.load_le16(0), (first, last) => {
-        if first is some(opcode) {
-          work(opcode, window, edit progress, edit registers, edit memory, edit counters)
-        }
-
-        op = window[(first?.size else 0)..]
-        if last.action.can_steer() {
-          steer(last, op, edit progress, registers, edit stack, edit counters)
-        } else {
-          work(last, op, edit progress, edit registers, edit memory, edit counters)
-        }
-      })
+      run_handler(window, edit progress, edit registers, edit memory, edit stack, edit counters)
     }
   } catch outcome {
     saved = progress
     return outcome
+  }
+}
+
+inline fn run_handler(
+  window: [u8],
+  edit progress: Progress,
+  edit registers: Registers,
+  edit memory: [Int],
+  edit stack: [Address],
+  edit counters: [Count],
+) fails Outcome {
+  claim has_run(
+    meaning.decode(window.le16(0) else 0),
+    window,
+    Snapshot {
+      progress: old progress,
+      registers: old registers,
+      memory: old memory,
+      stack: old stack,
+      counters: old counters,
+    },
+    Snapshot { progress, registers, memory, stack, counters },
+    if fails outcome { outcome } else { none },
+  )
+
+  dispatch(window.load_le16(0), (first, last) => {
+    prove meaning.decode(window.le16(0) else 0) == (first, last)
+    run_ops(
+      first,
+      last,
+      window,
+      edit progress,
+      edit registers,
+      edit memory,
+      edit stack,
+      edit counters,
+    )
+  })
+}
+
+inline fn run_ops(
+  first: Opcode?,
+  last: Opcode,
+  window: [u8],
+  edit progress: Progress,
+  edit registers: Registers,
+  edit memory: [Int],
+  edit stack: [Address],
+  edit counters: [Count],
+) fails Outcome {
+  claim has_run(
+    (first, last),
+    window,
+    Snapshot {
+      progress: old progress,
+      registers: old registers,
+      memory: old memory,
+      stack: old stack,
+      counters: old counters,
+    },
+    Snapshot { progress, registers, memory, stack, counters },
+    if fails outcome { outcome } else { none },
+  )
+
+  proof reaches_the_next(progress.context.rules, progress.context.start, progress.state)
+  proof reaches_the_next(
+    progress.context.rules,
+    progress.context.start,
+    meaning.stepped(progress.context.rules, progress.state),
+  )
+  if first is some(opcode) {
+    work(opcode, window, edit progress, edit registers, edit memory, edit counters)
+  }
+
+  op = window[(first?.size else 0)..]
+  if last.action.can_steer() {
+    steer(last, op, edit progress, registers, edit stack, edit counters)
+  } else {
+    work(last, op, edit progress, edit registers, edit memory, edit counters)
   }
 }
 
@@ -232,16 +412,34 @@ inline fn work(
   claim none_fell(old counters, counters)
   claim registers[zero_slot] == (old registers)[zero_slot]
 
-  slot = first_register_slot + Int(op[ops.data_at])
-  left = registers[op[ops.left_at]]
+  spec before = old progress
+  spec was_right = has_values(before, old registers, old memory)
+    and has_counts(before.context, before.state.hits, before.first_counter, old counters)
+
+  claim keeps_context(progress, before) and progress.depth == before.depth
+  claim progress.state == meaning.worked(opcode, op, before.state)
+    and progress.state.waiting == before.state.waiting
+  claim if succeeds { progress.address == before.address + opcode.size / 2 }
+  claim if was_right { has_values(progress, registers, memory) }
+  claim if was_right {
+    has_counts(progress.context, progress.state.hits, progress.first_counter, counters)
+  }
+
+  claim if was_right {
+    if fails outcome { progress.state.outcome == outcome } else { progress.state.outcome is none }
+  }
+
+  progress.state = proof_only(meaning.worked(opcode, op, progress.state))
+  slot = data_slot(op)
+  left = register_at(op, ops.left_at, registers)
   right = if opcode.has_constant {
     constant_at(op, ops.right_at)
   } else {
-    registers[op[ops.right_at]]
+    register_at(op, ops.right_at, registers)
   }
 
   match opcode.action {
-    :count => count(opcode, op, edit counters, progress.first_counter)
+    :count => counters[counter_index(op, opcode.size, progress.first_counter)] += 1
     :store => {
       edit word = memory.get(left) else fail :bad_address
       word = registers[slot]
@@ -278,30 +476,59 @@ inline fn steer(
 ) fails Outcome {
   claim none_fell(old counters, counters)
 
-  if opcode.action == :halt { fail :halted }
-  if opcode.action == :leave {
-    if opcode.is_counted { count(opcode, op, edit counters, progress.first_counter) }
+  spec before = old progress
+  spec rules = before.context.rules
+  spec stopped = meaning.steered(opcode, op, before.state)
+  spec was_right = has_values(before, registers, before.state.storage.memory)
+    and has_stack(before.context, before.state.waiting, before.depth, old stack)
+    and has_counts(before.context, before.state.hits, before.first_counter, old counters)
+    and op.le32(ops.target_at) == rules.bytes.le32(2 * before.address + ops.target_at)
+
+  claim keeps_context(progress, before) and (opcode.is_counted or counters == old counters)
+  claim progress.state == if succeeds { resumed(rules, stopped) } else { stopped }
+  claim if was_right { has_values(progress, registers, before.state.storage.memory) }
+  claim if was_right {
+    has_stack(progress.context, progress.state.waiting, progress.depth, stack)
+  }
+
+  claim if was_right {
+    has_counts(progress.context, progress.state.hits, progress.first_counter, counters)
+  }
+
+  claim if was_right {
+    if fails outcome { progress.state.outcome == outcome } else { progress.state.outcome is none }
+  }
+
+  progress.state = proof_only(stopped)
+  action = opcode.action
+  if action == :halt { fail :halted }
+  if action == :leave {
+    if opcode.is_counted {
+      counters[counter_index(op, opcode.size, progress.first_counter)] += 1
+    }
+
     progress.address = stack.get(progress.depth - 1) else fail :returned
     progress.depth -= 1
+    progress.state = proof_only(resumed(rules, stopped))
     return
   }
 
   if progress.fuel == 0 { fail :out_of_fuel }
-  if opcode.action == :call {
+  if action == :call {
     edit return_address = stack.get(progress.depth) else fail :too_deep
     return_address = Address(progress.address + opcode.size / 2)
     progress.depth += 1
   }
 
   progress.fuel -= 1
-  tested = registers[op[ops.tested_at]]
+  tested = register_at(op, ops.tested_at, registers)
   other = if opcode.has_constant {
     constant_at(op, ops.bound_at)
   } else {
-    registers[op[ops.other_at]]
+    register_at(op, ops.other_at, registers)
   }
 
-  is_taken = match opcode.action {
+  is_taken = match action {
     :if_equal => tested == other
     :if_unequal => tested != other
     :if_less => tested < other
@@ -310,15 +537,26 @@ inline fn steer(
   }
 
   if is_taken {
-    if opcode.is_counted { count(opcode, op, edit counters, progress.first_counter) }
+    if opcode.is_counted {
+      counters[counter_index(op, opcode.size, progress.first_counter)] += 1
+    }
+
     progress.address = op.load_le32(ops.target_at)
   } else {
     progress.address += opcode.size / 2
   }
+
+  progress.state = proof_only(resumed(rules, stopped))
 }
 
-inline fn constant_at(op: [u8], at: Size) -> Int { i32.wrap(op.load_le32(at)) }
+// These aren't marked `inline`, which would take `dispatch` past the most that Stet will inline.
+// They're small enough for the optimizer to do it later.
+fn constant_at(op: [u8], at: Size) -> Int { i32.wrap(op.load_le32(at)) }
 
-inline fn count(opcode: Opcode, op: [u8], edit counters: [Count], first_counter: u32) {
-  counters[Int(op.load_le32(opcode.size - 4)) - first_counter] += 1
+fn register_at(op: [u8], at: Size, registers: Registers) -> Int { registers[op[at]] }
+
+fn data_slot(op: [u8]) -> Int { first_register_slot + Int(op[ops.data_at]) }
+
+fn counter_index(op: [u8], op_size: Size, first_counter: u32) -> Int {
+  Int(op.load_le32(op_size - 4)) - first_counter
 }

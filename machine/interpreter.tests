@@ -56,7 +56,7 @@ test "a loop adds up the memory" {
     edit machine,
   )
 
-  expect ending == Ending { outcome: :returned, unfinished: [] }
+  expect (ending.outcome, ending.unfinished, ending.touched) == (:returned, [], none)
   expect machine.memory == [12, 4, 5]
 }
 
@@ -72,14 +72,14 @@ test "a run that stops names the calls that were waiting" {
 
   var machine = Machine { memory: [0] }
   source = "routine f\ncall g\nreturn\nroutine g\nr1 = 1\nhere:\n{line}\nreturn"
-  expect run_source(source, edit machine, Limits { fuel: 9 })
-    == Ending { outcome, unfinished: [0, 3] }
+  ending = run_source(source, edit machine, Limits { fuel: 9 })
+  expect (ending.outcome, ending.unfinished, ending.touched) == (outcome, [0, 3], none)
 }
 
 test "recursion stops at the limit on depth" {
   var machine = Machine {}
   ending = run_source("routine f\ncall f\nreturn", edit machine, Limits { call_depth: 2 })
-  expect ending == Ending { outcome: :too_deep, unfinished: [0, 0, 0] }
+  expect (ending.outcome, ending.unfinished, ending.touched) == (:too_deep, [0, 0, 0], none)
 }
 
 test "random programs do what the plain machine does" (seed: u64) {

@@ -18,7 +18,7 @@ pub fn link(code: Code, plan: Plan) -> Executable {
 
     // A call goes through its routine's entry counter, and a jump to the same instruction doesn't.
     entry_counter = number_if(blocks[0].counts(:enter), edit entry_counters)
-    if entry_counter is some(counter) { output.add_count(counter) }
+    if entry_counter is some(counter) { output.add_entry_count(counter) }
     for block in blocks {
       for at in addresses.size()..block.end - 1 {
         addresses.push(output.address())

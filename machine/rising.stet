@@ -38,6 +38,9 @@ pub inline fn Rising.at(self, index: Size) -> Int {
 
 // How many of the numbers are at most this one.
 pub fn Rising.count_up_to(self, number: Int) -> Size {
+  claim never panics
+  claim terminates
+
   groups = @firsts.partition_point(first => first <= number)
   var low = max(groups - 1, 0) * group_size, high = min(groups * group_size, @size())
   while low < high {

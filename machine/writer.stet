@@ -23,6 +23,13 @@ pub fn Writer.add_count(edit self, counter: u32) {
   @bytes.put_le32(counter)
 }
 
+// The count on the way into a routine has a handler to itself, so that a run that's watching its
+// calls can do just that op.
+pub fn Writer.add_entry_count(edit self, counter: u32) {
+  @add_count(counter)
+  @last = none
+}
+
 // The counter is for the instruction's jump or return. Where the op's target belongs, this leaves
 // the index of the instruction or the routine that it goes to, for the linker to replace.
 pub fn Writer.add(edit self, instruction: Instruction, index: Size, counter: u32?) {
