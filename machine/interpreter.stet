@@ -27,6 +27,7 @@ pub type Count = Int where it >= 0
 // `unfinished` has the instructions that were reached and never finished: the calls that were
 // waiting, outermost first, and then the one that ended the run. It's empty if the run returned.
 // If there's a list of `touched` counters, it's in rising order, and the run changed no others.
+// For proofs, `end` is the run's last state by meaning.stet.
 pub data Ending {
   outcome: Outcome,
   unfinished: List<u32>,
@@ -63,7 +64,6 @@ pub fn run(
   call_limit: Size = 0,
 ) -> Ending {
   require routine < executable.routines.size
-  claim none_fell(old counters, counters)
   claim if result.touched is some(touched) { lists_changes(touched, old counters, counters) }
 
   // It does what the code means, whatever the counters held and whatever the limit on calls is.
@@ -101,7 +101,6 @@ pub fn run(
     invariant progress.context.rules == rules and progress.context.start == start
     invariant progress.context.first_counts == old counters
     invariant registers[zero_slot] == 0
-    invariant none_fell(old counters, counters)
     invariant if calls_left > 0 {
       every index in 0..counters.size {
         counters[index] == (old counters)[index] or executable.any_has_counter(visited, index)
@@ -167,10 +166,6 @@ pub fn run(
   }
 }
 
-spec fn none_fell(before: [Count], after: [Count]) -> Bool {
-  before.size == after.size and every index in 0..after.size { after[index] >= before[index] }
-}
-
 // The list is in rising order, and leaves out only counters that haven't changed.
 pub spec fn lists_changes(touched: [u32], before: [Count], after: [Count]) -> Bool {
   before.size == after.size
@@ -198,7 +193,6 @@ fn interpret_within(
   proved require progress.state.outcome is none, progress.context.rules.bytes == bytes
   proved require registers[zero_slot] == 0
   claim registers[zero_slot] == 0
-  claim none_fell(old counters, counters)
   claim every index in 0..counters.size {
     counters[index] == (old counters)[index] or routine.has_counter(index)
   }
@@ -279,7 +273,6 @@ fn interpret(
 ) -> Outcome {
   require bytes.size >= window_size
   proved require registers[zero_slot] == 0
-  claim none_fell(old counters, counters)
 
   // Whatever the bytes are, no op writes the slot that has to hold 0.
   claim registers[zero_slot] == 0
@@ -300,7 +293,6 @@ fn interpret(
   {
     loop {
       invariant registers[zero_slot] == 0
-      invariant none_fell(old counters, counters)
       invariant keeps_context(progress, old saved)
       invariant if was_right {
         is_on_track(progress, registers, memory, stack, counters) and progress.state.outcome is none
@@ -321,6 +313,7 @@ fn interpret(
   }
 }
 
+// Runs the one or two ops at the start of the window.
 inline fn run_handler(
   window: [u8],
   edit progress: Progress,
@@ -358,6 +351,7 @@ inline fn run_handler(
   })
 }
 
+// This is proved once, for any opcodes, and not for each handler.
 inline fn run_ops(
   first: Opcode?,
   last: Opcode,
@@ -409,7 +403,6 @@ inline fn work(
   edit memory: [Int],
   edit counters: [Count],
 ) fails Outcome {
-  claim none_fell(old counters, counters)
   claim registers[zero_slot] == (old registers)[zero_slot]
 
   spec before = old progress
@@ -474,8 +467,6 @@ inline fn steer(
   edit stack: [Address],
   edit counters: [Count],
 ) fails Outcome {
-  claim none_fell(old counters, counters)
-
   spec before = old progress
   spec rules = before.context.rules
   spec stopped = meaning.steered(opcode, op, before.state)

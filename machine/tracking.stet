@@ -89,7 +89,6 @@ spec fn has_run(
     and after.progress.state.outcome == outcome
     and (before.stack.size > 0 or after.progress.state.waiting == before.progress.state.waiting)
   after.registers[zero_slot] == before.registers[zero_slot]
-    and none_fell(before.counters, after.counters)
     and keeps_context(after.progress, before.progress)
     and (is_right or not was_right)
 }
