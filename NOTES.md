@@ -11,6 +11,8 @@
 3. I pay only for counters outside a spanning tree, and the tree takes the connections that are likely to be busiest.
 4. Merging runs in any order gives me the same totals, and a merge that's refused changes nothing.
 5. Counts from different code are refused, and never mixed in or reported as mine.
+6. `run_into` gives me what `run` and then `merge` would.
+7. No saved bytes can make my program panic when I read, merge or report them.
 
 ## Other rules
 - A block ends at each `call`, as well as at each `goto`, `if`, `return` and `halt`, and before a label that something jumps to.

@@ -92,17 +92,36 @@ bench/main.stet times four routines, against the same interpreter with no counte
 Preparing a program uses several cores if it can. One routine of a million instructions takes about 0.4 s to prepare and 0.1 s to report on (test/large.stet). The interpreter has 359 handlers, which add about 10 s to the first optimized build of a program that uses it.
 
 ## What's proved
-These hold for calls that return. That no call panics is only tested.
-- A merge that's refused changes nothing, and it's refused as `:different_code` just when the counts are from different code.
-- Otherwise a merge adds every counter and every stop exactly, and is refused just when a sum doesn't fit. A short run lists the counters that it can have touched, and a merge skips the others, so this assumes that the list is complete and has no repeats. That it is, is only tested.
-- On the same assumption, if some runs can be merged in one order, they can be in any other, and the totals are the same (proved.stet).
-- A report is refused as `:different_code` just when the counts are from different code. Here and above, that means another fingerprint or another number of counters.
-- Given a spanning tree, and counters and stops from edge counts that obey conservation of flow, the solver returns exactly those edge counts (flow/solver.stet).
+These hold for all the counts that a caller can get, including any that are read from forged bytes. Apart from those about panics, they're about calls that return or fail. "Different code" means another fingerprint or another number of counters.
+
+**Merging** (flow/counts.stet, proved.stet)
+- A merge is refused as `:different_code` just when the counts are from different code, and otherwise just when a sum doesn't fit. A merge that's refused changes nothing, and any other adds every counter and every stop exactly.
+- If some runs can be merged in one order, they can be in any other, and the totals are the same.
+
+**Running** (coverage.stet, proved.stet, machine/interpreter.stet)
+- `run_into` gives the result or the failure that `run` and then `merge` would, and leaves the same total. It leaves the same machine too, unless the total is from different code.
+- If the routine exists, `run_into` fails with `:different_code` just when the total is from different code, and then leaves the machine alone. Any refusal leaves the total as it was.
+- The interpreter does what machine/meaning.stet says of its ops, and no op can write the hidden register that holds 0. This starts from the linked ops, and shares the interpreter's tables of opcodes and handlers.
+
+**Reporting** (coverage.stet, flow/report_rules.stet)
+- Take any counts of a routine's edges that agree with its counters, and in which whatever enters a block leaves it or stops there. A report shows just those, for the routine and for each of its blocks, lines and branches. That a real run's edges have such counts is only tested.
+- A report is refused as `:different_code` just when the counts are from different code. It accepts any others if every routine has such edge counts, none is negative, each edge's and block's count fits in 63 bits, and every stop is in the code.
+- The untaken branches are just the ways whose count is 0.
+
+**Saved counts, and panics**
+- Saved counts read back the same.
+- `to_bytes`, `from_bytes`, `merge` and `untaken_branches` never panic. `report` can only panic while it rebuilds a routine's graph, which is done without looking at the counts. So no saved bytes can cause a panic in these calls, short of running out of memory.
+
+## What's checked as it runs
+These aren't proved. If one were false, the call would panic, and not give a wrong count.
+- Every report checks that each tree that it rebuilds is one that the solver's proof covers, and that its blocks and counters are in range (flow/routine_graph.stet). That the check is enough is proved.
+- A short `run` lists the counters that it can have touched, so that a merge can skip the others. The list is complete because each increment is checked to be in the routine that's running.
+- `run_into` counts straight into a total only if its counts were all below 2^62 at some time since it was last merged or read. Each increment is still checked for overflow, which would take over a century of running.
 
 ## What's only tested
-- That the whole package gives the same counts as counting directly, and doesn't change what the code does. Random programs, with runs that stop in each of the six ways, are compared with a plain machine that counts every line and branch (tests/model.tests). This covers what comes before and after the solver: splitting blocks, placing counters, noting stops and making the report.
-- That `run_into` gives what `run` and `merge` do. None of the proofs about merging cover it.
+- That the whole package gives the same counts as counting directly, and doesn't change what the code does. Random programs of up to 300 routines, with runs that stop in each of the six ways, are compared with a plain machine that counts every line and branch (tests/model.tests). That includes short runs of scattered routines, merged in random orders. This covers what the proofs start from: assembling, splitting blocks, placing and numbering counters, writing ops, and the names and line numbers in a report.
+- That `Program(source)`, `run` and `run_into` don't panic, and that the checks above pass.
 - That the assembler, the choice of counters and the fingerprint give what the first version's did, so its saved counts still open. The plain versions are in tests/.
 - That the edges without counters are a spanning tree, and the heaviest by the guessed weights.
 - That different code gets a different fingerprint, which is a SHA-256 hash of the instructions, the routines' names and the counted edges.
-- That saved counts read back the same, and damaged ones are refused. The checksum catches accidents, and not forgery.
+- That equal counts are saved as equal bytes, and damaged ones are refused. The checksum catches accidents, and not forgery.
