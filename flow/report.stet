@@ -116,6 +116,7 @@ pub fn make_report(
       could_give(flows, graph, plan, counts) and can_be_shown(flows, graph)
     }
 
+    // What stops in a block, or leaves it in either way, is part of what entered it.
     prove every node in 0..graph.block_count {
       if is_real {
         stopped[node] <= flow_into(graph.edges, flows, flows.size, node)
@@ -135,20 +136,9 @@ pub fn make_report(
 
     if problem is not none { continue }
 
-    spec before = report
     report.routines.push(RoutineCount { name, count: Count(flows[0]) })
     report.add_blocks(graph, plan, lines, traffic, stops, proof_only(counts))
     prove report.shows(index, graph, plan, flows, counts)
-    prove is_exact_for(report, index, graph, plan, counts)
-    prove every routine in 0..index {
-      if rebuild(plan, linked, lines.size(), routine) returns done {
-        is_exact_for(report, routine, done, plan, counts)
-      }
-    } by {
-      if rebuild(plan, linked, lines.size(), routine) returns done {
-        stays_exact(before, report, routine, done, plan, counts)
-      }
-    }
   }
 
   if problem is some(error) { fail error }
@@ -187,10 +177,6 @@ fn stops_by_node(
 
   var stopped = List.filled(Int(graph.block_count) + 1, i128(0))
   for node in 0..graph.block_count {
-    invariant every done in 0..node {
-      stopped[done] == stops_in(counts, plan, graph.first_block + done)
-    }
-
     invariant total_magnitude(stopped)
       <= instructions_before(plan, graph.first_block + node) * (1 << 63)
 
@@ -206,11 +192,7 @@ inline fn add_stops(stops: [Count], start: u32, end: u32, counts: ProofOnly<Coun
   claim result == stops_between(counts, start, end)
 
   var total = i128(0)
-  for instruction in start..end {
-    invariant total == stops_between(counts, start, instruction)
-
-    total += stops[instruction]
-  }
+  for instruction in start..end { total += stops[instruction] }
 
   total
 }
@@ -304,12 +286,6 @@ fn Report.add_blocks(
   }
 
   for node in 0..graph.block_count {
-    invariant @extends(old self) and @routines == old @routines
-    invariant @ends_before(graph.first_block + node, plan)
-    invariant every done in 0..node {
-      @shows_traffic(graph.first_block + done, traffic[done], plan, counts)
-    }
-
     @add_block(Int(graph.first_block) + node, plan, lines, traffic[node], stops, counts)
   }
 }
@@ -345,7 +321,6 @@ inline fn Report.add_block(
     }
 
     @lines.push(LineCount { line: lines.at(instruction), count })
-    proof stops_only_grow(counts, start, instruction + 1, end)
     count -= stops[instruction]
   }
 

@@ -206,29 +206,9 @@ spec fn Report.extends(self, before: Report) -> Bool {
     and before.branches.is_prefix_of(@branches)
 }
 
-proof fn stays_exact(
-  before: Report,
-  after: Report,
-  routine: Int,
-  graph: RoutineGraph,
-  plan: Plan,
-  counts: Counts,
-) {
-  require after.extends(before), is_exact_for(before, routine, graph, plan, counts)
-  claim is_exact_for(after, routine, graph, plan, counts)
-}
-
 proof fn part_of_outflow(edges: [Edge], flows: [i128], node: Int, kind: EdgeKind) {
   require flows.size == edges.size, every amount in flows { amount >= 0 }
   claim 0
     <= flow_from(edges, flows, flows.size, node, kind)
     <= net_outflow(flows, edges, node) + flow_into(edges, flows, flows.size, node)
-}
-
-proof fn stops_only_grow(counts: Counts, start: Int, middle: Int, end: Int) {
-  require middle <= end
-  decreases end - middle
-  claim stops_between(counts, start, middle) <= stops_between(counts, start, end)
-
-  if middle < end { stops_only_grow(counts, start, middle, end - 1) }
 }

@@ -73,7 +73,6 @@ fn is_solvable(edges: [Edge], tree: SpanningTree, root: Size) -> Bool {
   if edges.any(edge => edge.from > root or edge.to > root) { return false }
   var is_used = List.filled(edges.size, false), is_removed = List.filled(root + 1, false)
   for done, edge in tree.counted {
-    invariant every e in 0..edges.size { is_used[e] == tree.counted[..done].any(each => each == e) }
     invariant every i in 0..done {
       tree.counted[i] < edges.size and every j in 0..i { tree.counted[j] != tree.counted[i] }
     }

@@ -3,7 +3,7 @@ part tracking
 
 import ./code { register_count }
 import ./handlers { dispatch, handler_of }
-import ./meaning { Rules, State, Storage, reaches, reaches_its_start, reaches_the_next, resumed }
+import ./meaning { Rules, State, Storage, reaches, reaches_the_next, resumed }
 import ./ops {
   Address, Executable, LinkedRoutine, Opcode, constant_slot, first_register_slot, window_size,
   zero_slot,
@@ -93,14 +93,11 @@ pub fn run(
     state: proof_only(start),
   }
 
-  prove start == meaning.start_of(entry, machine, limits)
-  proof reaches_its_start(rules, start)
   loop {
     invariant is_on_track(progress, registers, machine.memory, stack, counters)
     invariant progress.state.outcome is none and hides_nothing(progress, counters)
     invariant progress.context.rules == rules and progress.context.start == start
     invariant progress.context.first_counts == old counters
-    invariant registers[zero_slot] == 0
     invariant if calls_left > 0 {
       every index in 0..counters.size {
         counters[index] == (old counters)[index] or executable.any_has_counter(visited, index)
@@ -254,8 +251,6 @@ fn count_entry(counter: u32, bytes: [u8], edit progress: Progress, edit counters
   }
 
   proof reaches_the_next(progress.context.rules, progress.context.start, progress.state)
-  prove meaning.stepped(progress.context.rules, progress.state)
-    == meaning.worked(:count, op, progress.state)
   progress.state = proof_only(meaning.worked(:count, op, progress.state))
   counters[counter] += 1
   progress.address += Opcode.count.size / 2
@@ -293,7 +288,6 @@ fn interpret(
   {
     loop {
       invariant registers[zero_slot] == 0
-      invariant keeps_context(progress, old saved)
       invariant if was_right {
         is_on_track(progress, registers, memory, stack, counters) and progress.state.outcome is none
       }

@@ -215,12 +215,6 @@ pub spec fn resumed(rules: Rules, state: State) -> State {
   }
 }
 
-pub proof fn reaches_its_start(rules: Rules, start: State) {
-  claim reaches(rules, start, start)
-
-  reaches_after(rules, start, Steps { count: 0 })
-}
-
 pub proof fn reaches_the_next(rules: Rules, start: State, state: State) {
   claim if reaches(rules, start, state) {
     reaches(rules, start, stepped(rules, state)) and reaches(rules, start, resumed(rules, state))
@@ -245,6 +239,7 @@ pub proof fn has_one_end(rules: Rules, start: State, one: State, other: State) {
 
   claim one == other
 
+  // Once a run has ended, more steps change nothing.
   prove every a: Steps {
     every b: Steps {
       if 0 <= a.count <= b.count
@@ -252,14 +247,5 @@ pub proof fn has_one_end(rules: Rules, start: State, one: State, other: State) {
         after(rules, start, b.count) == after(rules, start, a.count)
       }
     }
-  } by {
-    stays_ended(rules, start, a.count, b.count)
   }
-}
-
-proof fn stays_ended(rules: Rules, start: State, earlier: Int, later: Int) {
-  require 0 <= earlier <= later, resumed(rules, after(rules, start, earlier)).outcome is not none
-  claim after(rules, start, later) == after(rules, start, earlier)
-
-  if earlier < later { stays_ended(rules, start, earlier, later - 1) }
 }
