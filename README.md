@@ -74,8 +74,8 @@ bench/suite.stet is a test suite's load: a program of 10,000 routines and 330,00
 
 | | Prepare | Short runs | Long runs | Save and report | Total | Peak memory |
 |-|-:|-:|-:|-:|-:|-:|
-| `run_into` | 0.07 s | 0.50 s | 0.87 s | 0.01 s | 1.5 s | 29 MB |
-| `run` and `merge` | 0.08 s | 2.7 s | 0.89 s | 0.01 s | 3.7 s | 29 MB |
+| `run_into` | 0.07 s | 0.50 s | 0.87 s | 0.02 s | 1.5 s | 29 MB |
+| `run` and `merge` | 0.08 s | 2.7 s | 0.89 s | 0.02 s | 3.7 s | 29 MB |
 | The first version | 0.18 s | 7.6 s | 1.15 s | 0.02 s | 9.2 s | 61 MB |
 
 `run` returns a list of all the program's counters, and clearing that takes 14 µs or more for this one's 68,000, however short the run is. So use `run_into` unless you need each run's own counts. About 18 MB of the peak is the load's own source text and machine memory.
@@ -89,7 +89,7 @@ bench/main.stet times four routines, against the same interpreter with no counte
 | Insertion sort | 260,414 | 782,234 | 1.08x | 1.22x |
 | Recursive Fibonacci | 242,785 | 1,213,924 | 1.09x | 1.58x |
 
-Preparing a program uses several cores if it can. One routine of a million instructions takes about 0.4 s to prepare and 0.1 s to report on (test/large.stet). The interpreter has 359 handlers, which add about 10 s to the first optimized build of a program that uses it.
+Preparing a program uses several cores if it can. One routine of a million instructions takes about 0.4 s to prepare and 0.1 to 0.15 s to report on (test/large.stet). The interpreter has 359 handlers, which add about 10 s to the first optimized build of a program that uses it.
 
 ## What's proved
 These hold for all the counts that a caller can get, including any that are read from forged bytes. Apart from those about panics, they're about calls that return or fail. "Different code" means another fingerprint or another number of counters.

@@ -88,7 +88,7 @@ pub fn make_report(
 
   claim if is_real { succeeds }
 
-  stops = list_stops(counts, lines.size())
+  marks = mark_stops(counts, lines.size())
   var report = Report {}
   report.routines.reserve_exact(names.size)
   report.blocks.reserve_exact(plan.blocks.size)
@@ -110,7 +110,7 @@ pub fn make_report(
     }
 
     graph = rebuild(plan, linked, lines.size(), index)
-    stopped = stops_by_node(graph, plan, stops, proof_only(counts))
+    stopped = stops_by_node(graph, plan, marks, counts)
     flows = flows_of(graph, proof_only(plan), counts, stopped)
     prove if is_real {
       could_give(flows, graph, plan, counts) and can_be_shown(flows, graph)
@@ -137,7 +137,7 @@ pub fn make_report(
     if problem is not none { continue }
 
     report.routines.push(RoutineCount { name, count: Count(flows[0]) })
-    report.add_blocks(graph, plan, lines, traffic, stops, proof_only(counts))
+    report.add_blocks(graph, plan, lines, traffic, marks, counts)
     prove report.shows(index, graph, plan, flows, counts)
   }
 
@@ -145,33 +145,27 @@ pub fn make_report(
   report
 }
 
-// How often runs left each instruction unfinished.
-fn list_stops(counts: Counts, instruction_count: Size) -> List<Count> fails CountsError {
+// Says of each instruction whether a run left it unfinished. Few were, so this saves most lookups.
+fn mark_stops(counts: Counts, instruction_count: Size) -> List<Bool> fails CountsError {
   claim (fails :damaged) == any instruction, _ in counts.stops { instruction >= instruction_count }
   claim fails :damaged
-    or (succeeds and result.size == instruction_count and lists_stops(result, counts))
+    or (succeeds and result.size == instruction_count and marks_stops(result, counts))
 
-  var stops = List<Count>.filled(instruction_count, 0)
-  for instruction, count in counts.stops {
-    invariant every each in 0..stops.size {
-      stops[each]
-        == if each <= u32.max_value() and _rest.has(u32(each)) { 0 } else { stops_on(counts, each) }
+  var marks = List.filled(instruction_count, false)
+  for instruction, _ in counts.stops {
+    invariant every each in 0..marks.size {
+      marks[each] == (stops_on(counts, each) > 0 and not _rest.has(u32(each)))
     }
 
     if instruction >= instruction_count { fail :damaged }
-    stops[instruction] = count
+    marks[instruction] = true
   }
 
-  stops
+  marks
 }
 
-fn stops_by_node(
-  graph: RoutineGraph,
-  plan: Plan,
-  stops: [Count],
-  counts: ProofOnly<Counts>,
-) -> List<i128> {
-  proved require graph.is_part_of(plan, stops.size), lists_stops(stops, counts)
+fn stops_by_node(graph: RoutineGraph, plan: Plan, marks: [Bool], counts: Counts) -> List<i128> {
+  proved require graph.is_part_of(plan, marks.size), marks_stops(marks, counts)
   claim never panics
   claim sums_stops(result, graph, plan, counts)
 
@@ -181,18 +175,20 @@ fn stops_by_node(
       <= instructions_before(plan, graph.first_block + node) * (1 << 63)
 
     block = Int(graph.first_block) + node
-    stopped[node] = add_stops(stops, plan.start_of(block), plan.blocks[block].end, counts)
+    stopped[node] = add_stops(marks, plan.start_of(block), plan.blocks[block].end, counts)
   }
 
   stopped
 }
 
-inline fn add_stops(stops: [Count], start: u32, end: u32, counts: ProofOnly<Counts>) -> i128 {
-  proved require start <= end <= stops.size, lists_stops(stops, counts)
+inline fn add_stops(marks: [Bool], start: u32, end: u32, counts: Counts) -> i128 {
+  proved require start <= end <= marks.size, marks_stops(marks, counts)
   claim result == stops_between(counts, start, end)
 
   var total = i128(0)
-  for instruction in start..end { total += stops[instruction] }
+  for instruction in start..end {
+    if marks[instruction] { total += counts.stops[u32(instruction)] }
+  }
 
   total
 }
@@ -268,12 +264,12 @@ fn Report.add_blocks(
   plan: Plan,
   lines: Rising,
   traffic: [Traffic],
-  stops: [Count],
-  counts: ProofOnly<Counts>,
+  marks: [Bool],
+  counts: Counts,
 ) {
-  proved require graph.is_part_of(plan, stops.size), lists_stops(stops, counts)
+  proved require graph.is_part_of(plan, marks.size), marks_stops(marks, counts)
   proved require @ends_before(graph.first_block, plan), graph.block_count <= traffic.size
-  proved require stops.size == lines.size()
+  proved require marks.size == lines.size()
   proved require every node in 0..graph.block_count {
     traffic[node].can_be_shown(graph.first_block + node, plan, counts)
   }
@@ -286,7 +282,7 @@ fn Report.add_blocks(
   }
 
   for node in 0..graph.block_count {
-    @add_block(Int(graph.first_block) + node, plan, lines, traffic[node], stops, counts)
+    @add_block(Int(graph.first_block) + node, plan, lines, traffic[node], marks, counts)
   }
 }
 
@@ -296,12 +292,12 @@ inline fn Report.add_block(
   plan: Plan,
   lines: Rising,
   traffic: Traffic,
-  stops: [Count],
-  counts: ProofOnly<Counts>,
+  marks: [Bool],
+  counts: Counts,
 ) {
   proved require block < plan.blocks.size,
-    plan.start_of(block) < plan.blocks[block].end <= stops.size
-  proved require @ends_before(block, plan), lists_stops(stops, counts), stops.size == lines.size()
+    plan.start_of(block) < plan.blocks[block].end <= marks.size
+  proved require @ends_before(block, plan), marks_stops(marks, counts), marks.size == lines.size()
   proved require traffic.can_be_shown(block, plan, counts)
   claim never panics
   claim @extends(old self) and @routines == old @routines
@@ -321,7 +317,7 @@ inline fn Report.add_block(
     }
 
     @lines.push(LineCount { line: lines.at(instruction), count })
-    count -= stops[instruction]
+    if marks[instruction] { count -= counts.stops[u32(instruction)] }
   }
 
   if plan.blocks[block].exit == :branch {

@@ -157,8 +157,8 @@ spec fn stops_on(counts: Counts, instruction: Int) -> Int {
 
 // The rest is only for the steps of the proof.
 
-spec fn lists_stops(stops: [Count], counts: Counts) -> Bool {
-  every instruction in 0..stops.size { stops[instruction] == stops_on(counts, instruction) }
+spec fn marks_stops(marks: [Bool], counts: Counts) -> Bool {
+  every instruction in 0..marks.size { marks[instruction] == (stops_on(counts, instruction) > 0) }
 }
 
 spec fn sums_stops(stopped: [i128], graph: RoutineGraph, plan: Plan, counts: Counts) -> Bool {
