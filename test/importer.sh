@@ -1,5 +1,7 @@
 #!/bin/sh
-# Releases README.md's example as a user would: in a project of its own, which adds this package.
+# Releases programs as a user would: in a project of their own, which adds this package. A release
+# proves again the claims that it depends on, without proofs/ and with only the code that the program
+# reaches, so a proof that passes here may fail there.
 set -eu
 
 package=$PWD
@@ -17,3 +19,10 @@ readme_block stet > src/main.stet
 stet release
 out/main > "$work/printed"
 readme_block text | diff - "$work/printed"
+
+for program in "$package"/test/users/*.stet; do
+  echo "Releasing test/users/${program##*/}"
+  sed 's|^import coverage|import local/coverage|' "$program" > src/main.stet
+  stet release
+  out/main
+done
