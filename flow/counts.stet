@@ -100,7 +100,12 @@ fn add_stops(edit stops: Map<u32, Positive>, more: Map<u32, Positive>) {
       == ((old stops).get(instruction) else 0) + (more.get(instruction) else 0)
   }
 
-  for instruction, count in more { stops[instruction] = (stops.get(instruction) else 0) + count }
+  for instruction, count in more {
+    // A user's proof that a merge can't panic doesn't find this by itself.
+    invariant every each, _ in _rest { stops.get(each) == (old stops).get(each) }
+
+    stops[instruction] = (stops.get(instruction) else 0) + count
+  }
 }
 
 fn add_counters(edit counters: [Count], other: Counts) {

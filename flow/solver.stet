@@ -183,6 +183,7 @@ pub proof fn solution_is_exact(
   stopped: [i128],
 ) {
   require is_leaves_first(edges, tree), explains(actual, edges, tree, counters, stopped)
+  require stopped.size <= Size.max_items()  // As any list that `solve` is given.
   claim if solve(edges, tree, counters, stopped) returns flows { flows == actual }
 
   if solve(edges, tree, counters, stopped) returns flows {

@@ -152,8 +152,20 @@ pub fn Executable.counters_of(self, take routines: List<u32>) -> List<u32> {
     if @any_has_counter(old routines, counter) { result.any(each => each == counter) }
   }
 
-  routines.sort()
-  routines.dedup()
+  sort_distinct(edit routines)
+  var counters = @list_counters(routines)
+
+  // The linker numbers them so that this finds nothing to do, but a merge mustn't depend on that.
+  sort_distinct(edit counters)
+  counters
+}
+
+// The counters on the ways into these routines, and then their others.
+fn Executable.list_counters(self, routines: [u32]) -> List<u32> {
+  claim every counter: u32 {
+    if @any_has_counter(routines, counter) { result.has(counter) }
+  }
+
   var counters = routines.filter_map(index => @routines[index].entry_counter)
   counters.reserve(
     routines.sum(index => Int(@routines[index].end_counter - @routines[index].first_counter))
@@ -174,15 +186,18 @@ pub fn Executable.counters_of(self, take routines: List<u32>) -> List<u32> {
     @routines[index].list_other_counters(edit counters)
   }
 
-  prove every index in old routines { routines.has(index) }
-  prove every counter: u32 {
-    if @any_has_counter(old routines, counter) { counters.has(counter) }
+  counters
+}
+
+fn sort_distinct(edit numbers: List<u32>) {
+  claim every i in 0..numbers.size {
+    every j in 0..i { numbers[j] < numbers[i] }
   }
 
-  // The linker numbers them so that these find nothing to do, but a merge mustn't depend on that.
-  counters.sort()
-  counters.dedup()
-  counters
+  claim every number in old numbers { numbers.has(number) }
+
+  numbers.sort()
+  numbers.dedup()
 }
 
 // A routine's counters, in the order of their edges.
