@@ -94,9 +94,10 @@ Preparing a program uses several cores if it can. One routine of a million instr
 ## What's proved
 These hold for all the counts that a caller can get, including any that are read from forged bytes. Apart from those about panics, they're about calls that return or fail. "Different code" means another fingerprint or another number of counters.
 
-**Merging** (flow/counts.stet, proved.stet)
+**Merging** (flow/counts.stet, coverage.stet, proved.stet)
 - A merge is refused as `:different_code` just when the counts are from different code, and otherwise just when a sum doesn't fit. A merge that's refused changes nothing, and any other adds every counter and every stop exactly.
 - If some runs can be merged in one order, they can be in any other, and the totals are the same.
+- `empty_counts` has nothing in it, and counts are `==` just when their code, counters and stops are the same.
 
 **Running** (coverage.stet, proved.stet, machine/interpreter.stet)
 - `run_into` gives the result or the failure that `run` and then `merge` would, and leaves the same total. It leaves the same machine too, unless the total is from different code.

@@ -91,6 +91,8 @@ pub fn Program.edge_count(self) -> Size { @plan.edge_count }
 // The counts of no runs, to merge others into.
 pub fn Program.empty_counts(self) -> Counts {
   claim @owns(result)
+  claim every count in result.counters { count == 0 }
+  claim every instruction: u32 { result.stops_at(instruction) == 0 }
 
   counts_of_run(@fingerprint, List.filled(@counter_count(), 0), [])
 }

@@ -25,6 +25,9 @@ pub type Counts {
 
 pub Counts is Equal {
   fn equals(self, other: Self) -> Bool {
+    // Many tests compare totals, and would pass with an `==` that overlooked a count.
+    claim result == has_same_counts(self, other)
+
     @fingerprint == other.fingerprint and @counters == other.counters and @stops == other.stops
   }
 }
@@ -212,9 +215,9 @@ pub proof fn reads_back(counts: Counts) {
 
 pub spec fn Counts.stops_at(self, instruction: u32) -> Int { @stops.get(instruction) else 0 }
 
+// This has its own number, so that raising `small_count` breaks a claim.
 pub spec fn Counts.is_small(self) -> Bool {
-  (every count in @counters { count < small_count })
-    and every _, count in @stops { count < small_count }
+  (every count in @counters { count < 1 << 62 }) and every _, count in @stops { count < 1 << 62 }
 }
 
 pub spec fn Counts.is_at_least(self, other: Counts) -> Bool {
@@ -262,6 +265,12 @@ spec fn is_tidy(touched: [u32], counters: [Count]) -> Bool {
 
 pub spec fn is_same_code(a: Counts, b: Counts) -> Bool {
   a.fingerprint == b.fingerprint and a.counters.size == b.counters.size
+}
+
+spec fn has_same_counts(a: Counts, b: Counts) -> Bool {
+  is_same_code(a, b)
+    and a.counters == b.counters
+    and every instruction: u32 { a.stops_at(instruction) == b.stops_at(instruction) }
 }
 
 spec fn sums_fit(a: Counts, b: Counts) -> Bool {

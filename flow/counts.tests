@@ -6,6 +6,17 @@ test "counters and stops add up" {
   expect total == counts_of_run(ours, [11, 2], [3, 5, 7, 7, 7])
 }
 
+test "counts are unequal if their code, a counter or a stop differs" {
+  other = each(
+    counts_of_run([2; 32], [1, 2], [7]),
+    counts_of_run(ours, [1, 3], [7]),
+    counts_of_run(ours, [1, 2], [8]),
+    counts_of_run(ours, [1, 2], [7, 7]),
+  )
+
+  expect counts_of_run(ours, [1, 2], [7]) != other
+}
+
 test "a list of touched counters doesn't show in a total, or in a comparison" {
   var total = counts_of_run(ours, [0, 2, 0], [], [1])
   expect total == counts_of_run(ours, [0, 2, 0], [])
