@@ -96,6 +96,17 @@ test "a worked-out count that doesn't fit is refused" {
   expect program.report(counts_of_run(program.fingerprint, [most, most], [8])) fails :too_large
 }
 
+test "real runs whose total is too large for just one block aren't called damaged" {
+  program = Program("routine f\nagain:\nr1 = r1 + 1\nif r1 < 2 goto again\nreturn")
+  var machine = Machine {}
+  var total = program.run("f", edit machine).counts
+  for _ in 0..61 { total.merge(copy total) }
+  expect program.report(total).blocks.map(block => block.count) == [1 << 62, 1 << 61]
+
+  total.merge(copy total)
+  expect program.report(total) fails :too_large
+}
+
 test "forged counts are refused, or give a report in which the counts agree" (seed: u64) {
   var rng = random.new(seed)
   program = Program(samples.random_source(edit rng))
@@ -341,6 +352,8 @@ test "the random runs end in every way, and in the middle of calls" {
   expect seen == Set.of(Outcome.all.map(outcome => "{outcome.name}"))
 }
 
+expect Limits {} == Limits { fuel: Int.max_value(), call_depth: 1 << 20 }
+
 expect "{UnknownRoutine { name: "f" }}" == "there's no routine f"
 
 expect CountsError.all.map(error => "{error}") == [
@@ -416,6 +429,36 @@ test "short runs of scattered routines give direct counts, however they're added
   for run in runs { merged.merge(run) }
   expect_direct_counts(program.report(merged), source, tally)
   expect counted_into == merged and merge_in_pairs(runs, edit rng) == merged
+}
+
+test "code that comes after 2^16 routines and counters is counted as it is alone" {
+  set_time_limit(120s)
+  var rng = random.new(1), padding = ""
+  for index in 0..1 << 16 { padding.add("routine padding{index}\nreturn\n") }
+  padding_lines = padding.count("\n")
+  source = samples.wide_source(edit rng, 20)
+  alone = Program(source)
+  padded = Program(padding + source)
+
+  var expected = alone.empty_counts(), total = padded.empty_counts()
+  for _ in 0..200 {
+    routine = "f{rng.below(20)}"
+    model = samples.random_model(edit rng)
+    limits = Limits { fuel: model.fuel, call_depth: model.call_depth }
+    var machine = Machine { memory: model.memory }
+    machine.registers.copy_from(model.registers)
+    var same_machine = copy machine
+    end = alone.run_into(routine, edit machine, edit expected, limits)
+    run = padded.run(routine, edit same_machine, limits)
+    total.merge(run.counts)
+    expect run.outcome == end.outcome and same_machine == machine
+    expect run.stopped_at == end.stopped_at.map(line => padding_lines + line)
+  }
+
+  expect padded.report(total).lines.filter(each => each.count > 0)
+    == alone.report(expected).lines
+      .filter(each => each.count > 0)
+      .map(each => LineCount { ..each, line: padding_lines + each.line })
 }
 
 test "a negative count in any routine is reported before a count that's too large in another" {
