@@ -48,7 +48,7 @@ demo/main.stet is a longer example, which prints a listing with each line's coun
 | `program.run(name, edit machine, limits)` | Runs a routine, and returns its `outcome`, the lines that it `stopped_at`, and its `counts`. |
 | `program.run_into(name, edit machine, edit total, limits)` | Runs a routine and adds its counts to `total`, with the same results and failures as `run` and then `merge`. On a large program it's much faster. |
 | `total.merge(counts)` | Adds counts up. It fails with `:different_code`, or `:too_large` past 2^63 - 1. |
-| `program.report(counts)` | Returns the counts of `routines`, `blocks`, `lines` and `branches`. It fails in the same two ways, or with `:damaged` if a count would be negative. |
+| `program.report(counts)` | Returns the counts of `routines`, `blocks`, `lines` and `branches`. It fails in the same two ways, or with `:damaged` if a count would be negative or a stop is outside the code. |
 | `report.untaken_branches()` | Lists each way of each `if` that no run went. |
 | `counts.to_bytes()`, `Counts.from_bytes(saved)` | Save and read counts. Reading fails with `:damaged` if their checksum is wrong. |
 
@@ -102,16 +102,16 @@ These hold for all the counts that a caller can get, including any that are read
 **Running** (coverage.stet, proved.stet, machine/interpreter.stet)
 - `run_into` gives the result or the failure that `run` and then `merge` would, and leaves the same total. It leaves the same machine too, unless the total is from different code.
 - If the routine exists, `run_into` fails with `:different_code` just when the total is from different code, and then leaves the machine alone. Any refusal leaves the total as it was.
-- The interpreter does what machine/meaning.stet says of its ops, and no op can write the hidden register that holds 0. This starts from the linked ops, and shares the interpreter's tables of opcodes and handlers.
+- The interpreter does what machine/meaning.stet says of its ops, and no op can write the hidden register that holds 0. This starts from the linked ops, and shares the interpreter's tables of opcodes and handlers, and its lookup of the instruction and line that a run stopped on.
 
 **Reporting** (coverage.stet, flow/report_rules.stet)
 - Take any counts of a routine's edges that agree with its counters, and in which whatever enters a block leaves it or stops there. A report shows just those, for the routine and for each of its blocks, lines and branches. That a real run's edges have such counts is only tested.
-- A report is refused as `:different_code` just when the counts are from different code. It accepts any others if every routine has such edge counts, none is negative, each edge's and block's count fits in 63 bits, and every stop is in the code.
+- A report is refused as `:different_code` just when the counts are from different code. It accepts any others if every routine has such edge counts, none is negative, each edge's and block's count fits in 63 bits, and every stop is in the code. Whether the rest are `:too_large` or `:damaged` is only tested.
 - The untaken branches are just the ways whose count is 0.
 
 **Saved counts, and panics**
 - Saved counts read back the same.
-- `to_bytes`, `from_bytes`, `merge` and `untaken_branches` never panic. `report` can only panic while it rebuilds a routine's graph, which is done without looking at the counts. So no saved bytes can cause a panic in these calls, short of running out of memory.
+- `to_bytes`, `from_bytes`, `merge` and `untaken_branches` never panic. `report` can only panic while it rebuilds a routine's graph, which is done without looking at the counts. So no saved bytes can cause a panic in these calls, short of running out of memory. To rely on that for `merge`, write `claim never panics` in your own function, as test/users/merger.stet does. Under `must not panic`, a release refuses the call.
 
 ## What's checked as it runs
 These aren't proved. If one were false, the call would panic, and not give a wrong count.
@@ -126,3 +126,4 @@ These aren't proved. If one were false, the call would panic, and not give a wro
 - That the edges without counters are a spanning tree, and the heaviest by the guessed weights.
 - That different code gets a different fingerprint, which is a SHA-256 hash of the instructions, the routines' names and the counted edges.
 - That equal counts are saved as equal bytes, and damaged ones are refused. The checksum catches accidents, and not forgery.
+- That a program which imports the package can be released. Its release proves again the claims that it depends on, and test/importer.sh tries three such programs.
