@@ -125,7 +125,7 @@ pub fn make_report(
       }
     } by {
       part_of_outflow(graph.edges, flows, node, :jump)
-      part_of_outflow(graph.edges, flows, node, :fall_through)
+      part_of_outflow(graph.edges, flows, node, :fall_through)  // The same goes for the other way.
     }
 
     traffic = add_up(graph, flows)
@@ -153,6 +153,7 @@ fn mark_stops(counts: Counts, instruction_count: Size) -> List<Bool> fails Count
 
   var marks = List.filled(instruction_count, false)
   for instruction, _ in counts.stops {
+    // Just the stops that have been visited are marked.
     invariant every each in 0..marks.size {
       marks[each] == (stops_on(counts, each) > 0 and not _rest.has(u32(each)))
     }

@@ -177,6 +177,7 @@ fn Executable.list_counters(self, routines: [u32]) -> List<u32> {
   }
 
   for done, index in routines {
+    // The list keeps the entry counters, and gains all the others of each routine that's done.
     invariant every counter: u32 {
       if entries.has(counter) or @any_has_counter(routines[..done], counter) {
         counters.has(counter)
