@@ -1,12 +1,7 @@
 # Notes
 
 ## Open questions
-- SPEC.md doesn't say whether a block that a run stopped in has run. Here a block's count is the times that it was entered, and a line's count is the times that it was reached, even if the run stopped on it.
-- SPEC.md doesn't say what makes code different. Here it's any change to an instruction, or to a routine's name or position. Comments, spacing and the names of labels don't matter.
-- `Counts.counters` is a public list with every counter, so `run` has to clear one for each run, and that's over half of the time for many short runs of a large program. It stays so that callers still compile. If it may become a method, `run` and `merge` could be about as fast as `run_into`.
-- After about 150 `if`s in a row that may each leave a routine, the guessed weights round to 0, so a loop that follows can get its counters on its busy edges. The counts are still exact, and one such loop paid 1.5 increments a pass in place of 1. Mending it would move those programs' counters, and their saved counts would be refused. Is that worth it?
-- SPEC.md doesn't say how long a run may take. Fuel is unlimited by default, so code that never ends hangs its caller. A default limit would stop that, and would also cut off long runs that work today.
-- SPEC.md doesn't ask for forged counts to be noticed. A report solves each routine alone, so it accepts some that no runs could make, such as a call whose routine was never entered. Checking calls against entries would refuse those, though not every forgery.
+None.
 
 ## Rules that must always hold
 1. The counts that I get are the ones that I'd get by counting every branch directly, even if a run halts, faults or runs out of fuel in the middle of a call.
@@ -19,6 +14,9 @@
 8. I can release a program that uses the package.
 
 ## Other rules
+- A block's count is the times that it was entered, and a line's count is the times that it was reached, even if the run stopped on it.
+- Code is different after any change to an instruction, or to a routine's name or position. Comments, spacing and the names of labels don't matter.
+- `Counts.counters` is a public list with every counter.
 - A block ends at each `call`, as well as at each `goto`, `if`, `return` and `halt`, and before a label that something jumps to.
 - Code that can't be reached is reported with a count of 0, and gets no counters.
 - An `if` that was never reached has both of its ways listed as untaken. An `if` that runs out of fuel went neither way.

@@ -67,7 +67,12 @@ It has sixteen 64-bit registers, `r0` to `r15`, and a list of words for memory, 
 | `call name`, `return` | Calls a routine, and comes back |
 | `halt` | Ends the run, however deep in calls it is |
 
-A run's outcome is `returned`, `halted`, `divided_by_zero`, `bad_address`, `out_of_fuel` or `too_deep`. `Limits { fuel, call_depth }` sets the last two. Each `goto`, `if` and `call` uses one unit of fuel. By default a run may go on for ever, and 2^20 calls may be waiting, so set `fuel` for code that might not end.
+A run's outcome is `returned`, `halted`, `divided_by_zero`, `bad_address`, `out_of_fuel` or `too_deep`. `Limits { fuel, call_depth }` sets the last two. Each `goto`, `if` and `call` uses one unit of fuel. By default a run may go on for ever, and 2^20 calls may be waiting.
+
+## Limits
+- **The guessed weights fade.** After about 150 `if`s in a row that may each leave a routine, they round to 0, so a loop that follows can get its counters on its busy edges. The counts are still exact, and one such loop paid 1.5 increments a pass in place of 1.
+- **Fuel is unlimited by default,** so code that never ends hangs its caller. Set `fuel` for code that might not end.
+- **Forged counts may be accepted.** A report solves each routine alone, so it accepts some counts that no runs could make, such as a call whose routine was never entered.
 
 ## Speed
 bench/suite.stet is a test suite's load: a program of 10,000 routines and 330,000 instructions gets 100,000 runs of 600 instructions and 20 runs of 20 million. These are the best of five runs, taken in turns on a busy machine, so trust the ratios more than the times. When it was quiet, the first version took 6.3 s.
