@@ -10,8 +10,11 @@ None.
 4. Merging runs in any order gives me the same totals, and a merge that's refused changes nothing.
 5. Counts from different code are refused, and never mixed in or reported as mine.
 6. `run_into` gives me what `run` and then `merge` would.
-7. No saved bytes can make my program panic when I read, merge or report them.
+7. No saved bytes can make my program panic when I read, merge, report or summarize them.
 8. I can release a program that uses the package.
+9. No run ever reaches a line that's called unreachable.
+10. A score is 1000 only when nothing is missed, and merging in more runs never lowers one.
+11. The standings, the figures and the LCOV text always agree with each other and with the report.
 
 ## Other rules
 - A block's count is the times that it was entered, and a line's count is the times that it was reached, even if the run stopped on it.
@@ -24,3 +27,8 @@ None.
 - `run_into` doesn't run the routine if the total is from different code. If a sum doesn't fit, the routine has run and the total is unchanged.
 - Equal counts are saved as equal bytes.
 - Source with more than 2^28 instructions is refused, since its edges and addresses might not fit in 32 bits.
+- A mark's word ends at a space or at the end of the line. So `#nocover` is a mark, and `# nocover:`, `# NOCOVER` and `## nocover` aren't.
+- Any label ends the mark of the label before it, even if nothing jumps to it or no instruction lies between them. It doesn't end a routine's mark.
+- A marked `return` still lets its callers go on, since marks don't change what can be reached.
+- A minimum outside 0 to 1000 is the caller's bug, and panics.
+- The LCOV text has the source's and the routines' names just as they're given, with nothing escaped.
