@@ -44,13 +44,16 @@ data Reference { instruction: Size, name: Word }
 // come those that fail at once, then a routine's name that's taken, and then the others by `place`.
 data Complaint { place: Int, error: SourceError }
 
-// `labels`, `jumps` and `routine_line` are for the latest routine.
+// `labels`, `jumps`, `routine_line` and the two marks are for the latest routine. `is_label_marked`
+// is for its latest label.
 data Assembler {
   code: Code,
   labels: Map<Word, Size> = Map(),
   jumps: List<Reference> = [],
   calls: List<Reference> = [],
   routine_line: Int = 0,
+  is_routine_marked: Bool = false,
+  is_label_marked: Bool = false,
   complaint: Complaint? = none,
 }
 
@@ -65,6 +68,7 @@ pub fn assemble(source: Str, max_instructions: Size = code.max_instructions) -> 
   }
 
   assembler.code.instructions.reserve_exact(room)
+  assembler.code.is_marked.reserve_exact(room)
   read_lines(edit assembler, source, max_instructions)
   assembler.end_routine()
   assembler.resolve_calls()
@@ -78,21 +82,27 @@ simd fn read_lines(edit assembler: Assembler, source: Str, max_instructions: Siz
   var words = List<Word>(), rest = source.trim_prefix("\u{feff}").bytes, line = 0
   while not rest.is_empty() {
     line += 1
-    rest = split_line(rest, edit words)
+    (comment, after) = split_line(rest, edit words)
+    rest = after
     if words.is_empty() { continue }
+    has_mark = is_mark(comment)
     if words is ["routine", name] {
       assembler.end_routine()
-      assembler.begin_routine(name.utf8_lossy(), line)
+      assembler.begin_routine(name.utf8_lossy(), line, has_mark)
     } else if assembler.code.routines.is_empty() {
       fail SourceError { line, mistake: :outside_routine }
     } else if words is [word] and word.strip_suffix(":") is some(label) {
-      assembler.add_label(label, line)
+      assembler.add_label(label, line, has_mark)
     } else if assembler.code.instructions.size < max_instructions {
-      assembler.add_instruction(words, line)
+      assembler.add_instruction(words, line, has_mark)
     } else {
       fail SourceError { line, mistake: :too_many_instructions }
     }
   }
+}
+
+inline fn is_mark(comment: [u8]) -> Bool {
+  not comment.is_empty() and comment.words().first() is some("nocover")
 }
 
 fn Assembler.complain(edit self, place: Int, line: Int, take mistake: Mistake) {
@@ -105,7 +115,7 @@ fn Assembler.complain_of(edit self, instruction: Size, take mistake: Mistake) {
   @complain(2 * instruction + 1, @code.lines.at(instruction), mistake)
 }
 
-fn Assembler.begin_routine(edit self, take name: Text, line: Int) {
+fn Assembler.begin_routine(edit self, take name: Text, line: Int, has_mark: Bool) {
   index = @code.routines.size
   if @code.routine_indexes.get_or_insert(name, index) != index {
     @complain(-1, line, :duplicate_name(name))
@@ -118,11 +128,14 @@ fn Assembler.begin_routine(edit self, take name: Text, line: Int) {
   })
 
   @routine_line = line
+  @is_routine_marked = has_mark
+  @is_label_marked = false
 }
 
-fn Assembler.add_label(edit self, label: Word, line: Int) {
+fn Assembler.add_label(edit self, label: Word, line: Int, has_mark: Bool) {
   from label
 
+  @is_label_marked = has_mark
   known = @labels.size
   @labels[label] = @code.instructions.size
   if @labels.size == known {
@@ -130,11 +143,12 @@ fn Assembler.add_label(edit self, label: Word, line: Int) {
   }
 }
 
-fn Assembler.add_instruction(edit self, words: [Word], line: Int) {
+fn Assembler.add_instruction(edit self, words: [Word], line: Int, has_mark: Bool) {
   from words
 
   index = @code.instructions.size
   @code.lines.push(line)
+  @code.is_marked.push(has_mark or @is_label_marked or @is_routine_marked)
   instruction = read_instruction(words) catch mistake {
     @complain_of(index, mistake)
     Instruction.halt

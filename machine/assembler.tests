@@ -42,6 +42,39 @@ test "each kind of instruction is read, and labels belong to their routine" {
 expect assemble(sample.replace("\n", "\r\n").replace(" ", "\t")) == assemble(sample)
 expect assemble("").routines.is_empty()
 
+fn marked_lines(source: Str) -> List<Int> {
+  assembled = assemble(source)
+  List
+    .filled_by(assembled.instructions.size, index => index)
+    .filter(index => assembled.is_marked[index])
+    .map(index => assembled.lines.at(index))
+}
+
+test marked_lines {
+  "routine f\nhalt # nocover\nhalt"                                => [2]
+  "routine f\n# nocover\nhalt"                                     => []
+  "routine f\nhalt\na: # nocover\nhalt\nhalt\nb:\nhalt"            => [4, 5]
+  "routine f\na: # nocover\nb:\nhalt"                              => []
+  "routine f\na: # nocover\n# no\n\nhalt # no"                     => [5]
+  "routine f\na: # nocover\nhalt\nroutine g\nhalt"                 => [3]
+  "routine f # nocover\ncall g\na:\nhalt\nroutine g\ncall f\nhalt" => [2, 4]
+}
+
+test "a mark's first word is exactly nocover, wherever in the source its line is" {
+  gap = " ".repeat(each(0, 1, 55, 70))
+  after = each("", "\n", "\r\n", "\n" + " ".repeat(70), "\nnocover:\nhalt" + " ".repeat(70))
+  for comment in ["#nocover", "# nocover", "#\t nocover\tsince", "# nocover # why"] {
+    expect marked_lines("routine f\nhalt{gap}{comment}{after}") == [2]
+  }
+
+  for comment in [
+    "#", "# nocoverage", "# nocover:", "# nocover#", "# NOCOVER", "# a nocover", "## nocover",
+    "# a # nocover",
+  ] {
+    expect marked_lines("routine f\nhalt{gap}{comment}{after}") == []
+  }
+}
+
 fn complaint(source: Str) -> Text {
   _ = assemble(source) catch error { return "{error}" }
   "accepted"
@@ -155,6 +188,10 @@ fn untidy(source: Str, edit rng: Rng) -> Text {
       text.add([" ", " ", "\t", " \u{c}\r"][rng.below(4)])
       if rng.chance(0.05) { text.add(" ".repeat(rng.below(70))) }
       text.add(if rng.chance(mistake_chance) { odd_words[rng.below(odd_words.size)] } else { word })
+    }
+
+    if rng.chance(0.1) {
+      text.add("#{" ".repeat(rng.below(3))}nocover{" ".repeat(rng.below(2))}")
     }
 
     if rng.chance(0.2) { text.add("#{"é # r1".repeat(rng.below(12))}") }

@@ -56,10 +56,12 @@ pub data Routine { name: Text, start: Size, end: Size }
 
 pub Routine is Bytes
 
-// Routines lie end to end. `lines` has each instruction's line in the source, counted from 1.
+// Routines lie end to end. `lines` has each instruction's line in the source, counted from 1, and
+// `is_marked` says whether a `nocover` comment covers it.
 pub data Code {
   routines: List<Routine>,
   routine_indexes: Map<Text, Size>,
   instructions: List<Instruction>,
   lines: Rising,
+  is_marked: List<Bool> = [],
 }

@@ -3,8 +3,9 @@
 // Most lines end, or start their comment, within this many bytes.
 const window_size = 64
 
-// Puts the first line's words in `words`, without its comment, and returns the lines after it.
-pub inline fn split_line(take text: [u8], edit words: List<[u8]>) -> [u8] {
+// Puts the first line's words in `words`, without its comment. Returns what follows that line's
+// first `#`, which is empty if it has none, and then the lines after it.
+pub inline fn split_line(take text: [u8], edit words: List<[u8]>) -> ([u8], [u8]) {
   words.clear()
   if text.size < window_size { return split_any_line(text, edit words) }
   window = text[..window_size]
@@ -22,13 +23,16 @@ pub inline fn split_line(take text: [u8], edit words: List<[u8]>) -> [u8] {
     edges &= edges - 1
   }
 
-  if text[end] == '\n' { text[end + 1..] } else { text[end..].cut('\n').1 else "" }
+  if text[end] == '\n' { return ("", text[end + 1..]) }
+  (comment, rest) = text[end + 1..].cut('\n')
+  (comment, rest else "")
 }
 
-fn split_any_line(take text: [u8], edit words: List<[u8]>) -> [u8] {
+fn split_any_line(take text: [u8], edit words: List<[u8]>) -> ([u8], [u8]) {
   (line, rest) = text.cut('\n')
-  for word in line.cut('#').0.words() { words.push(word) }
-  rest else ""
+  (statement, comment) = line.cut('#')
+  for word in statement.words() { words.push(word) }
+  (comment else "", rest else "")
 }
 
 inline fn bits_where(window: [u8], is_wanted: fn(u8) -> Bool) -> u64 {

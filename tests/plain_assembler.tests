@@ -1,8 +1,9 @@
 // The first version's assembler, which goes over the source twice and splits it with std's calls.
-// The fast one has to give the same code, and complain of the same mistake.
+// The fast one has to give the same code and marks, and complain of the same mistake.
 import ../machine/assembler { Mistake, SourceError }
 import ../machine/code { Code, Comparison, Instruction, Operand, Operator, Register, Routine }
 import ../machine/rising { Rising }
+import ./plain_marks
 
 // A line that holds an instruction, without its comment.
 data Statement { line: Int, text: Str }
@@ -23,6 +24,10 @@ pub fn assemble(source: Str, max_instructions: Size = code.max_instructions) -> 
 
   var assembled = Code { routines: [], routine_indexes, instructions: [], lines: Rising.new() }
   for routine in outlines { add_routine(edit assembled, routine) }
+  marked = plain_marks.marked_lines(source)
+  assembled.is_marked =
+    outlines.flat_map(routine => routine.statements.map(statement => marked.has(statement.line)))
+
   assembled
 }
 
