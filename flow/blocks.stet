@@ -2,12 +2,13 @@
 import bytes { Bytes }
 import ../machine/code { Code, Instruction, Routine }
 
-// How control leaves a block. A call is an ordinary step from its block to the next.
-pub type Exit = step | branch | jump | leave | halt
+// How control leaves a block. In a routine's graph, a call is an ordinary step to the next block.
+pub type Exit = step | call | branch | jump | leave | halt
 
 // A block has the instructions from the end of the block before it, up to `end`. Control only comes
 // in at the first, and only the last can send it elsewhere. A jump or a branch goes to block
-// `target` of the same routine. `counted` has a bit for each kind of edge that has a counter here.
+// `target` of the same routine, and a call to routine `target`. `counted` has a bit for each kind
+// of edge that has a counter here.
 pub data Block {
   end: u32,
   target: u32 = 0,
@@ -81,6 +82,7 @@ fn find_blocks(instructions: [Instruction], start: Size) -> List<Block> {
     (block.exit, block.target) = match instructions[Int(block.end) - 1 - start] {
       :branch(_, _, _, target) => (Exit.branch, numbers[target - start] - 1)
       :jump(target) => (Exit.jump, numbers[target - start] - 1)
+      :call(routine) => (Exit.call, u32(routine))
       :leave => (Exit.leave, u32(0))
       :halt => (Exit.halt, u32(0))
       else => (Exit.step, u32(0))
@@ -103,7 +105,7 @@ fn search(edit blocks: [Block]) -> (List<u32>, List<Span>) {
     block = blocks[node]
     next = if block.exit is :branch | :jump and not blocks[block.target].is_reachable {
       block.target
-    } else if block.exit is :branch | :step and not blocks[node + 1].is_reachable {
+    } else if block.exit is :branch | :step | :call and not blocks[node + 1].is_reachable {
       node + 1
     } else {
       spans[node].last = u32(postorder.size)
@@ -141,7 +143,7 @@ pub fn edges_of(blocks: [Block]) -> List<Edge> {
 
     size += Int(block.exit is :branch | :jump | :leave)
     edges[size] = Edge { from, to: from + 1, kind: :fall_through }
-    size += Int(block.exit is :branch | :step)
+    size += Int(block.exit is :branch | :step | :call)
   }
 
   edges.truncate(size)
