@@ -1,7 +1,8 @@
 // Coverage for a small invented machine, with a counter on only the edges outside a spanning tree.
 // Whatever enters a block has to leave it or stop in it, so the other counts are worked out later.
 //
-// Make a Program from source text, run it, merge the runs' counts, and ask it for a report.
+// Make a Program from source text, run it, merge the runs' counts, and ask it for a report or a
+// summary.
 
 pub module
 
@@ -11,9 +12,11 @@ import ./flow/counts {
   Fingerprint, can_add, check_room, count_into, counts_of_run, has_added, is_just,
 }
 import ./flow/fingerprint { fingerprint_of, hash_code }
+import ./flow/outline { outline_of }
 import ./flow/plan { Plan, few_counters, make_plan }
 import ./flow/report { covers, is_exact_for, is_possible, make_report }
 import ./flow/routine_graph { rebuild }
+import ./flow/summary { summarize }
 import ./flow/tree { tree_of }
 import ./machine/assembler
 import ./machine/interpreter { Ending }
@@ -38,11 +41,16 @@ pub type LineCount = report.LineCount
 pub type BranchCount = report.BranchCount
 pub type UntakenBranch = report.UntakenBranch
 pub type Direction = report.Direction
+pub type Summary = summary.Summary
+pub type Standing = summary.Standing
+pub type LineStanding = summary.LineStanding
+pub type WayStanding = summary.WayStanding
 
 // Routines that have their counters in place. Running them doesn't change a Program.
 pub type Program {
   routine_indexes: Map<Text, Size>,
   lines: Rising,
+  is_marked: List<Bool>,
   plan: Plan,
   executable: Executable,
   fingerprint: Fingerprint,
@@ -77,6 +85,7 @@ pub fn Program.new(source: Str) -> Program fails SourceError {
   Program {
     routine_indexes: take assembled.routine_indexes,
     lines: take assembled.lines,
+    is_marked: take assembled.is_marked,
     plan: chosen,
     executable,
     fingerprint,
@@ -228,6 +237,12 @@ pub fn Program.report(self, measured: Counts) -> Report fails CountsError {
   }
 
   make_report(@routine_indexes.keys(), @lines, @plan, @executable.routines, measured)
+}
+
+// Says how well the runs covered the code, going by this program's marks. It refuses the counts
+// that a report does, and those in which an unreachable line ran.
+pub fn Program.summary(self, measured: Counts) -> Summary fails CountsError {
+  summarize(@report(measured), outline_of(@plan, @is_marked))
 }
 
 spec fn Program.owns(self, measured: Counts) -> Bool {

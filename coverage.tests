@@ -1,5 +1,6 @@
 import random { Rng }
 import ./tests/model { Model, Tally }
+import ./tests/plain_paths
 import ./tests/plain_placement
 import ./tests/samples
 
@@ -107,17 +108,21 @@ test "real runs whose total is too large for just one block aren't called damage
   expect program.report(total) fails :too_large
 }
 
+fn forge(program: Program, edit rng: Rng) -> Counts {
+  amounts = [0, 1, 2, 5, 1 << 62, Int.max_value()]
+  choices = 1 + rng.below(amounts.size)
+  counters = List<Count>.filled_by(program.counter_count(), _ => amounts[rng.below(choices)])
+  stops = List.filled_by(rng.below(3), _ => u32(rng.below(program.lines.size() + 1)))
+  Counts.from_bytes(counts_of_run(program.fingerprint, counters, stops).to_bytes())
+}
+
 test "forged counts are refused, or give a report in which the counts agree" (seed: u64) {
   var rng = random.new(seed)
   program = Program(samples.random_source(edit rng))
-  amounts = [0, 1, 2, 5, 1 << 62, Int.max_value()]
   for _ in 0..20 {
-    choices = 1 + rng.below(amounts.size)
-    counters = List<Count>.filled_by(program.counter_count(), _ => amounts[rng.below(choices)])
-    stops = List.filled_by(rng.below(3), _ => u32(rng.below(program.lines.size() + 1)))
-    forged = Counts.from_bytes(counts_of_run(program.fingerprint, counters, stops).to_bytes())
+    forged = forge(program, edit rng)
     found = program.report(forged) catch error {
-      expect error == :damaged or (error == :too_large and counters.any(count => count > 5))
+      expect error == :damaged or (error == :too_large and forged.counters.any(count => count > 5))
       continue
     }
 
@@ -125,7 +130,42 @@ test "forged counts are refused, or give a report in which the counts agree" (se
     for instruction, each in found.lines {
       branch = found.branches.first_where(other => other.line == each.line) else continue
       expect each.count - branch.jumped - branch.fell_through
-        == stops.count(stop => stop == instruction)
+        == (forged.stops.get(u32(instruction)) else 0)
+    }
+  }
+}
+
+test "a summary refuses counts in which an unreachable line ran, even if it's marked" {
+  program = Program("routine f\ncall g\nreturn {each("", "# nocover")}\nroutine g\nhalt")
+  forged = counts_of_run(program.fingerprint, [1], [])
+  expect program.report(forged).lines.map(line => line.count) == [1, 1, 0]
+  expect program.summary(forged) fails :damaged
+}
+
+fn summary_refusal(program: Program, measured: Counts) -> CountsError? {
+  _ = program.summary(measured) catch error { return error }
+  none
+}
+
+test "a summary refuses just the forged counts that a report does, or that ran dead code" (
+  seed: u64,
+) {
+  var rng = random.new(seed)
+  source = samples.random_source(edit rng)
+  program = Program(source)
+  reachable = plain_paths.reachable_lines(source)
+  for _ in 0..20 {
+    forged = forge(program, edit rng)
+    found = program.report(forged) catch error {
+      expect summary_refusal(program, forged) == error
+      continue
+    }
+
+    if found.lines.any(each => each.count > 0 and not reachable.has(each.line)) {
+      expect program.summary(forged) fails :damaged
+    } else {
+      expect program.summary(forged).lines.map(each => each.count)
+        == found.lines.map(each => each.count)
     }
   }
 }

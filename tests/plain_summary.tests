@@ -1,0 +1,53 @@
+// Works out a summary from source text and direct counts, as README.md words it. It uses the
+// package's types, and none of its code.
+import coverage { Direction, LineStanding, Standing, WayStanding }
+import ./model { Tally }
+import ./plain_marks
+import ./plain_paths
+
+pub data PlainRoutine {
+  name: Text,
+  count: Int,
+  lines: List<LineStanding> = [],
+  ways: List<WayStanding> = [],
+}
+
+pub fn routines_of(source: Str, tally: Tally) -> List<PlainRoutine> {
+  lines = plain_paths.words_by_line(source)
+  reachable = plain_paths.reachable_lines(source)
+  marked = plain_marks.marked_lines(source)
+  var routines = List<PlainRoutine>()
+  for line, words in lines {
+    if words is ["routine", name] {
+      routines.push(PlainRoutine { name, count: tally.entered.get(name) else 0 })
+    }
+
+    if not is_instruction(words) { continue }
+    edit routine = routines[routines.size - 1]
+    reached = tally.reached.get(line) else 0
+    standing = first_that_applies(reachable.has(line), marked.has(line), reached)
+    routine.lines.push(LineStanding { line, standing, count: reached })
+    if words[0] != "if" { continue }
+    for (direction, count, from) in [
+      (Direction.jump, tally.jumped.get(line) else 0, plain_paths.jump_target(lines, line)),
+      (Direction.fall_through, tally.fell_through.get(line) else 0, line + 1),
+    ] {
+      var next = from
+      while not is_instruction(lines[next]) { next += 1 }
+      way = first_that_applies(reachable.has(line), marked.has(line) or marked.has(next), count)
+      routine.ways.push(WayStanding { line, direction, standing: way, count })
+    }
+  }
+
+  routines
+}
+
+fn is_instruction(words: [Str]) -> Bool {
+  words.size > 0 and words[0] != "routine" and not words[0].ends_with(":")
+}
+
+fn first_that_applies(is_reachable: Bool, is_marked: Bool, count: Int) -> Standing {
+  if not is_reachable { return :unreachable }
+  if is_marked { return :excluded }
+  if count > 0 { :ran } else { :missed }
+}

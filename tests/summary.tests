@@ -1,0 +1,165 @@
+// Summaries, as a user gets them.
+import coverage { Counts, Limits, Machine, Program, Standing, Summary }
+import random { Rng }
+import ./model { Tally }
+import ./plain_summary
+import ./samples
+
+const guarded = """
+  routine magnitude
+    if r0 != 99 goto fine
+    call die  # nocover can't happen
+    r0 = 0
+  fine:
+    if r0 >= 0 goto done
+    r0 = r0 * -1
+  done:
+    return
+  routine die  # nocover
+    halt
+  routine sign
+    if r0 < 0 goto minus
+    return
+  minus:  # nocover
+    r0 = -1
+    return
+  """
+
+const endless = """
+  routine main
+    if r0 == 0 goto out
+    call ping
+    if r1 == 0 goto out
+    r1 = 1
+  out:
+    return
+  routine ping
+    call pong
+    return
+  routine pong
+    call ping
+    return
+  """
+
+// Each run is a routine, and what it gets in r0.
+fn counts_of(program: Program, runs: [(Str, Int)], limits: Limits = Limits {}) -> Counts {
+  var total = program.empty_counts()
+  for (routine, input) in runs {
+    var machine = Machine {}
+    machine.registers[0] = input
+    _ = program.run_into(routine, edit machine, edit total, limits)
+  }
+
+  total
+}
+
+fn summary_of(source: Str, runs: [(Str, Int)], limits: Limits = Limits {}) -> Summary {
+  program = Program(source)
+  program.summary(counts_of(program, runs, limits))
+}
+
+fn lines_with(summary: Summary, standing: Standing) -> List<Int> {
+  summary.lines.filter(each => each.standing == standing).map(each => each.line)
+}
+
+fn ways_of(summary: Summary) -> List<Text> {
+  summary.ways.map(way => "{way.line} {way.direction.name} {way.standing.name}")
+}
+
+test "one run gives each line and each way its standing" {
+  summary = summary_of(guarded, [("magnitude", 3)])
+  expect lines_with(summary, :ran) == [2, 6, 9] and lines_with(summary, :missed) == [7, 13, 14]
+  expect lines_with(summary, :unreachable) == [4]
+  expect lines_with(summary, :excluded) == [3, 11, 16, 17]
+  expect ways_of(summary) == [
+    "2 jump ran",
+    "2 fall_through excluded",
+    "6 jump ran",
+    "6 fall_through missed",
+    "13 jump excluded",
+    "13 fall_through missed",
+  ]
+}
+
+test "marked lines are still excluded after they've run" {
+  program = Program(guarded)
+  total = counts_of(program, [("magnitude", 3), ("magnitude", -3), ("magnitude", 99), ("sign", 1)])
+  summary = program.summary(total)
+  expect lines_with(summary, :excluded) == [3, 11, 16, 17]
+  expect program.report(total).lines.filter(each => each.line is 3 | 11).map(each => each.count)
+    == [1, 1]
+}
+
+test "saved counts get the marks of the program that's asked, and other code refuses them" {
+  saved = Counts.from_bytes(counts_of(Program(guarded), [("magnitude", 3)]).to_bytes())
+  summary = Program(guarded.replace("nocover", "nocoverage")).summary(saved)
+  expect lines_with(summary, :excluded) == []
+  expect Program(guarded.replace("* -1", "* -2")).summary(saved) fails :different_code
+}
+
+test "routines that only call each other never come back" {
+  summary = summary_of(endless, [("main", 1)], Limits { call_depth: 50 })
+  expect lines_with(summary, :unreachable) == [4, 5, 10, 13] and lines_with(summary, :missed) == [7]
+  expect ways_of(summary)
+    == ["2 jump missed", "2 fall_through ran", "4 jump unreachable", "4 fall_through unreachable"]
+
+  mended = endless.replace("pong\n  call ping", "pong\n  r2 = 1")
+  returned = summary_of(mended, [("main", 1)], Limits { call_depth: 50 })
+  expect lines_with(returned, :unreachable) == []
+}
+
+test "a marked return still lets its caller go on" {
+  summary = summary_of("routine f\ncall g\nreturn\nroutine g # nocover\nreturn", [])
+  expect lines_with(summary, :missed) == [2, 3]
+}
+
+fn with_marks(source: Str, edit rng: Rng) -> Text {
+  chance = [0.0, 0.05, 0.3][rng.below(3)]
+  var text = ""
+  for line in source.lines() {
+    // Without their unused labels, a label's mark can cover several instructions.
+    if line.strip_suffix(":") is some(label) and not source.contains("goto {label}\n") {
+      if rng.chance(0.8) { continue }
+    }
+
+    if rng.chance(chance) { text.add("# nocover\n") }
+    text.add(if rng.chance(chance) { "{line} # nocover\n" } else { "{line}\n" })
+  }
+
+  text
+}
+
+// Runs a random routine on both machines.
+fn add_random_run(
+  program: Program,
+  source: Str,
+  edit total: Counts,
+  edit tally: Tally,
+  edit rng: Rng,
+) {
+  routine = samples.random_routine(edit rng)
+  var model = samples.random_model(edit rng), machine = Machine { memory: model.memory }
+  machine.registers.copy_from(model.registers)
+  limits = Limits { fuel: model.fuel, call_depth: model.call_depth }
+  total.merge(program.run(routine, edit machine, limits).counts)
+  _ = model.run(source, routine, edit tally)
+}
+
+test "a summary is the plain one, and no run reaches a line that it calls unreachable" (seed: u64) {
+  var rng = random.new(seed)
+  for _ in 0..3 {
+    source = with_marks(samples.random_source(edit rng), edit rng)
+    program = Program(source)
+    var total = program.empty_counts(), tally = Tally {}
+    unreachable = lines_with(program.summary(total), :unreachable)
+    for _ in 0..5 {
+      add_random_run(program, source, edit total, edit tally, edit rng)
+      expect not unreachable.any(line => tally.reached.has(line))
+
+      summary = program.summary(total)
+      plain = plain_summary.routines_of(source, tally)
+      expect summary.lines == plain.flat_map(routine => routine.lines)
+      expect summary.ways == plain.flat_map(routine => routine.ways)
+    }
+  }
+}
