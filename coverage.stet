@@ -11,6 +11,7 @@ import ./flow/blocks { edges_of }
 import ./flow/counts {
   Fingerprint, can_add, check_room, count_into, counts_of_run, has_added, is_just,
 }
+import ./flow/figures
 import ./flow/fingerprint { fingerprint_of, hash_code }
 import ./flow/outline { outline_of }
 import ./flow/plan { Plan, few_counters, make_plan }
@@ -42,9 +43,12 @@ pub type BranchCount = report.BranchCount
 pub type UntakenBranch = report.UntakenBranch
 pub type Direction = report.Direction
 pub type Summary = summary.Summary
-pub type Standing = summary.Standing
+pub type RoutineSummary = summary.RoutineSummary
 pub type LineStanding = summary.LineStanding
 pub type WayStanding = summary.WayStanding
+pub type Standing = figures.Standing
+pub type Figures = figures.Figures
+pub type Score = figures.Score
 
 // Routines that have their counters in place. Running them doesn't change a Program.
 pub type Program {

@@ -1,11 +1,9 @@
 // Says how well the code is covered, from its report and its outline.
 import ../machine/interpreter { Count }
 import ./counts { CountsError }
+import ./figures { Figures, Standing, figures_of }
 import ./outline { Outline }
 import ./report { Direction, LineCount, Report }
-
-// A line or a way has the first of these that applies.
-pub type Standing = unreachable | excluded | ran | missed
 
 // An instruction's line, with its count in the report.
 pub data LineStanding { line: Int, standing: Standing, count: Count }
@@ -13,13 +11,43 @@ pub data LineStanding { line: Int, standing: Standing, count: Count }
 // One way of the `if` on this line, and how many times it went that way.
 pub data WayStanding { line: Int, direction: Direction, standing: Standing, count: Count }
 
-// Each list is in the order of the source, and an `if`'s jump comes before its fall-through.
-pub type Summary { pub readonly lines: List<LineStanding>, pub readonly ways: List<WayStanding> }
+// `count` is how many times the routine was called or run.
+pub data RoutineSummary { name: Text, count: Count, line_figures: Figures, way_figures: Figures }
+
+// Each list is in the order of the source, and an `if`'s jump comes before its fall-through. The
+// figures here are for the whole program.
+pub type Summary {
+  pub readonly lines: List<LineStanding>,
+  pub readonly ways: List<WayStanding>,
+  pub readonly routines: List<RoutineSummary>,
+  pub readonly line_figures: Figures,
+  pub readonly way_figures: Figures,
+}
 
 pub fn summarize(report: Report, outline: Outline) -> Summary fails CountsError {
   lines = line_standings(report, outline)
   if lines.any(each => each.standing == :unreachable and each.count > 0) { fail :damaged }
-  Summary { lines, ways: way_standings(report, outline) }
+
+  ways = way_standings(report, outline)
+  by_line = lines.map(each => each.standing)
+  by_way = ways.map(each => each.standing)
+  routines = List.filled_by(report.routines.size, routine => {
+    extent = outline.routines[routine]
+    RoutineSummary {
+      name: report.routines[routine].name,
+      count: report.routines[routine].count,
+      line_figures: figures_of(by_line[extent.start..extent.end]),
+      way_figures: figures_of(by_way[2 * extent.first_fork..2 * extent.end_fork]),
+    }
+  })
+
+  Summary {
+    lines,
+    ways,
+    routines,
+    line_figures: figures_of(by_line),
+    way_figures: figures_of(by_way),
+  }
 }
 
 fn line_standings(report: Report, outline: Outline) -> List<LineStanding> {

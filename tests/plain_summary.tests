@@ -1,6 +1,6 @@
 // Works out a summary from source text and direct counts, as README.md words it. It uses the
 // package's types, and none of its code.
-import coverage { Direction, LineStanding, Standing, WayStanding }
+import coverage { Direction, Figures, LineStanding, RoutineSummary, Standing, WayStanding }
 import ./model { Tally }
 import ./plain_marks
 import ./plain_paths
@@ -40,6 +40,29 @@ pub fn routines_of(source: Str, tally: Tally) -> List<PlainRoutine> {
   }
 
   routines
+}
+
+pub fn PlainRoutine.summary(self) -> RoutineSummary {
+  RoutineSummary {
+    name: @name,
+    count: @count,
+    line_figures: figures(@lines.map(line => line.standing)),
+    way_figures: figures(@ways.map(way => way.standing)),
+  }
+}
+
+pub fn figures(standings: [Standing]) -> Figures {
+  var found = Figures { ran: 0, missed: 0, unreachable: 0, excluded: 0 }
+  for standing in standings {
+    match standing {
+      :ran => found.ran += 1
+      :missed => found.missed += 1
+      :unreachable => found.unreachable += 1
+      :excluded => found.excluded += 1
+    }
+  }
+
+  found
 }
 
 fn is_instruction(words: [Str]) -> Bool {

@@ -1,5 +1,5 @@
 // Summaries, as a user gets them.
-import coverage { Counts, Limits, Machine, Program, Standing, Summary }
+import coverage { Counts, Figures, Limits, Machine, Program, Standing, Summary }
 import random { Rng }
 import ./model { Tally }
 import ./plain_summary
@@ -66,6 +66,14 @@ fn ways_of(summary: Summary) -> List<Text> {
   summary.ways.map(way => "{way.line} {way.direction.name} {way.standing.name}")
 }
 
+fn written(figures: Figures) -> Text {
+  "{figures.ran}/{figures.missed}/{figures.unreachable}/{figures.excluded}, {figures.score()}"
+}
+
+fn whole(summary: Summary) -> Text {
+  "{written(summary.line_figures)} and {written(summary.way_figures)}"
+}
+
 test "one run gives each line and each way its standing" {
   summary = summary_of(guarded, [("magnitude", 3)])
   expect lines_with(summary, :ran) == [2, 6, 9] and lines_with(summary, :missed) == [7, 13, 14]
@@ -81,10 +89,24 @@ test "one run gives each line and each way its standing" {
   ]
 }
 
+test "the whole program and each routine have figures and scores" {
+  summary = summary_of(guarded, [("magnitude", 3)])
+  expect whole(summary) == "3/3/1/4, 500 and 2/2/0/2, 500"
+  expect summary.routines.map(
+    each => "{each.name}: {written(each.line_figures)} and {written(each.way_figures)}"
+  )
+    == [
+      "magnitude: 3/1/1/1, 750 and 2/1/0/1, 666",
+      "die: 0/0/0/1, 1000 and 0/0/0/0, 1000",
+      "sign: 0/2/0/2, 0 and 0/1/0/1, 0",
+    ]
+}
+
 test "marked lines are still excluded after they've run" {
   program = Program(guarded)
   total = counts_of(program, [("magnitude", 3), ("magnitude", -3), ("magnitude", 99), ("sign", 1)])
   summary = program.summary(total)
+  expect whole(summary) == "6/0/1/4, 1000 and 4/0/0/2, 1000"
   expect lines_with(summary, :excluded) == [3, 11, 16, 17]
   expect program.report(total).lines.filter(each => each.line is 3 | 11).map(each => each.count)
     == [1, 1]
@@ -93,19 +115,31 @@ test "marked lines are still excluded after they've run" {
 test "saved counts get the marks of the program that's asked, and other code refuses them" {
   saved = Counts.from_bytes(counts_of(Program(guarded), [("magnitude", 3)]).to_bytes())
   summary = Program(guarded.replace("nocover", "nocoverage")).summary(saved)
-  expect lines_with(summary, :excluded) == []
+  expect whole(summary) == "3/7/1/0, 300 and 2/4/0/0, 333"
   expect Program(guarded.replace("* -1", "* -2")).summary(saved) fails :different_code
 }
 
 test "routines that only call each other never come back" {
   summary = summary_of(endless, [("main", 1)], Limits { call_depth: 50 })
+  expect whole(summary) == "4/1/4/0, 800 and 1/1/2/0, 500"
   expect lines_with(summary, :unreachable) == [4, 5, 10, 13] and lines_with(summary, :missed) == [7]
   expect ways_of(summary)
     == ["2 jump missed", "2 fall_through ran", "4 jump unreachable", "4 fall_through unreachable"]
 
   mended = endless.replace("pong\n  call ping", "pong\n  r2 = 1")
   returned = summary_of(mended, [("main", 1)], Limits { call_depth: 50 })
-  expect lines_with(returned, :unreachable) == []
+  expect whole(returned) == "8/1/0/0, 888 and 2/2/0/0, 500"
+}
+
+test "an `if` that runs out of fuel has run, and has missed both of its ways" {
+  summary = summary_of(endless, [("main", 1)], Limits { fuel: 0 })
+  expect whole(summary) == "1/4/4/0, 200 and 0/2/2/0, 0"
+}
+
+test "one missed line in thousands costs a point, and empty source scores 1000" {
+  long = "routine f\n" + "r1 = 1\n".repeat(2998) + "r1 = r1 / r0\nreturn"
+  expect whole(summary_of(long, [("f", 0)])) == "2999/1/0/0, 999 and 0/0/0/0, 1000"
+  expect whole(summary_of("", [])) == "0/0/0/0, 1000 and 0/0/0/0, 1000"
 }
 
 test "a marked return still lets its caller go on" {
@@ -160,6 +194,26 @@ test "a summary is the plain one, and no run reaches a line that it calls unreac
       plain = plain_summary.routines_of(source, tally)
       expect summary.lines == plain.flat_map(routine => routine.lines)
       expect summary.ways == plain.flat_map(routine => routine.ways)
+      expect summary.routines == plain.map(routine => routine.summary())
+      expect summary.line_figures == plain_summary.figures(summary.lines.map(line => line.standing))
+      expect summary.way_figures == plain_summary.figures(summary.ways.map(way => way.standing))
     }
+  }
+}
+
+fn scores_of(summary: Summary) -> List<Int> {
+  [Int(summary.line_figures.score()), summary.way_figures.score()]
+    + summary.routines.flat_map(each => [Int(each.line_figures.score()), each.way_figures.score()])
+}
+
+test "merging in more runs never lowers a score" (seed: u64) {
+  var rng = random.new(seed)
+  source = with_marks(samples.random_source(edit rng), edit rng)
+  program = Program(source)
+  var total = program.empty_counts(), tally = Tally {}
+  for _ in 0..10 {
+    before = scores_of(program.summary(total))
+    add_random_run(program, source, edit total, edit tally, edit rng)
+    for index, score in scores_of(program.summary(total)) { expect score >= before[index] }
   }
 }
