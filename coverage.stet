@@ -49,6 +49,10 @@ pub type WayStanding = summary.WayStanding
 pub type Standing = figures.Standing
 pub type Figures = figures.Figures
 pub type Score = figures.Score
+pub type Minimums = summary.Minimums
+pub type Shortfall = summary.Shortfall
+pub type Place = summary.Place
+pub type ScoreKind = summary.ScoreKind
 
 // Routines that have their counters in place. Running them doesn't change a Program.
 pub type Program {

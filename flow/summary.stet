@@ -1,7 +1,9 @@
 // Says how well the code is covered, from its report and its outline.
+part minimums
+
 import ../machine/interpreter { Count }
 import ./counts { CountsError }
-import ./figures { Figures, Standing, figures_of }
+import ./figures { Figures, Score, Standing, figures_of }
 import ./outline { Outline }
 import ./report { Direction, LineCount, Report }
 

@@ -1,5 +1,7 @@
 // Summaries, as a user gets them.
-import coverage { Counts, Figures, Limits, Machine, Program, Standing, Summary }
+import coverage {
+  Counts, Figures, Limits, Machine, Minimums, Program, Score, Shortfall, Standing, Summary,
+}
 import random { Rng }
 import ./model { Tally }
 import ./plain_summary
@@ -146,6 +148,31 @@ test "a marked return still lets its caller go on" {
   summary = summary_of("routine f\ncall g\nreturn\nroutine g # nocover\nreturn", [])
   expect lines_with(summary, :missed) == [2, 3]
 }
+
+test "a score below its minimum is a shortfall, and an equal one passes" {
+  summary = summary_of(guarded, [("magnitude", 3)])
+  expect summary.shortfalls(Minimums { lines: 500, ways: 501, routine_lines: 750 }) == [
+    Shortfall { place: :whole_program, kind: :ways, score: 500, minimum: 501 },
+    Shortfall { place: :routine("sign"), kind: :lines, score: 0, minimum: 750 },
+  ]
+
+  expect summary.shortfalls() == [] and summary_of(guarded, []).shortfalls(Minimums {}) == []
+}
+
+test "shortfalls start with the whole program, and have lines before ways" {
+  summary = summary_of(guarded, [("magnitude", 3), ("sign", -1)])
+  minimums = Minimums { lines: 997, ways: 998, routine_lines: 999, routine_ways: 1000 }
+  expect summary.shortfalls(minimums) == [
+    Shortfall { place: :whole_program, kind: :lines, score: 666, minimum: 997 },
+    Shortfall { place: :whole_program, kind: :ways, score: 500, minimum: 998 },
+    Shortfall { place: :routine("magnitude"), kind: :lines, score: 750, minimum: 999 },
+    Shortfall { place: :routine("magnitude"), kind: :ways, score: 666, minimum: 1000 },
+    Shortfall { place: :routine("sign"), kind: :lines, score: 500, minimum: 999 },
+    Shortfall { place: :routine("sign"), kind: :ways, score: 0, minimum: 1000 },
+  ]
+}
+
+expect [-1, 0, 1000, 1001].map(number => Score.of(number) is not none) == [false, true, true, false]
 
 fn with_marks(source: Str, edit rng: Rng) -> Text {
   chance = [0.0, 0.05, 0.3][rng.below(3)]
