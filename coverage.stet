@@ -53,6 +53,7 @@ pub type Minimums = summary.Minimums
 pub type Shortfall = summary.Shortfall
 pub type Place = summary.Place
 pub type ScoreKind = summary.ScoreKind
+pub type BadSourceName = summary.BadSourceName
 
 // Routines that have their counters in place. Running them doesn't change a Program.
 pub type Program {

@@ -3,6 +3,8 @@
 // A line or a way has the first of these that applies.
 pub type Standing = unreachable | excluded | ran | missed
 
+pub fn Standing.is_scored(self) -> Bool { self is :ran | :missed }
+
 // In tenths of a percent.
 pub type Score = Int where 0 <= it <= 1000
 

@@ -1,5 +1,5 @@
 // Says how well the code is covered, from its report and its outline.
-part minimums
+part lcov, minimums
 
 import ../machine/interpreter { Count }
 import ./counts { CountsError }
@@ -10,11 +10,25 @@ import ./report { Direction, LineCount, Report }
 // An instruction's line, with its count in the report.
 pub data LineStanding { line: Int, standing: Standing, count: Count }
 
-// One way of the `if` on this line, and how many times it went that way.
-pub data WayStanding { line: Int, direction: Direction, standing: Standing, count: Count }
+// One way of the `if` on this line, which went that way `count` times, and was reached `if_count`
+// times.
+pub data WayStanding {
+  line: Int,
+  direction: Direction,
+  standing: Standing,
+  count: Count,
+  if_count: Count,
+}
 
-// `count` is how many times the routine was called or run.
-pub data RoutineSummary { name: Text, count: Count, line_figures: Figures, way_figures: Figures }
+// `count` is how many times the routine was called or run. `first_scored_line` is the first of its
+// lines that ran or was missed.
+pub data RoutineSummary {
+  name: Text,
+  count: Count,
+  first_scored_line: Int?,
+  line_figures: Figures,
+  way_figures: Figures,
+}
 
 // Each list is in the order of the source, and an `if`'s jump comes before its fall-through. The
 // figures here are for the whole program.
@@ -38,6 +52,9 @@ pub fn summarize(report: Report, outline: Outline) -> Summary fails CountsError 
     RoutineSummary {
       name: report.routines[routine].name,
       count: report.routines[routine].count,
+      first_scored_line: lines[extent.start..extent.end].first_where(
+        each => each.standing.is_scored()
+      )?.line,
       line_figures: figures_of(by_line[extent.start..extent.end]),
       way_figures: figures_of(by_way[2 * extent.first_fork..2 * extent.end_fork]),
     }
@@ -72,7 +89,13 @@ fn way_standings(report: Report, outline: Outline) -> List<WayStanding> {
 
     is_marked = outline.is_marked[fork.at] or outline.is_marked[leads_to]
     standing = standing_of(outline.is_reachable[fork.at], is_marked, count)
-    WayStanding { line: branch.line, direction, standing, count }
+    WayStanding {
+      line: branch.line,
+      direction,
+      standing,
+      count,
+      if_count: report.lines[fork.at].count,
+    }
   })
 }
 

@@ -35,7 +35,7 @@ pub fn routines_of(source: Str, tally: Tally) -> List<PlainRoutine> {
       var next = from
       while not is_instruction(lines[next]) { next += 1 }
       way = first_that_applies(reachable.has(line), marked.has(line) or marked.has(next), count)
-      routine.ways.push(WayStanding { line, direction, standing: way, count })
+      routine.ways.push(WayStanding { line, direction, standing: way, count, if_count: reached })
     }
   }
 
@@ -46,6 +46,10 @@ pub fn PlainRoutine.summary(self) -> RoutineSummary {
   RoutineSummary {
     name: @name,
     count: @count,
+    first_scored_line: @lines
+      .filter(line => line.standing is :ran | :missed)
+      .map(line => line.line)
+      .min(),
     line_figures: figures(@lines.map(line => line.standing)),
     way_figures: figures(@ways.map(way => way.standing)),
   }
@@ -64,6 +68,33 @@ pub fn figures(standings: [Standing]) -> Figures {
 
   found
 }
+
+pub fn lcov(name: Str, routines: [PlainRoutine], tally: Tally) -> Text {
+  var starts = List<Text>(), calls = List<Text>(), ways = List<Text>(), lines = List<Text>()
+  for routine in routines {
+    shown = routine.lines.filter(line => line.standing is :ran | :missed)
+    first = shown.first() else continue
+    starts.push("FN:{first.line},{routine.name}")
+    calls.push("FNDA:{routine.count},{routine.name}")
+    for line in shown { lines.push("DA:{line.line},{line.count}") }
+    for index, way in routine.ways {
+      if way.standing is :unreachable | :excluded { continue }
+      count: Text = if tally.reached.has(way.line) { "{way.count}" } else { "-" }
+      ways.push("BRDA:{way.line},0,{index % 2},{count}")
+    }
+  }
+
+  var records: List<Text> = ["SF:{name}"]
+  records.extend(starts + calls)
+  records.push("FNF:{calls.size}\nFNH:{calls.count(call => not call.starts_with("FNDA:0,"))}")
+  records.extend(ways)
+  records.push("BRF:{ways.size}\nBRH:{ways.count(is_hit)}")
+  records.extend(lines)
+  records.push("LF:{lines.size}\nLH:{lines.count(is_hit)}\nend_of_record\n")
+  records.join("\n")
+}
+
+fn is_hit(record: Text) -> Bool { not record.ends_with(",0") and not record.ends_with(",-") }
 
 fn is_instruction(words: [Str]) -> Bool {
   words.size > 0 and words[0] != "routine" and not words[0].ends_with(":")

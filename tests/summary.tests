@@ -1,6 +1,7 @@
 // Summaries, as a user gets them.
 import coverage {
-  Counts, Figures, Limits, Machine, Minimums, Program, Score, Shortfall, Standing, Summary,
+  BadSourceName, Counts, Figures, Limits, Machine, Minimums, Program, Score, Shortfall, Standing,
+  Summary,
 }
 import random { Rng }
 import ./model { Tally }
@@ -174,6 +175,54 @@ test "shortfalls start with the whole program, and have lines before ways" {
 
 expect [-1, 0, 1000, 1001].map(number => Score.of(number) is not none) == [false, true, true, false]
 
+test "the LCOV text has what ran or was missed" {
+  expect summary_of(guarded, [("magnitude", 3)]).lcov("a.src") == """
+    SF:a.src
+    FN:2,magnitude
+    FN:13,sign
+    FNDA:1,magnitude
+    FNDA:0,sign
+    FNF:2
+    FNH:1
+    BRDA:2,0,0,1
+    BRDA:6,0,0,1
+    BRDA:6,0,1,0
+    BRDA:13,0,1,-
+    BRF:4
+    BRH:2
+    DA:2,1
+    DA:6,1
+    DA:7,0
+    DA:9,1
+    DA:13,0
+    DA:14,0
+    LF:6
+    LH:3
+    end_of_record
+
+    """
+
+  expect summary_of("", []).lcov("e")
+    == "SF:e\nFNF:0\nFNH:0\nBRF:0\nBRH:0\nLF:0\nLH:0\nend_of_record\n"
+}
+
+test "in the LCOV text, an `if` that ran out of fuel was reached" {
+  records =
+    summary_of(endless, [("main", 1)], Limits { fuel: 0 }).lcov("b").lines().map(line => "{line}")
+  expect records.has("DA:2,1")
+  expect records.filter(record => record.starts_with("BRDA")) == ["BRDA:2,0,0,0", "BRDA:2,0,1,0"]
+}
+
+test "a routine that was entered is listed at its first unmarked line, even if that was missed" {
+  summary = summary_of("routine f\nr1 = r1 / r0 # nocover\nreturn", [("f", 0)])
+  expect summary.lcov(" é:,").starts_with("SF: é:,\nFN:3,f\nFNDA:1,f\nFNF:1\nFNH:1\n")
+}
+
+test "a source's name is refused if it's empty or has a line break" {
+  name = each("", "a\nb", "a\rb", "a\n", "\r")
+  expect summary_of(guarded, []).lcov(name) fails BadSourceName { .. }
+}
+
 fn with_marks(source: Str, edit rng: Rng) -> Text {
   chance = [0.0, 0.05, 0.3][rng.below(3)]
   var text = ""
@@ -224,6 +273,7 @@ test "a summary is the plain one, and no run reaches a line that it calls unreac
       expect summary.routines == plain.map(routine => routine.summary())
       expect summary.line_figures == plain_summary.figures(summary.lines.map(line => line.standing))
       expect summary.way_figures == plain_summary.figures(summary.ways.map(way => way.standing))
+      expect summary.lcov("random") == plain_summary.lcov("random", plain, tally)
     }
   }
 }
