@@ -47,15 +47,21 @@ fn try_shape(shape: Shape, instructions: Size) {
   merged = Clock.monotonic()
   report = program.report(total)
   reported = Clock.monotonic()
+  summary = program.summary(total)
+  summarized = Clock.monotonic()
 
   lines = source.lines()
   additions = report.lines.sum(each => if lines[each.line - 1] == add_one { each.count } else { 0 })
   if additions != 2 * machine.registers[0] { panic("{shape.name}: the counts are wrong") }
+  if summary.line_figures.ran != report.lines.count(each => each.count > 0) {
+    panic("{shape.name}: the summary is wrong")
+  }
+
   if run.outcome != outcome_of(shape) { panic("{shape.name}: the run ended in another way") }
   Console.print(
     "{shape.name}: {program.counter_count()} counters for {program.edge_count()} edges. "
       + "Built in {built - start}, ran in {ran - built}, saved and merged in {merged - ran}, "
-      + "reported in {reported - merged}"
+      + "reported in {reported - merged}, summarized in {summarized - reported}"
   )
 }
 
