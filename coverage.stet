@@ -15,9 +15,10 @@ import ./flow/figures
 import ./flow/fingerprint { fingerprint_of, hash_code }
 import ./flow/outline { outline_of }
 import ./flow/plan { Plan, few_counters, make_plan }
+import ./flow/reachable { find_reachable }
 import ./flow/report { covers, is_exact_for, is_possible, make_report }
 import ./flow/routine_graph { rebuild }
-import ./flow/summary { summarize }
+import ./flow/summary { is_summary_of, ran_dead_code, summarize }
 import ./flow/tree { tree_of }
 import ./machine/assembler
 import ./machine/interpreter { Ending }
@@ -251,7 +252,32 @@ pub fn Program.report(self, measured: Counts) -> Report fails CountsError {
 // Says how well the runs covered the code, going by this program's marks. It refuses the counts
 // that a report does, and those in which an unreachable line ran.
 pub fn Program.summary(self, measured: Counts) -> Summary fails CountsError {
-  summarize(@report(measured), outline_of(@plan, @is_marked))
+  // No counts can make it panic, since these never see them.
+  claim never panics except [
+    rebuild,
+    Plan.first_block,
+    Plan.blocks_of,
+    Plan.start_of,
+    edges_of,
+    tree_of,
+    LinkedRoutine.counters,
+    find_reachable,
+    outline_of,
+  ]
+
+  claim (fails :different_code) == not @owns(measured)
+  claim if succeeds { Program.report returned _ }
+  claim if @report(measured) returns found {
+    if outline_of(@plan, @routine_indexes.size, @is_marked) returns outline {
+      if ran_dead_code(found, outline) {
+        fails :damaged
+      } else {
+        succeeds and is_summary_of(result, found, outline)
+      }
+    }
+  }
+
+  summarize(@report(measured), outline_of(@plan, @routine_indexes.size, @is_marked))
 }
 
 spec fn Program.owns(self, measured: Counts) -> Bool {

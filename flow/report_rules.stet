@@ -109,11 +109,11 @@ spec fn Report.ends_before(self, block: Int, plan: Plan) -> Bool {
     and @branches.size == branches_before(plan, block)
 }
 
-spec fn instructions_before(plan: Plan, block: Int) -> Int {
+pub spec fn instructions_before(plan: Plan, block: Int) -> Int {
   plan.blocks.get(block - 1)?.end else 0
 }
 
-spec fn branches_before(plan: Plan, block: Int) -> Int {
+pub spec fn branches_before(plan: Plan, block: Int) -> Int {
   if 0 <= block <= plan.blocks.size {
     plan.blocks[..block].count(each => each.exit == :branch)
   } else {

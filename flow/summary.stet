@@ -1,9 +1,9 @@
 // Says how well the code is covered, from its report and its outline.
-part lcov, minimums
+part lcov, minimums, summary_rules
 
 import ../machine/interpreter { Count }
 import ./counts { CountsError }
-import ./figures { Figures, Score, Standing, figures_of }
+import ./figures { Figures, Score, Standing, figures_of, only_more_ran, score_never_falls }
 import ./outline { Outline }
 import ./report { Direction, LineCount, Report }
 
@@ -39,8 +39,18 @@ pub type Summary {
   pub readonly line_figures: Figures,
   pub readonly way_figures: Figures,
 }
+  claim @line_figures.tally(@lines.map(each => each.standing))
+  claim @way_figures.tally(@ways.map(each => each.standing))
 
 pub fn summarize(report: Report, outline: Outline) -> Summary fails CountsError {
+  proved require outline.fits(report)
+  claim never panics
+  claim if ran_dead_code(report, outline) {
+    fails :damaged
+  } else {
+    succeeds and is_summary_of(result, report, outline)
+  }
+
   lines = line_standings(report, outline)
   if lines.any(each => each.standing == :unreachable and each.count > 0) { fail :damaged }
 
@@ -70,6 +80,9 @@ pub fn summarize(report: Report, outline: Outline) -> Summary fails CountsError 
 }
 
 fn line_standings(report: Report, outline: Outline) -> List<LineStanding> {
+  proved require outline.fits(report)
+  claim are_lines_of(result, report, outline)
+
   List.filled_by(report.lines.size, at => {
     LineCount { line, count } = report.lines[at]
     standing = standing_of(outline.is_reachable[at], outline.is_marked[at], count)
@@ -78,6 +91,9 @@ fn line_standings(report: Report, outline: Outline) -> List<LineStanding> {
 }
 
 fn way_standings(report: Report, outline: Outline) -> List<WayStanding> {
+  proved require outline.fits(report)
+  claim are_ways_of(result, report, outline)
+
   List.filled_by(2 * report.branches.size, way => {
     branch = report.branches[way / 2]
     fork = outline.forks[way / 2]
