@@ -266,7 +266,7 @@ pub fn Program.summary(self, measured: Counts) -> Summary fails CountsError {
   ]
 
   claim (fails :different_code) == not @owns(measured)
-  claim if succeeds { Program.report returned _ }
+  claim if succeeds { @report(measured) returns _ }
   claim if @report(measured) returns found {
     if outline_of(@plan, @routine_indexes.size, @is_marked) returns outline {
       if ran_dead_code(found, outline) {

@@ -9,6 +9,9 @@ pub BadSourceName is Shown {
 
 // It has only the lines and ways that ran or were missed, and only the routines with such a line.
 pub fn Summary.lcov(self, source_name: Str) -> Text fails BadSourceName {
+  claim never panics
+  claim fails == (source_name.size == 0 or any byte in source_name.bytes { byte is '\n' | '\r' })
+
   // What followed a line break would be read as a record of its own.
   if source_name.is_empty() or source_name.has('\n') or source_name.has('\r') {
     fail BadSourceName { name: source_name }

@@ -16,6 +16,26 @@ pub data Shortfall { place: Place, kind: ScoreKind, score: Score, minimum: Score
 // The whole program comes first, and then the routines in the order of the source. Each has its
 // lines before its ways.
 pub fn Summary.shortfalls(self, minimums: Minimums = Minimums {}) -> List<Shortfall> {
+  claim never panics
+  claim result
+    == shortfalls_at(:whole_program, @line_figures, @way_figures, minimums.lines, minimums.ways)
+      + @routines.flat_map(
+        each => shortfalls_at(
+          :routine(each.name),
+          each.line_figures,
+          each.way_figures,
+          minimums.routine_lines,
+          minimums.routine_ways,
+        )
+      )
+
+  // A build that asks for 1000 passes just when nothing is missed.
+  claim if minimums == Minimums { lines: 1000, ways: 1000 } {
+    result.is_empty()
+      == (@lines.all(each => each.standing != :missed)
+        and @ways.all(each => each.standing != :missed))
+  }
+
   var found = List<Shortfall>()
   add_if_short(edit found, :whole_program, :lines, @line_figures, minimums.lines)
   add_if_short(edit found, :whole_program, :ways, @way_figures, minimums.ways)

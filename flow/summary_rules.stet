@@ -123,3 +123,16 @@ pub proof fn no_score_falls(
     )
   }
 }
+
+spec fn shortfalls_at(
+  place: Place,
+  lines: Figures,
+  ways: Figures,
+  least_lines: Score,
+  least_ways: Score,
+) -> [Shortfall] {
+  [
+    Shortfall { place, kind: :lines, score: lines.score(), minimum: least_lines },
+    Shortfall { place, kind: :ways, score: ways.score(), minimum: least_ways },
+  ].filter(each => each.score < each.minimum)
+}
