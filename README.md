@@ -7,7 +7,7 @@ When a run stops early, the package notes where each active routine had got to. 
 Add it with `stet add DIR local/coverage`, where DIR is this folder.
 
 ```stet
-import local/coverage { Counts, Machine, Program }
+import local/coverage { Counts, Machine, Minimums, Program }
 
 const source = """
   routine magnitude
@@ -32,6 +32,11 @@ fn main() {
   for branch in report.untaken_branches() {
     Console.print("line {branch.line}: no {branch.direction.name}")
   }
+
+  summary = program.summary(total)
+  for short in summary.shortfalls(Minimums { lines: 900, ways: 500 }) {
+    Console.print("{short.kind.name} scored {short.score}, against {short.minimum}")
+  }
 }
 ```
 ```text
@@ -39,6 +44,7 @@ line 2: 2
 line 3: 0
 line 5: 2
 line 2: no fall_through
+lines scored 666, against 900
 ```
 demo/main.stet is a longer example, which prints a listing with each line's count. Build it with `stet build demo/main.stet -o tmp/demo`.
 
@@ -50,6 +56,9 @@ demo/main.stet is a longer example, which prints a listing with each line's coun
 | `total.merge(counts)` | Adds counts up. It fails with `:different_code`, or `:too_large` past 2^63 - 1. |
 | `program.report(counts)` | Returns the counts of `routines`, `blocks`, `lines` and `branches`. It fails in the same two ways, or with `:damaged` if a count would be negative or a stop is outside the code. |
 | `report.untaken_branches()` | Lists each way of each `if` that no run went. |
+| `program.summary(counts)` | Returns the standings of `lines` and `ways`, and `line_figures` and `way_figures` for the whole program and for each of its `routines`. It fails as `report` does, or with `:damaged` if an unreachable line ran. |
+| `summary.shortfalls(minimums)` | Lists each score that's below its minimum. |
+| `summary.lcov(source_name)` | Returns LCOV text for a coverage viewer. It fails with `BadSourceName` if the name is empty, or holds a line feed or a carriage return. |
 | `counts.to_bytes()`, `Counts.from_bytes(saved)` | Save and read counts. Reading fails with `:damaged` if their checksum is wrong. |
 
 ## The machine
@@ -69,10 +78,28 @@ It has sixteen 64-bit registers, `r0` to `r15`, and a list of words for memory, 
 
 A run's outcome is `returned`, `halted`, `divided_by_zero`, `bad_address`, `out_of_fuel` or `too_deep`. `Limits { fuel, call_depth }` sets the last two. Each `goto`, `if` and `call` uses one unit of fuel. By default a run may go on for ever, and 2^20 calls may be waiting.
 
+## Summaries
+Each instruction's line, and each way of each `if`, has the first of these standings that applies. They're listed in the order of the source, with a jump before its fall-through.
+
+| Standing | When |
+|-|-|
+| `unreachable` | No path leads to it from its routine's first instruction. Any routine can be run, and any `if` can go either way. A path goes on past a `call` only if the called routine has a reachable `return`. A way is unreachable when its `if` is. |
+| `excluded` | It's marked, whether or not it ran. |
+| `ran` | Its count is above 0. |
+| `missed` | Otherwise. |
+
+**Marks.** A comment whose first word is exactly `nocover` is a mark, as in `call die  # nocover can't happen`. On an instruction it marks that instruction, and on a label it marks those up to the next label or routine. On a `routine` line it marks the whole routine, but not its callees or the calls to it. Alone on a line it means nothing. A way is marked if its `if` is, or the instruction that it leads straight to. Marks don't make code different, so saved counts get the marks of the program that's asked.
+
+**Figures** say how many lines or ways have each standing. `figures.score()` is in tenths of a percent: 1000 × ran ÷ (ran + missed), rounded down, or 1000 if both are 0.
+
+**Minimums** are `lines` and `ways` for the whole program, and `routine_lines` and `routine_ways` for every routine. Each is from 0 to 1000, and 0 by default. Check a number that comes from outside with `Score.of(number)`. An equal score passes. A shortfall has its `place`, `kind`, `score` and `minimum`. The whole program's come first, and then each routine's in order, with lines before ways.
+
+**The LCOV text** has only the lines and ways that ran or were missed, and only the routines with such a line. `FN` gives the first such line. In `BRDA`, way 0 is the jump, and the count is `-` if the `if` was never reached.
+
 ## Limits
 - **The guessed weights fade.** After about 150 `if`s in a row that may each leave a routine, they round to 0, so a loop that follows can get its counters on its busy edges. The counts are still exact, and one such loop paid 1.5 increments a pass in place of 1.
 - **Fuel is unlimited by default,** so code that never ends hangs its caller. Set `fuel` for code that might not end.
-- **Forged counts may be accepted.** A report solves each routine alone, so it accepts some counts that no runs could make, such as a call whose routine was never entered.
+- **Forged counts may be accepted.** A report solves each routine alone, so it accepts some counts that no runs could make, such as a call whose routine was never entered. A summary accepts those too, unless an unreachable line ran.
 
 ## Speed
 bench/suite.stet is a test suite's load: a program of 10,000 routines and 330,000 instructions gets 100,000 runs of 600 instructions and 20 runs of 20 million. These are the best of five runs, taken in turns on a busy machine, so trust the ratios more than the times. When it was quiet, the first version took 6.3 s.
@@ -94,7 +121,7 @@ bench/main.stet times four routines, against the same interpreter with no counte
 | Insertion sort | 260,414 | 782,234 | 1.08x | 1.22x |
 | Recursive Fibonacci | 242,785 | 1,213,924 | 1.09x | 1.58x |
 
-Preparing a program uses several cores if it can. One routine of a million instructions takes about 0.4 s to prepare and 0.1 to 0.15 s to report on (test/large.stet). The interpreter has 359 handlers, which add about 10 s to the first optimized build of a program that uses it.
+Preparing a program uses several cores if it can. One routine of a million instructions takes about 0.4 s to prepare and 0.1 to 0.15 s to report on (test/large.stet). A summary of a million instructions takes 0.1 to 0.4 s, however their calls are chained (test/large_summary.stet). The interpreter has 359 handlers, which add about 10 s to the first optimized build of a program that uses it.
 
 ## What's proved
 These hold for all the counts that a caller can get, including any that are read from forged bytes. Apart from those about panics, they're about calls that return or fail. "Different code" means another fingerprint or another number of counters.
@@ -114,21 +141,31 @@ These hold for all the counts that a caller can get, including any that are read
 - A report is refused as `:different_code` just when the counts are from different code. It accepts any others if every routine has such edge counts, none is negative, each edge's and block's count fits in 63 bits, and every stop is in the code. Whether the rest are `:too_large` or `:damaged` is only tested.
 - The untaken branches are just the ways whose count is 0.
 
+**Summarizing** (coverage.stet, flow/summary_rules.stet, flow/reachable_rules.stet, flow/outline.stet, flow/figures.stet, flow/minimums.stet)
+- A line is called unreachable just when no path leads to its block, and no sequence of jumps, calls and returns can get to it. This starts from the blocks. That they match the source, and that real runs follow them, is only tested.
+- A summary has the report's lines, ways and routines, with the report's counts. Each line and way has the first standing that applies, and the figures count just those standings. Finding the marks, each `if`'s place and target, and where each routine starts and ends is only tested.
+- A summary is refused as `:different_code` just when the counts are from different code, and whenever a report is refused. Any other counts are refused just when an unreachable line ran, and then as `:damaged`.
+- A score follows its formula, and is 1000 just when nothing is missed. If no count in a report falls, no score does. That merging in runs lowers none of a report's counts is only tested.
+- The shortfalls are just the scores below their minimums, in the order given above. Minimums of 1000 for the whole program pass just when nothing is missed.
+- `lcov` refuses just the names that are empty or hold a line feed or a carriage return. The text that it writes is only tested.
+
 **Saved counts, and panics**
 - Saved counts read back the same.
-- `to_bytes`, `from_bytes`, `merge` and `untaken_branches` never panic. `report` can only panic while it rebuilds a routine's graph, which is done without looking at the counts. So no saved bytes can cause a panic in these calls, short of running out of memory. To rely on that for `merge`, write `claim never panics` in your own function, as test/users/merger.stet does. Under `must not panic`, a release refuses the call.
+- `to_bytes`, `from_bytes`, `merge`, `untaken_branches`, `score`, `shortfalls` and `lcov` never panic. `report` and `summary` can only panic while they rebuild a routine's graph or outline the code, which is done without looking at the counts. So no saved bytes can cause a panic in these calls, short of running out of memory. To rely on that for `merge`, write `claim never panics` in your own function, as test/users/merger.stet does. Under `must not panic`, a release refuses the call.
 
 ## What's checked as it runs
 These aren't proved. If one were false, the call would panic, and not give a wrong count.
 - Every report checks that each tree that it rebuilds is one that the solver's proof covers, and that its blocks and counters are in range (flow/routine_graph.stet). That the check is enough is proved.
+- Every summary checks that its outline of the code has a mark for each instruction, and that its `if`s and routines are in range (flow/outline.stet).
 - A short `run` lists the counters that it can have touched, so that a merge can skip the others. The list is complete because each increment is checked to be in the routine that's running.
 - `run_into` counts straight into a total only if its counts were all below 2^62 at some time since it was last merged or read. Each increment is still checked for overflow, which would take over a century of running.
 
 ## What's only tested
 - That the whole package gives the same counts as counting directly, and doesn't change what the code does. Random programs of up to 300 routines, with runs that stop in each of the six ways, are compared with a plain machine that counts every line and branch (tests/model.tests). That includes short runs of scattered routines, merged in random orders. Code that comes after 65,536 other routines is compared with the same code alone. This covers what the proofs start from: assembling, splitting blocks, placing and numbering counters, writing ops, and the names and line numbers in a report.
+- That a summary and its LCOV text are those that a plain version works out from the source text and direct counts, for random programs with random marks (tests/plain_summary.tests). Those runs never reach an unreachable line or lower a score. Forged counts that a report refuses get the same failure from a summary.
 - That `Program(source)`, `run` and `run_into` don't panic, and that the checks above pass.
 - That the assembler, the choice of counters and the fingerprint give what the first version's did, so its saved counts still open. The plain versions are in tests/.
 - That the edges without counters are a spanning tree, and the heaviest by the guessed weights.
 - That different code gets a different fingerprint, which is a SHA-256 hash of the instructions, the routines' names and the counted edges.
 - That equal counts are saved as equal bytes, and damaged ones are refused. The checksum catches accidents, and not forgery.
-- That a program which imports the package can be released. Its release proves again the claims that it depends on, and test/importer.sh tries three such programs.
+- That a program which imports the package can be released. Its release proves again the claims that it depends on, and test/importer.sh tries four such programs.
