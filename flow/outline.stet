@@ -41,7 +41,6 @@ pub fn outline_of(plan: Plan, routine_count: Size, is_marked: [Bool]) -> Outline
   reached = find_reachable(plan)
   var is_reachable = List<Bool>(), forks = List<Fork>(), routines = List<Extent>()
   for routine in 0..routine_count {
-    invariant routines.size == routine
     invariant is_reachable.size == instructions_before(plan, plan.blocks_before(routine))
     invariant forks.size == branches_before(plan, plan.blocks_before(routine))
     invariant every done in 0..routine {
@@ -54,12 +53,6 @@ pub fn outline_of(plan: Plan, routine_count: Size, is_marked: [Bool]) -> Outline
     for node, block in plan.blocks_of(routine) {
       invariant is_reachable.size == instructions_before(plan, first + node)
       invariant forks.size == branches_before(plan, first + node)
-      invariant every done in 0..routine {
-        every each in 0..size_of(plan, done) {
-          shows_block(is_reachable, reached, plan, done, each)
-        }
-      }
-
       invariant every each in 0..node { shows_block(is_reachable, reached, plan, routine, each) }
 
       is_reachable.grow_by(Size(block.end - is_reachable.size), reached[routine][node])

@@ -70,7 +70,6 @@ pub proof fn no_run_escapes(plan: Plan, blocks: [List<Bool>], run: [List<Spot>])
     every spot in stack { holds(blocks, spot.routine, spot.node) }
   }
 
-  prove is_closed(blocks, plan)
   prove every time in 0..run.size { is_sound(run[time], blocks, plan) } by {
     run_is_sound(run, time, blocks, plan)
   }
@@ -123,11 +122,6 @@ spec fn is_sound(stack: [Spot], blocks: [List<Bool>], plan: Plan) -> Bool {
     }
 }
 
-proof fn move_is_sound(before: [Spot], after: [Spot], blocks: [List<Bool>], plan: Plan) {
-  require is_closed(blocks, plan), is_sound(before, blocks, plan), is_move(before, after, plan)
-  claim is_sound(after, blocks, plan)
-}
-
 spec fn is_found(reached: [List<Bool>], pending: [Spot], routine: Int, node: Int) -> Bool {
   holds(reached, routine, node) or is_listed(pending, routine, node)
 }
@@ -141,8 +135,5 @@ proof fn run_is_sound(run: [List<Spot>], time: Int, blocks: [List<Bool>], plan: 
   decreases time
   claim is_sound(run[time], blocks, plan)
 
-  if time > 0 {
-    run_is_sound(run, time - 1, blocks, plan)
-    move_is_sound(run[time - 1], run[time], blocks, plan)
-  }
+  if time > 0 { run_is_sound(run, time - 1, blocks, plan) }
 }

@@ -95,8 +95,9 @@ pub proof fn no_score_falls(
   spec new_lines = after.lines.map(each => each.standing)
   spec old_ways = before.ways.map(each => each.standing)
   spec new_ways = after.ways.map(each => each.standing)
-  prove only_more_ran(old_lines, new_lines)
-  prove only_more_ran(old_ways, new_ways)
+
+  // Counts only decide between ran and missed, so a higher one can only turn missed into ran.
+  prove only_more_ran(old_lines, new_lines) and only_more_ran(old_ways, new_ways)
   score_never_falls(before.line_figures, old_lines, after.line_figures, new_lines)
   score_never_falls(before.way_figures, old_ways, after.way_figures, new_ways)
   prove every index, routine in before.routines {
