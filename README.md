@@ -144,7 +144,7 @@ These hold for all the counts that a caller can get, including any that are read
 **Summarizing** (coverage.stet, flow/summary_rules.stet, flow/reachable_rules.stet, flow/outline.stet, flow/figures.stet, flow/minimums.stet)
 - A line is called unreachable just when no path leads to its block, and no sequence of jumps, calls and returns can get to it. This starts from the blocks. That they match the source, and that real runs follow them, is only tested.
 - A summary has the report's lines, ways and routines, with the report's counts. Each line and way has the first standing that applies, and the figures count just those standings. Finding the marks, each `if`'s place and target, and where each routine starts and ends is only tested.
-- A summary is refused as `:different_code` just when the counts are from different code, and whenever a report is refused. Any other counts are refused just when an unreachable line ran, and then as `:damaged`.
+- A summary is refused whenever a report is, and as `:different_code` just when the counts are from different code. Any other counts are refused just when an unreachable line ran, and then as `:damaged`.
 - A score follows its formula, and is 1000 just when nothing is missed. If no count in a report falls, no score does. That merging in runs lowers none of a report's counts is only tested.
 - The shortfalls are just the scores below their minimums, in the order given above. Minimums of 1000 for the whole program pass just when nothing is missed.
 - `lcov` refuses just the names that are empty or hold a line feed or a carriage return. The text that it writes is only tested.
