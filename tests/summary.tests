@@ -44,8 +44,11 @@ const endless = """
     return
   """
 
+// No case comes near this. Stet also tries altered sources, which may loop for ever.
+const bounded = Limits { fuel: 1000 }
+
 // Each run is a routine, and what it gets in r0.
-fn counts_of(program: Program, runs: [(Str, Int)], limits: Limits = Limits {}) -> Counts {
+fn counts_of(program: Program, runs: [(Str, Int)], limits: Limits = bounded) -> Counts {
   var total = program.empty_counts()
   for (routine, input) in runs {
     var machine = Machine {}
@@ -56,7 +59,7 @@ fn counts_of(program: Program, runs: [(Str, Int)], limits: Limits = Limits {}) -
   total
 }
 
-fn summary_of(source: Str, runs: [(Str, Int)], limits: Limits = Limits {}) -> Summary {
+fn summary_of(source: Str, runs: [(Str, Int)], limits: Limits = bounded) -> Summary {
   program = Program(source)
   program.summary(counts_of(program, runs, limits))
 }
@@ -123,14 +126,14 @@ test "saved counts get the marks of the program that's asked, and other code ref
 }
 
 test "routines that only call each other never come back" {
-  summary = summary_of(endless, [("main", 1)], Limits { call_depth: 50 })
+  summary = summary_of(endless, [("main", 1)], Limits { ..bounded, call_depth: 50 })
   expect whole(summary) == "4/1/4/0, 800 and 1/1/2/0, 500"
   expect lines_with(summary, :unreachable) == [4, 5, 10, 13] and lines_with(summary, :missed) == [7]
   expect ways_of(summary)
     == ["2 jump missed", "2 fall_through ran", "4 jump unreachable", "4 fall_through unreachable"]
 
   mended = endless.replace("pong\n  call ping", "pong\n  r2 = 1")
-  returned = summary_of(mended, [("main", 1)], Limits { call_depth: 50 })
+  returned = summary_of(mended, [("main", 1)], Limits { ..bounded, call_depth: 50 })
   expect whole(returned) == "8/1/0/0, 888 and 2/2/0/0, 500"
 }
 
