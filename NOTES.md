@@ -1,7 +1,7 @@
 # Notes
 
 ## Open questions
-None.
+- **What should a stubbed call do if the line after it is unreachable?** That happens when the stubbed routine can never return, as with a `die` that halts, and nothing else leads to that line. The ticket has every stubbed call come back. But then a run would reach a line that's called unreachable, against rule 9, and a summary would refuse the whole suite's total as damaged. So rule 9 wins: just that call ends the run as `halted`, on its own line, and the routine still isn't entered. An outcome of its own would be clearer, but would break callers that match on every outcome. To let such a call come back, "unreachable" would have to take every call to return, which lowers today's scores.
 
 ## Rules that must always hold
 1. The counts that I get are the ones that I'd get by counting every branch directly, even if a run halts, faults or runs out of fuel in the middle of a call.
@@ -15,6 +15,8 @@ None.
 9. No run ever reaches a line that's called unreachable.
 10. A score is 1000 only when nothing is missed, and merging in more runs never lowers one.
 11. The standings, the figures and the LCOV text always agree with each other and with the report.
+12. A stubbed routine gets no credit for a call that skipped it.
+13. One test's stubs never affect a run that didn't ask for them.
 
 ## Other rules
 - A block's count is the times that it was entered, and a line's count is the times that it was reached, even if the run stopped on it.
@@ -32,3 +34,5 @@ None.
 - A marked `return` still lets its callers go on, since marks don't change what can be reached.
 - A minimum outside 0 to 1000 is the caller's bug, and panics.
 - The LCOV text has the source's and the routines' names just as they're given, with nothing escaped.
+- `with_stubs` gives a program with just the stubs that it names, even if it's asked of one that has others.
+- A stubbed call with no fuel left runs out of fuel, even if the line after it is unreachable.
