@@ -56,13 +56,14 @@ pub type Place = summary.Place
 pub type ScoreKind = summary.ScoreKind
 pub type BadSourceName = summary.BadSourceName
 
-// Routines that have their counters in place. Running them doesn't change a Program.
+// Routines that have their counters in place. Running them doesn't change a Program. Its large
+// parts are shared, so a copy takes the same short time however much code it has.
 pub type Program {
-  routine_indexes: Map<Text, Size>,
-  lines: Rising,
-  is_marked: List<Bool>,
-  plan: Plan,
-  executable: Executable,
+  routine_indexes: Frozen<Map<Text, Size>>,
+  lines: Frozen<Rising>,
+  is_marked: Frozen<List<Bool>>,
+  plan: Frozen<Plan>,
+  executable: Frozen<Executable>,
   fingerprint: Fingerprint,
 }
 
@@ -93,11 +94,11 @@ pub fn Program.new(source: Str) -> Program fails SourceError {
 
   fingerprint = fingerprint_of(code_hash, chosen)
   Program {
-    routine_indexes: take assembled.routine_indexes,
-    lines: take assembled.lines,
-    is_marked: take assembled.is_marked,
-    plan: chosen,
-    executable,
+    routine_indexes: Frozen.of(take assembled.routine_indexes),
+    lines: Frozen.of(take assembled.lines),
+    is_marked: Frozen.of(take assembled.is_marked),
+    plan: Frozen.of(chosen),
+    executable: Frozen.of(executable),
     fingerprint,
   }
 }
