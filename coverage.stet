@@ -26,6 +26,7 @@ import ./machine/linker { link }
 import ./machine/meaning
 import ./machine/ops { Executable, LinkedRoutine }
 import ./machine/rising { Rising }
+import ./machine/stubs { Stubs }
 
 pub type SourceError = assembler.SourceError
 pub type Mistake = assembler.Mistake
@@ -65,6 +66,7 @@ pub type Program {
   plan: Frozen<Plan>,
   executable: Frozen<Executable>,
   fingerprint: Fingerprint,
+  stubs: Stubs = Stubs(),
 }
 
 // `stopped_at` has the lines of the calls that were waiting, outermost first, and then the line
@@ -103,6 +105,14 @@ pub fn Program.new(source: Str) -> Program fails SourceError {
   }
 }
 
+// The same code, in which a call to one of these routines, and to no other, comes straight back.
+// Its counts are this program's too. It's quick enough to ask for with each run.
+pub fn Program.with_stubs(self, routines: [Str]) -> Program fails UnknownRoutine {
+  var stubs = Stubs()
+  for name in routines { stubs.add(u32(@find_routine(name))) }
+  Program { ..self, stubs }
+}
+
 pub fn Program.counter_count(self) -> Size { @plan.counter_count }
 
 // How many counters it would take to count every edge directly.
@@ -137,7 +147,8 @@ pub fn Program.run(self, routine: Str, edit machine: Machine, limits: Limits = L
   index = @find_routine(routine)
   var counters = List<Count>.filled(@counter_count(), 0)
   call_limit = counters.size / counters_per_call
-  ending = interpreter.run(@executable, index, edit machine, limits, edit counters, call_limit)
+  ending =
+    interpreter.run(@executable, index, edit machine, limits, edit counters, call_limit, @stubs)
   Run {
     outcome: ending.outcome,
     stopped_at: @lines_of(ending.unfinished),
@@ -192,7 +203,7 @@ pub fn Program.run_into(
   }
 
   ending = count_into(edit total, (edit counters) => {
-    interpreter.run(@executable, index, edit machine, limits, edit counters)
+    interpreter.run(@executable, index, edit machine, limits, edit counters, stubs: @stubs)
   })
 
   RunEnd { outcome: ending.outcome, stopped_at: @lines_of(ending.unfinished) }

@@ -8,6 +8,7 @@ import ./ops {
   Address, Executable, LinkedRoutine, Opcode, constant_slot, first_register_slot, window_size,
   zero_slot,
 }
+import ./stubs { Stubs, may_be_stubbed }
 
 // All routines share the registers and the memory. The caller puts a run's input there, and finds
 // its output there.
@@ -42,11 +43,13 @@ pub type Registers = [Int; slot_count]
 
 // How far a run has got. `depth` is the number of calls that are waiting to return, and
 // `first_counter` is the number of the first counter in the slice that the interpreter is given.
+// `stub_filter` is the filter of the run's stubs.
 data Progress {
   address: Size,
   fuel: Count,
   depth: Size = 0,
   first_counter: u32 = 0,
+  stub_filter: u64,
   context: ProofOnly<Context>,
   state: ProofOnly<State>,
 }
@@ -62,6 +65,7 @@ pub fn run(
   limits: Limits,
   edit counters: [Count],
   call_limit: Size = 0,
+  stubs: Stubs = Stubs(),
 ) -> Ending {
   require routine < executable.routines.size
   claim if result.touched is some(touched) { lists_changes(touched, old counters, counters) }
@@ -89,6 +93,7 @@ pub fn run(
   var progress = Progress {
     address: entry,
     fuel: limits.fuel,
+    stub_filter: stubs.filter,
     context: proof_only(Context { rules, start, first_counts: counters, hidden_counts: counters }),
     state: proof_only(start),
   }
@@ -139,10 +144,14 @@ pub fn run(
       progress.depth -= 1
       progress.address = stack[progress.depth]
       progress.state = proof_only(resumed(rules, progress.state))
+    } else if outcome == :too_deep and stubs.routines.has(op.load_le32(ops.routine_at)) {
+      if is_watching { calls_left -= 1 }
+      progress.fuel -= 1
+      progress.address += Opcode.call.size / 2
     } else if outcome == :too_deep and progress.depth < limits.call_depth {
       if progress.depth == stack.size { stack.grow_to(min(2 * stack.size, limits.call_depth), 0) }
       if is_watching { calls_left -= 1 }
-      steer(:call, op, edit progress, registers, edit stack, edit counters) catch _ {
+      steer(:call, op, 0, edit progress, registers, edit stack, edit counters) catch _ {
         panic("the call has fuel and room")
       }
     } else {
@@ -257,7 +266,8 @@ fn count_entry(counter: u32, bytes: [u8], edit progress: Progress, edit counters
 }
 
 // Runs ops until one can't go on. The stack holds the addresses that calls will return to. A call
-// that finds it full is left undone, so the run can be resumed with a larger one.
+// that finds it full is left undone, so the run can be resumed with a larger one. So is a call that
+// may be stubbed, which keeps the lookup out of the handlers.
 fn interpret(
   bytes: [u8],
   edit saved: Progress,
@@ -382,7 +392,7 @@ inline fn run_ops(
 
   op = window[(first?.size else 0)..]
   if last.action.can_steer() {
-    steer(last, op, edit progress, registers, edit stack, edit counters)
+    steer(last, op, progress.stub_filter, edit progress, registers, edit stack, edit counters)
   } else {
     work(last, op, edit progress, edit registers, edit memory, edit counters)
   }
@@ -456,6 +466,7 @@ inline fn work(
 inline fn steer(
   opcode: Opcode,
   op: [u8],
+  stub_filter: u64,
   edit progress: Progress,
   registers: Registers,
   edit stack: [Address],
@@ -500,6 +511,7 @@ inline fn steer(
 
   if progress.fuel == 0 { fail :out_of_fuel }
   if action == :call {
+    if may_be_stubbed(stub_filter, op.load_le32(ops.routine_at)) { fail :too_deep }
     edit return_address = stack.get(progress.depth) else fail :too_deep
     return_address = Address(progress.address + opcode.size / 2)
     progress.depth += 1

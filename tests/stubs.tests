@@ -1,0 +1,162 @@
+// Stubs, as a user gets them.
+import coverage { Counts, Figures, Limits, Machine, Program, Report, RunEnd, UnknownRoutine }
+import parallel
+
+const source = """
+  routine sum
+    r1 = 0
+    call fetch
+    r1 = r1 + r0
+    call fetch
+    r1 = r1 + r0
+    return
+  routine fetch
+    r0 = [r2]
+    r2 = r2 + 1
+    return
+  routine countdown
+    if r0 == 0 goto done
+    r0 = r0 - 1
+    call countdown
+  done:
+    return
+  routine main
+    call sum
+    call countdown
+    return
+  """
+
+const returned = RunEnd { outcome: :returned, stopped_at: [] }
+const bad_address = RunEnd { outcome: :bad_address, stopped_at: [3, 9] }
+
+// No case comes near this. Stet also tries altered sources, which may loop for ever.
+const bounded = Limits { fuel: 1000 }
+
+// `registers` has r0, r1 and r2.
+data Ran { end: RunEnd, registers: List<Int>, counts: Counts }
+
+// Expects the same of a run that returns its counts and one that counts into a total.
+fn run_both_ways(program: Program, routine: Str, r0: Int, limits: Limits = bounded) -> Ran {
+  var machine = Machine {}, total = program.empty_counts()
+  machine.registers[0] = r0
+  var same_machine = copy machine
+  run = program.run(routine, edit machine, limits)
+  end = program.run_into(routine, edit same_machine, edit total, limits)
+  expect end == RunEnd { outcome: run.outcome, stopped_at: run.stopped_at }
+  expect same_machine == machine and total == run.counts
+  Ran { end, registers: machine.registers[..3], counts: run.counts }
+}
+
+fn routine_counts(report: Report) -> List<Int> { report.routines.map(each => Int(each.count)) }
+
+// Each line, as many times as it was reached.
+fn lines_reached(report: Report) -> List<Int> {
+  report.lines.flat_map(each => List.filled(each.count, each.line))
+}
+
+fn written(figures: Figures) -> Text {
+  "{figures.ran}/{figures.missed}/{figures.unreachable}/{figures.excluded}, {figures.score()}"
+}
+
+test "a stubbed call comes straight back, and its routine gains nothing" {
+  program = Program(source)
+  ran = run_both_ways(program.with_stubs(["fetch"]), "sum", 5)
+  expect ran.end == returned and ran.registers == [5, 10, 0]
+
+  report = program.report(ran.counts)
+  expect routine_counts(report) == [1, 0, 0, 0] and lines_reached(report) == [2, 3, 4, 5, 6, 7]
+  expect written(program.summary(ran.counts).line_figures) == "6/10/0/0, 375"
+  expect run_both_ways(program, "sum", 5).end == bad_address
+}
+
+test "runs with and without stubs go into one total, which a new program can read" {
+  program = Program(source)
+  stubbed = program.with_stubs(["fetch"])
+  var total = program.empty_counts(), counted_into = stubbed.empty_counts()
+  for is_stubbed in each([false, true], [true, false]) {
+    var machine = Machine { memory: if is_stubbed { [] } else { [3, 4] } }
+    if is_stubbed { machine.registers[0] = 5 }
+    var same_machine = copy machine
+    chosen = if is_stubbed { stubbed } else { program }
+    total.merge(chosen.run("sum", edit machine, bounded).counts)
+    expect chosen.run_into("sum", edit same_machine, edit counted_into, bounded) == returned
+    expect machine.registers[1] == (if is_stubbed { 10 } else { 7 }) and same_machine == machine
+  }
+
+  report = program.report(total)
+  expect counted_into == total and routine_counts(report) == [2, 2, 0, 0]
+  expect lines_reached(report) == [2, 3, 4, 5, 6, 7, 9, 10, 11].flat_map(line => [line, line])
+  expect Program(source).report(Counts.from_bytes(total.to_bytes())) == report
+  expect stubbed.report(total) == report
+}
+
+test "a stubbed call uses one unit of fuel" {
+  stubbed = Program(source).with_stubs(["fetch"])
+  ran = run_both_ways(stubbed, "sum", 5, Limits { fuel: 1 })
+  expect ran.end == RunEnd { outcome: :out_of_fuel, stopped_at: [5] } and ran.registers[1] == 5
+  expect lines_reached(stubbed.report(ran.counts)) == [2, 3, 4, 5]
+  expect run_both_ways(stubbed, "sum", 5, Limits { fuel: 2 }).end == returned
+}
+
+test "a stubbed call needs no depth" {
+  stubbed = Program(source).with_stubs(["fetch"])
+  expect run_both_ways(stubbed, "sum", 5, Limits { ..bounded, call_depth: 0 })
+    == run_both_ways(stubbed, "sum", 5)
+}
+
+test "a call is stubbed inside other calls" {
+  program = Program(source)
+  ran = run_both_ways(program.with_stubs(["fetch"]), "main", 2)
+  expect ran.end == returned and ran.registers[..2] == [0, 4]
+
+  report = program.report(ran.counts)
+  expect routine_counts(report) == [1, 0, 3, 1]
+  expect report.branches.map(each => (each.line, each.jumped, each.fell_through)) == [(13, 1, 2)]
+
+  summary = program.summary(ran.counts)
+  expect written(summary.line_figures) == "13/3/0/0, 812"
+  expect written(summary.way_figures) == "2/0/0/0, 1000"
+}
+
+test "a stubbed routine can be run by name, and its calls to itself come straight back" {
+  program = Program(source)
+  ran = run_both_ways(program.with_stubs(["countdown"]), "countdown", 3)
+  expect ran.end == returned and ran.registers[0] == 2
+
+  report = program.report(ran.counts)
+  expect routine_counts(report) == [0, 0, 1, 0] and lines_reached(report) == [13, 14, 15, 17]
+  expect report.branches.map(each => each.jumped) == [0]
+}
+
+// It's given no machine or total, so it can't change one.
+test "the first name that isn't a routine is refused, before anything runs" {
+  names: List<Text> = ["fetch", "fecth", "summ"]
+  expect Program(source).with_stubs(names) fails UnknownRoutine { name: "fecth" }
+}
+
+test "naming a routine twice is the same as once, and an empty list stubs nothing" {
+  program = Program(source)
+  expect run_both_ways(program.with_stubs(["fetch", "fetch"]), "sum", 5)
+    == run_both_ways(program.with_stubs(["fetch"]), "sum", 5)
+  expect run_both_ways(program.with_stubs([]), "sum", 5).end == bad_address
+}
+
+test "a program that's made from a stubbed one has only its own stubs" {
+  stubbed = Program(source).with_stubs(["fetch"])
+  expect run_both_ways(stubbed.with_stubs(["countdown"]), "sum", 5).end == bad_address
+  expect run_both_ways(stubbed.with_stubs([]), "sum", 5).end == bad_address
+  expect run_both_ways(stubbed, "sum", 5).end == returned
+}
+
+fn run_main(program: Program, stubs: [Str]) -> Counts {
+  var machine = Machine { memory: [3, 4] }
+  program.with_stubs(stubs).run("main", edit machine, bounded).counts
+}
+
+test "tasks that share a Program each get just their own stubs" {
+  program = Program(source)
+  lists: List<List<Str>> = [["fetch"], [], ["sum"], ["countdown"], [], ["fetch", "countdown"]]
+  together = parallel.map(lists, stubs => run_main(program, stubs))
+  expect together.map(counts => routine_counts(program.report(counts)))
+    == [[1, 0, 1, 1], [1, 2, 5, 1], [0, 0, 1, 1], [1, 2, 0, 1], [1, 2, 5, 1], [1, 0, 0, 1]]
+}
