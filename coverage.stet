@@ -63,6 +63,7 @@ pub type Program {
   routine_indexes: Frozen<Map<Text, Size>>,
   lines: Frozen<Rising>,
   is_marked: Frozen<List<Bool>>,
+  is_reachable: Frozen<List<Bool>>,
   plan: Frozen<Plan>,
   executable: Frozen<Executable>,
   fingerprint: Fingerprint,
@@ -85,11 +86,15 @@ pub UnknownRoutine is Shown {
 // Assembles the source, and chooses where its counters go.
 pub fn Program.new(source: Str) -> Program fails SourceError {
   assembled = assembler.assemble(source)
-  ((chosen, executable), code_hash) = parallel.both_complete(
+  ((chosen, executable, is_reachable), code_hash) = parallel.both_complete(
     () => {
       chosen = make_plan(assembled, few_counters)
-      executable = link(assembled, chosen)
-      (chosen, executable)
+      (executable, is_reachable) = parallel.both_complete(
+        () => link(assembled, chosen),
+        () => outline_of(chosen, assembled.routines.size, assembled.is_marked).is_reachable,
+      )
+
+      (chosen, executable, is_reachable)
     },
     () => hash_code(assembled),
   )
@@ -99,6 +104,7 @@ pub fn Program.new(source: Str) -> Program fails SourceError {
     routine_indexes: Frozen.of(take assembled.routine_indexes),
     lines: Frozen.of(take assembled.lines),
     is_marked: Frozen.of(take assembled.is_marked),
+    is_reachable: Frozen.of(is_reachable),
     plan: Frozen.of(chosen),
     executable: Frozen.of(executable),
     fingerprint,
@@ -107,6 +113,8 @@ pub fn Program.new(source: Str) -> Program fails SourceError {
 
 // The same code, in which a call to one of these routines, and to no other, comes straight back.
 // Its counts are this program's too. It's quick enough to ask for with each run.
+//
+// If the line after such a call is unreachable, the call ends the run as `:halted` instead.
 pub fn Program.with_stubs(self, routines: [Str]) -> Program fails UnknownRoutine {
   var stubs = Stubs()
   for name in routines { stubs.add(u32(@find_routine(name))) }
@@ -147,8 +155,16 @@ pub fn Program.run(self, routine: Str, edit machine: Machine, limits: Limits = L
   index = @find_routine(routine)
   var counters = List<Count>.filled(@counter_count(), 0)
   call_limit = counters.size / counters_per_call
-  ending =
-    interpreter.run(@executable, index, edit machine, limits, edit counters, call_limit, @stubs)
+  ending = interpreter.run(
+    @executable,
+    index,
+    edit machine,
+    limits,
+    edit counters,
+    call_limit,
+    @stubs,
+    @is_reachable,
+  )
   Run {
     outcome: ending.outcome,
     stopped_at: @lines_of(ending.unfinished),
@@ -203,7 +219,16 @@ pub fn Program.run_into(
   }
 
   ending = count_into(edit total, (edit counters) => {
-    interpreter.run(@executable, index, edit machine, limits, edit counters, stubs: @stubs)
+    interpreter.run(
+      @executable,
+      index,
+      edit machine,
+      limits,
+      edit counters,
+      0,
+      @stubs,
+      @is_reachable,
+    )
   })
 
   RunEnd { outcome: ending.outcome, stopped_at: @lines_of(ending.unfinished) }

@@ -57,7 +57,8 @@ data Progress {
 const first_stack_size = 32
 
 // Adds to `counters` as the routine runs. A run that makes fewer than `call_limit` calls also says
-// which of them it can have touched, which costs it some time at each call.
+// which of them it can have touched, which costs it some time at each call. A run with
+// stubs needs `is_reachable`, which says of each instruction whether a path leads to it.
 pub fn run(
   executable: Executable,
   routine: Size,
@@ -66,6 +67,7 @@ pub fn run(
   edit counters: [Count],
   call_limit: Size = 0,
   stubs: Stubs = Stubs(),
+  is_reachable: [Bool] = [],
 ) -> Ending {
   require routine < executable.routines.size
   claim if result.touched is some(touched) { lists_changes(touched, old counters, counters) }
@@ -110,7 +112,7 @@ pub fn run(
     }
 
     is_watching = calls_left > 0
-    outcome = if is_watching {
+    var outcome = if is_watching {
       current = if progress.depth == 0 {
         u32(routine)
       } else {
@@ -140,14 +142,22 @@ pub fn run(
 
     proof reaches_the_next(rules, start, progress.state)
     op = executable.bytes[2 * progress.address..]
+    if outcome == :too_deep and stubs.routines.has(op.load_le32(ops.routine_at)) {
+      if is_reachable[Int(op.load_le32(ops.instruction_at)) + 1] {
+        if is_watching { calls_left -= 1 }
+        progress.fuel -= 1
+        progress.address += Opcode.call.size / 2
+        continue
+      }
+
+      // The routine never returns, and no run may reach a line that a summary calls unreachable.
+      outcome = :halted
+    }
+
     if outcome == :returned and progress.depth > 0 {
       progress.depth -= 1
       progress.address = stack[progress.depth]
       progress.state = proof_only(resumed(rules, progress.state))
-    } else if outcome == :too_deep and stubs.routines.has(op.load_le32(ops.routine_at)) {
-      if is_watching { calls_left -= 1 }
-      progress.fuel -= 1
-      progress.address += Opcode.call.size / 2
     } else if outcome == :too_deep and progress.depth < limits.call_depth {
       if progress.depth == stack.size { stack.grow_to(min(2 * stack.size, limits.call_depth), 0) }
       if is_watching { calls_left -= 1 }

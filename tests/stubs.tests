@@ -160,3 +160,43 @@ test "tasks that share a Program each get just their own stubs" {
   expect together.map(counts => routine_counts(program.report(counts)))
     == [[1, 0, 1, 1], [1, 2, 5, 1], [0, 0, 1, 1], [1, 2, 0, 1], [1, 2, 5, 1], [1, 0, 0, 1]]
 }
+
+const guarded = """
+  routine main
+    call check
+    return
+  routine check
+    if r0 == 0 goto fine
+    if r0 == 1 goto soft
+    call die
+    r1 = 1
+  soft:
+    call die
+  unused:
+  fine:
+    return
+  routine die
+    halt
+  """
+
+test "a stubbed call halts if the line after it is unreachable, and still enters nothing" {
+  program = Program(guarded.replace("halt", each("halt", "call die\nreturn", "x:\ngoto x")))
+  ran = run_both_ways(program.with_stubs(["die"]), "main", 2, Limits { ..bounded, call_depth: 1 })
+  expect ran.end == RunEnd { outcome: :halted, stopped_at: [2, 7] } and ran.registers == [2, 0, 0]
+
+  report = program.report(ran.counts)
+  expect routine_counts(report) == [1, 1, 0] and lines_reached(report) == [2, 5, 6, 7]
+  expect program.summary(ran.counts).lines
+    .any(each => each.line == 8 and each.standing == :unreachable)
+  expect run_both_ways(program.with_stubs(["die"]), "main", 2, Limits { fuel: 3 }).end
+    == RunEnd { outcome: :out_of_fuel, stopped_at: [2, 7] }
+}
+
+test "a routine that never returns is stubbed as any other is, where the next line is reachable" {
+  stubbed = Program(guarded).with_stubs(["die"])
+  expect run_both_ways(stubbed, "main", 0).end == returned
+
+  ran = run_both_ways(stubbed, "main", 1)
+  expect ran.end == returned and lines_reached(stubbed.report(ran.counts)) == [2, 3, 5, 6, 10, 13]
+  expect written(stubbed.summary(ran.counts).line_figures) == "6/2/1/0, 750"
+}
