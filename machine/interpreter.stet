@@ -43,13 +43,11 @@ pub type Registers = [Int; slot_count]
 
 // How far a run has got. `depth` is the number of calls that are waiting to return, and
 // `first_counter` is the number of the first counter in the slice that the interpreter is given.
-// `stub_filter` is the filter of the run's stubs.
 data Progress {
   address: Size,
   fuel: Count,
   depth: Size = 0,
   first_counter: u32 = 0,
-  stub_filter: u64,
   context: ProofOnly<Context>,
   state: ProofOnly<State>,
 }
@@ -95,7 +93,6 @@ pub fn run(
   var progress = Progress {
     address: entry,
     fuel: limits.fuel,
-    stub_filter: stubs.filter,
     context: proof_only(Context { rules, start, first_counts: counters, hidden_counts: counters }),
     state: proof_only(start),
   }
@@ -132,6 +129,7 @@ pub fn run(
     } else {
       interpret(
         executable.bytes,
+        stubs.filter,
         edit progress,
         edit registers,
         edit machine.memory,
@@ -232,6 +230,7 @@ fn interpret_within(
 
   outcome = interpret(
     bytes,
+    0,
     edit within,
     edit registers,
     edit memory,
@@ -280,6 +279,7 @@ fn count_entry(counter: u32, bytes: [u8], edit progress: Progress, edit counters
 // may be stubbed, which keeps the lookup out of the handlers.
 fn interpret(
   bytes: [u8],
+  stub_filter: u64,
   edit saved: Progress,
   edit registers: Registers,
   edit memory: [Int],
@@ -319,7 +319,15 @@ fn interpret(
       address = progress.address
       if address > last_address { panic("the linker pads the code") }
       window = bytes[2 * address..2 * address + window_size]
-      run_handler(window, edit progress, edit registers, edit memory, edit stack, edit counters)
+      run_handler(
+        window,
+        stub_filter,
+        edit progress,
+        edit registers,
+        edit memory,
+        edit stack,
+        edit counters,
+      )
     }
   } catch outcome {
     saved = progress
@@ -330,6 +338,7 @@ fn interpret(
 // Runs the one or two ops at the start of the window.
 inline fn run_handler(
   window: [u8],
+  stub_filter: u64,
   edit progress: Progress,
   edit registers: Registers,
   edit memory: [Int],
@@ -356,6 +365,7 @@ inline fn run_handler(
       first,
       last,
       window,
+      stub_filter,
       edit progress,
       edit registers,
       edit memory,
@@ -370,6 +380,7 @@ inline fn run_ops(
   first: Opcode?,
   last: Opcode,
   window: [u8],
+  stub_filter: u64,
   edit progress: Progress,
   edit registers: Registers,
   edit memory: [Int],
@@ -402,7 +413,7 @@ inline fn run_ops(
 
   op = window[(first?.size else 0)..]
   if last.action.can_steer() {
-    steer(last, op, progress.stub_filter, edit progress, registers, edit stack, edit counters)
+    steer(last, op, stub_filter, edit progress, registers, edit stack, edit counters)
   } else {
     work(last, op, edit progress, edit registers, edit memory, edit counters)
   }
