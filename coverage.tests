@@ -293,6 +293,85 @@ test "running into a total is the same as running and merging" (seed: u64) {
   }
 }
 
+// Runs a routine with these stubs on both machines, and both with `run` and with `run_into`.
+fn run_stubbed_beside_model(
+  program: Program,
+  source: Str,
+  routine: Str,
+  stubs: [Text],
+  edit counted_into: Counts,
+  edit tally: Tally,
+  edit rng: Rng,
+) -> Counts {
+  var model = Model { ..samples.random_model(edit rng), stubs }
+  var machine = Machine { memory: model.memory }
+  machine.registers.copy_from(model.registers)
+  var same_machine = copy machine
+  limits = Limits { fuel: model.fuel, call_depth: model.call_depth }
+  stubbed = program.with_stubs(stubs)
+  run = stubbed.run(routine, edit machine, limits)
+  expect stubbed.run_into(routine, edit same_machine, edit counted_into, limits)
+    == RunEnd { outcome: run.outcome, stopped_at: run.stopped_at }
+
+  expect run.outcome.name == model.run(source, routine, edit tally)
+  expect run.stopped_at == model.waiting_lines and same_machine == machine
+  expect machine.registers[..] == model.registers and machine.memory == model.memory
+  run.counts
+}
+
+test "runs with any stubs give direct counts, whether or not their calls are noted" (seed: u64) {
+  set_time_limit(120s)
+  var rng = random.new(seed), tally = Tally {}
+  unpadded = samples.random_source(edit rng)
+  source = if rng.chance(0.5) { with_padding(unpadded) } else { unpadded }
+  program = Program(source)
+  var counted_into = program.empty_counts(), runs = List<Counts>()
+  for _ in 0..10 {
+    routine = samples.random_routine(edit rng)
+    stubs = samples.random_stubs(edit rng)
+    counts = run_stubbed_beside_model(
+      program,
+      source,
+      routine,
+      stubs,
+      edit counted_into,
+      edit tally,
+      edit rng,
+    )
+    runs.push(counts)
+
+    // Only being run by name can enter a stubbed routine.
+    for each in program.report(counts).routines {
+      if stubs.has(each.name) { expect each.count == Int(each.name == routine) }
+    }
+  }
+
+  expect merge_in_pairs(runs, edit rng) == counted_into
+  expect_direct_counts(program.report(counted_into), source, tally)
+}
+
+test "routines that share a bit of the filter with a stub are still called" {
+  set_time_limit(120s)
+  var rng = random.new(1), tally = Tally {}
+  source = samples.wide_source(edit rng, 200)
+  program = Program(source)
+  var total = program.empty_counts()
+  for index in 0..200 {
+    stubs = samples.random_stubs(edit rng, 200)
+    _ = run_stubbed_beside_model(
+      program,
+      source,
+      "f{index}",
+      stubs,
+      edit total,
+      edit tally,
+      edit rng,
+    )
+  }
+
+  expect_direct_counts(program.report(total), source, tally)
+}
+
 test "a run into a total that's full or from different code leaves it as it was" {
   program = Program(guarded_division)
   most = Int.max_value()
@@ -309,6 +388,14 @@ test "a run into a total that's full or from different code leaves it as it was"
   changed = Program(guarded_division.replace("r3 = 1", "r3 = 9"))
   expect changed.run_into("main", edit machine, edit total) fails :different_code
   expect total == full
+}
+
+test "a run into a total that's nearly full keeps its stubs" {
+  program = Program(guarded_division)
+  var machine = Machine {}, total = counts_of_run(program.fingerprint, [1 << 62, 1 << 62], [])
+  expect program.with_stubs(["divide"]).run_into("main", edit machine, edit total).outcome
+    == :returned
+  expect total.counters == [(1 << 62) + 1, 1 << 62]
 }
 
 test "counts with the right fingerprint and another number of counters are refused" {

@@ -1,5 +1,6 @@
 // A slow, plain machine that runs source text a line at a time, and counts every line and every
 // branch directly. It shares no code with the package.
+import ./plain_paths
 
 // The counts are by line number, and a line that's missing has a count of 0.
 pub data Tally {
@@ -14,6 +15,7 @@ pub data Model {
   memory: List<Int>,
   fuel: Int,
   call_depth: Int,
+  stubs: List<Text> = [],
   waiting_lines: List<Int> = [],
 }
 
@@ -32,9 +34,15 @@ pub fn Model.run(edit self, source: Str, routine: Str, edit tally: Tally) -> Tex
       return reason
     }
 
+    if words is ["call", name] and @stubs.has(name) and not can_go_on(source, lines, line) {
+      @waiting_lines.push(line)
+      return "halted"
+    }
+
     if words[0] is "goto" | "if" | "call" { @fuel -= 1 }
     match words {
       ["return"] => line = @waiting_lines.pop() else return "returned"
+      ["call", name] if @stubs.has(name) => {}
       ["call", name] => {
         tally.entered.increment(name)
         @waiting_lines.push(line)
@@ -57,13 +65,23 @@ pub fn Model.run(edit self, source: Str, routine: Str, edit tally: Tally) -> Tex
 fn Model.reason_to_stop(self, words: [Str]) -> Text? {
   if words[0] == "halt" { return "halted" }
   if words[0] is "goto" | "if" | "call" and @fuel == 0 { return "out_of_fuel" }
-  if words[0] == "call" and @waiting_lines.size == @call_depth { return "too_deep" }
+  if words is ["call", name] and not @stubs.has(name) and @waiting_lines.size == @call_depth {
+    return "too_deep"
+  }
+
   if words is [_, "=", _, "/" | "%", right] and @value(right) == 0 { return "divided_by_zero" }
   for word in words {
     if word.starts_with("[") and not 0 <= @address(word) < @memory.size { return "bad_address" }
   }
 
   none
+}
+
+// Whether a path leads to the instruction after this line.
+fn can_go_on(source: Str, lines: [Str], line: Int) -> Bool {
+  var next = line + 1
+  while lines[next].is_empty() or lines[next].ends_with(":") { next += 1 }
+  plain_paths.reachable_lines(source).has(next)
 }
 
 fn Model.address(self, word: Str) -> Int { @value(word[1..word.size - 1]) }

@@ -71,6 +71,11 @@ fn add_statements(edit source: Text, way_out: Str, depth: Int, edit rng: Rng) {
 
 pub fn random_routine(edit rng: Rng) -> Text { "f{rng.below(3)}" }
 
+// Some of the routines, in any order, and perhaps with one twice. It may have none.
+pub fn random_stubs(edit rng: Rng, routine_count: Int = 3) -> List<Text> {
+  List.filled_by(rng.below(routine_count + 1), _ => "f{rng.below(routine_count)}")
+}
+
 pub fn random_model(edit rng: Rng) -> Model {
   Model {
     registers: List.filled_by(16, _ => rng.below(6)),

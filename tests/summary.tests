@@ -246,6 +246,7 @@ fn with_marks(source: Str, edit rng: Rng) -> Text {
 fn add_random_run(
   program: Program,
   source: Str,
+  has_stubs: Bool,
   edit total: Counts,
   edit tally: Tally,
   edit rng: Rng,
@@ -254,19 +255,21 @@ fn add_random_run(
   var model = samples.random_model(edit rng), machine = Machine { memory: model.memory }
   machine.registers.copy_from(model.registers)
   limits = Limits { fuel: model.fuel, call_depth: model.call_depth }
-  total.merge(program.run(routine, edit machine, limits).counts)
+  if has_stubs { model.stubs = samples.random_stubs(edit rng) }
+  total.merge(program.with_stubs(model.stubs).run(routine, edit machine, limits).counts)
   _ = model.run(source, routine, edit tally)
 }
 
 test "a summary is the plain one, and no run reaches a line that it calls unreachable" (seed: u64) {
   var rng = random.new(seed)
+  has_stubs = each(false, true)
   for _ in 0..3 {
     source = with_marks(samples.random_source(edit rng), edit rng)
     program = Program(source)
     var total = program.empty_counts(), tally = Tally {}
     unreachable = lines_with(program.summary(total), :unreachable)
     for _ in 0..5 {
-      add_random_run(program, source, edit total, edit tally, edit rng)
+      add_random_run(program, source, has_stubs, edit total, edit tally, edit rng)
       expect not unreachable.any(line => tally.reached.has(line))
 
       summary = program.summary(total)
@@ -288,12 +291,13 @@ fn scores_of(summary: Summary) -> List<Int> {
 
 test "merging in more runs never lowers a score" (seed: u64) {
   var rng = random.new(seed)
+  has_stubs = each(false, true)
   source = with_marks(samples.random_source(edit rng), edit rng)
   program = Program(source)
   var total = program.empty_counts(), tally = Tally {}
   for _ in 0..10 {
     before = scores_of(program.summary(total))
-    add_random_run(program, source, edit total, edit tally, edit rng)
+    add_random_run(program, source, has_stubs, edit total, edit tally, edit rng)
     for index, score in scores_of(program.summary(total)) { expect score >= before[index] }
   }
 }
