@@ -85,13 +85,22 @@ pub UnknownRoutine is Shown {
 
 // Assembles the source, and chooses where its counters go.
 pub fn Program.new(source: Str) -> Program fails SourceError {
+  claim if succeeds { result.stubs.routines.is_empty() }
+
+  // Runs and summaries agree on which lines are unreachable.
+  claim if succeeds {
+    if outline_of(result.plan, result.routine_indexes.size, result.is_marked) returns outline {
+      result.is_reachable.value == outline.is_reachable
+    }
+  }
+
   assembled = assembler.assemble(source)
   ((chosen, executable, is_reachable), code_hash) = parallel.both_complete(
     () => {
       chosen = make_plan(assembled, few_counters)
       (executable, is_reachable) = parallel.both_complete(
         () => link(assembled, chosen),
-        () => outline_of(chosen, assembled.routines.size, assembled.is_marked).is_reachable,
+        () => outline_of(chosen, assembled.routine_indexes.size, assembled.is_marked).is_reachable,
       )
 
       (chosen, executable, is_reachable)
@@ -116,6 +125,20 @@ pub fn Program.new(source: Str) -> Program fails SourceError {
 //
 // If the line after such a call is unreachable, the call ends the run as `:halted` instead.
 pub fn Program.with_stubs(self, routines: [Str]) -> Program fails UnknownRoutine {
+  claim match routines.first_where(name => not @routine_indexes.has(name)) {
+    some(unknown) => fails UnknownRoutine(error) and error.name == unknown
+    none => succeeds
+  }
+
+  // Only the stubs differ, and it has none that weren't asked for.
+  claim if succeeds { identical(result, Program { ..self, stubs: result.stubs }) }
+  claim if succeeds {
+    every index: u32 {
+      result.stubs.routines.has(index)
+        == any name in routines { @routine_indexes.get(name) == Size(index) }
+    }
+  }
+
   var stubs = Stubs()
   for name in routines { stubs.add(u32(@find_routine(name))) }
   Program { ..self, stubs }
@@ -321,6 +344,10 @@ spec fn Program.owns(self, measured: Counts) -> Bool {
   measured.fingerprint == @fingerprint and measured.counters.size == @plan.counter_count
 }
 
+spec fn Program.rules(self, limits: Limits) -> meaning.Rules {
+  meaning.rules_of(@executable, limits, @stubs, @is_reachable)
+}
+
 // This is how the routine's run ends, by what its linked code means, and the machine that it
 // leaves.
 spec fn Program.ends_with(
@@ -334,7 +361,7 @@ spec fn Program.ends_with(
   opaque
 
   @routine_indexes.get(routine) is some(index)
-    and meaning.is_the_end(ending.end, @executable, index, before, limits)
+    and meaning.is_the_end(ending.end, @rules(limits), @executable, index, before, limits)
     and ending.end.outcome == ending.outcome
     and ending.end.leaves(after)
     and ending.end.stopped_in(ending.unfinished, @executable)
@@ -368,7 +395,7 @@ proof fn ends_one_way(
 
   if program.routine_indexes.get(routine) is some(index)
       and program.executable.routines.get(index) is some(linked) {
-    rules = meaning.Rules { bytes: program.executable.bytes, call_depth: limits.call_depth }
+    rules = program.rules(limits)
     meaning.has_one_end(rules, meaning.start_of(linked.entry, before, limits), one.end, other.end)
   }
 }

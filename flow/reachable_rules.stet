@@ -61,11 +61,12 @@ spec fn block_at(plan: Plan, routine: Int, node: Int) -> Block? {
   }
 }
 
-// Whatever a run's `if`s do, and however deep its calls go, it stays in the blocks that were found.
-// A run is given as its call stack in each block that it enters, with that block last.
+// Whatever a run's `if`s do, however deep its calls go, and whichever are stubbed, it stays in the
+// blocks that were found. A run is given as its call stack in each block that it enters, with that
+// block last.
 pub proof fn no_run_escapes(plan: Plan, blocks: [List<Bool>], run: [List<Spot>]) {
   require is_just_reachable(blocks, plan)
-  require is_run(run, plan)
+  require is_run(run, blocks, plan)
   claim every stack in run {
     every spot in stack { holds(blocks, spot.routine, spot.node) }
   }
@@ -75,13 +76,18 @@ pub proof fn no_run_escapes(plan: Plan, blocks: [List<Bool>], run: [List<Spot>])
   }
 }
 
-spec fn is_run(run: [List<Spot>], plan: Plan) -> Bool {
+spec fn is_run(run: [List<Spot>], blocks: [List<Bool>], plan: Plan) -> Bool {
   every time in 0..run.size {
-    if time == 0 { is_entered(run[0], [], plan) } else { is_move(run[time - 1], run[time], plan) }
+    if time == 0 {
+      is_entered(run[0], [], plan)
+    } else {
+      is_move(run[time - 1], run[time], blocks, plan)
+    }
   }
 }
 
-spec fn is_move(before: [Spot], after: [Spot], plan: Plan) -> Bool {
+// A stubbed call only comes back to a block that was found.
+spec fn is_move(before: [Spot], after: [Spot], blocks: [List<Bool>], plan: Plan) -> Bool {
   top = before.last() else return false
   block = block_at(plan, top.routine, top.node) else return false
   callers = before[..before.size - 1]
@@ -90,7 +96,9 @@ spec fn is_move(before: [Spot], after: [Spot], plan: Plan) -> Bool {
     :jump => is_at(after, callers, top.routine, block.target)
     :branch => is_at(after, callers, top.routine, top.node + 1)
       or is_at(after, callers, top.routine, block.target)
-    :call => is_entered(after, before, plan) and is_at(after, before, block.target, 0)
+    :call => (is_entered(after, before, plan) and is_at(after, before, block.target, 0))
+      or (holds(blocks, top.routine, top.node + 1)
+        and is_at(after, callers, top.routine, top.node + 1))
     :leave => callers.last() is some(call)
       and is_at(after, callers[..callers.size - 1], call.routine, call.node + 1)
     :halt => false
@@ -131,7 +139,7 @@ spec fn is_listed(spots: [Spot], routine: Int, node: Int) -> Bool {
 }
 
 proof fn run_is_sound(run: [List<Spot>], time: Int, blocks: [List<Bool>], plan: Plan) {
-  require is_closed(blocks, plan), is_run(run, plan), 0 <= time < run.size
+  require is_closed(blocks, plan), is_run(run, blocks, plan), 0 <= time < run.size
   decreases time
   claim is_sound(run[time], blocks, plan)
 

@@ -67,11 +67,13 @@ pub fn run(
   stubs: Stubs = Stubs(),
   is_reachable: [Bool] = [],
 ) -> Ending {
+  spec rules = meaning.rules_of(executable, limits, stubs, is_reachable)
+
   require routine < executable.routines.size
   claim if result.touched is some(touched) { lists_changes(touched, old counters, counters) }
 
   // It does what the code means, whatever the counters held and whatever the limit on calls is.
-  claim meaning.is_the_end(result.end, executable, routine, old machine, limits)
+  claim meaning.is_the_end(result.end, rules, executable, routine, old machine, limits)
   claim result.end.outcome == result.outcome and result.end.leaves(machine)
   claim result.end.stopped_in(result.unfinished, executable)
   claim every index in 0..counters.size {
@@ -83,7 +85,6 @@ pub fn run(
   var visited = List<u32>(), calls_left = call_limit
   registers[first_register_slot..constant_slot].copy_from(machine.registers)
   entry = executable.routines[routine].entry
-  spec rules = Rules { bytes: executable.bytes, call_depth: limits.call_depth }
   spec start = State {
     address: entry,
     fuel: limits.fuel,
@@ -141,6 +142,7 @@ pub fn run(
     proof reaches_the_next(rules, start, progress.state)
     op = executable.bytes[2 * progress.address..]
     if outcome == :too_deep and stubs.routines.has(op.load_le32(ops.routine_at)) {
+      progress.state = proof_only(resumed(rules, progress.state))
       if is_reachable[Int(op.load_le32(ops.instruction_at)) + 1] {
         if is_watching { calls_left -= 1 }
         progress.fuel -= 1
@@ -295,6 +297,7 @@ fn interpret(
   spec was_right = is_on_track(old saved, old registers, old memory, old stack, old counters)
     and (old saved).state.outcome is none
     and (old saved).context.rules.bytes == bytes
+    and (stack.size == 0 or catches_stubs(stub_filter, (old saved).context.rules))
 
   claim keeps_context(saved, old saved)
   claim if was_right {
@@ -348,6 +351,7 @@ inline fn run_handler(
   claim has_run(
     meaning.decode(window.le16(0) else 0),
     window,
+    stub_filter,
     Snapshot {
       progress: old progress,
       registers: old registers,
@@ -390,6 +394,7 @@ inline fn run_ops(
   claim has_run(
     (first, last),
     window,
+    stub_filter,
     Snapshot {
       progress: old progress,
       registers: old registers,
@@ -500,6 +505,10 @@ inline fn steer(
     and has_stack(before.context, before.state.waiting, before.depth, old stack)
     and has_counts(before.context, before.state.hits, before.first_counter, old counters)
     and op.le32(ops.target_at) == rules.bytes.le32(2 * before.address + ops.target_at)
+    and (opcode.action != :call
+      or stack.size == 0
+      or not rules.is_stubbed(before.address)
+      or may_be_stubbed(stub_filter, op.le32(ops.routine_at) else 0))
 
   claim keeps_context(progress, before) and (opcode.is_counted or counters == old counters)
   claim progress.state == if succeeds { resumed(rules, stopped) } else { stopped }

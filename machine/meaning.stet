@@ -4,6 +4,7 @@
 import ./handlers { handler_count, opcodes_of }
 import ./interpreter { Limits, Machine, Outcome, Registers, slot_count }
 import ./ops { Action, Executable, Opcode, first_register_slot, window_size }
+import ./stubs { Stubs }
 
 pub data Storage { registers: Registers, memory: List<Int> }
 
@@ -19,24 +20,47 @@ pub spec data State {
   outcome: Outcome? = none,
 }
 
-pub spec data Rules { bytes: List<u8>, call_depth: Int }
+// `stubs` has the indexes of routines, and `is_reachable` is by instruction.
+pub spec data Rules { bytes: List<u8>, call_depth: Int, stubs: List<u32>, is_reachable: List<Bool> }
+
+pub spec fn rules_of(
+  executable: Executable,
+  limits: Limits,
+  stubs: Stubs,
+  is_reachable: [Bool],
+) -> Rules {
+  Rules {
+    bytes: executable.bytes,
+    call_depth: limits.call_depth,
+    stubs: stubs.routines.keys(),
+    is_reachable,
+  }
+}
+
+// Whether the call at this address is to a stubbed routine.
+pub spec fn Rules.is_stubbed(self, address: Int) -> Bool {
+  @bytes.le32(2 * address + ops.routine_at) is some(routine) and @stubs.has(routine)
+}
+
+// Whether a path leads to the instruction after the call at this address.
+spec fn Rules.can_go_past(self, address: Int) -> Bool {
+  @bytes.le32(2 * address + ops.instruction_at) is some(call)
+    and @is_reachable.get(call + 1) == true
+}
 
 spec data Steps { count: Int }
 
 // Whether a run of this routine ends in this state. At most one state does (`has_one_end`).
 pub spec fn is_the_end(
   end: State,
+  rules: Rules,
   executable: Executable,
   routine: Int,
   machine: Machine,
   limits: Limits,
 ) -> Bool {
   executable.routines.get(routine) is some(linked)
-    and ends_in(
-      Rules { bytes: executable.bytes, call_depth: limits.call_depth },
-      start_of(linked.entry, machine, limits),
-      end,
-    )
+    and ends_in(rules, start_of(linked.entry, machine, limits), end)
 }
 
 pub spec fn start_of(address: Int, machine: Machine, limits: Limits) -> State {
@@ -70,7 +94,11 @@ pub spec fn State.stopped_in(self, instructions: [u32], executable: Executable) 
 }
 
 pub spec fn ends_in(rules: Rules, start: State, end: State) -> Bool {
-  reaches(rules, start, end) and resumed(rules, end).outcome is not none
+  reaches(rules, start, end) and has_ended(rules, end)
+}
+
+spec fn has_ended(rules: Rules, state: State) -> Bool {
+  state.outcome is not none and resumed(rules, state).outcome == state.outcome
 }
 
 pub spec fn reaches(rules: Rules, start: State, state: State) -> Bool {
@@ -202,6 +230,17 @@ pub spec fn resumed(rules: Rules, state: State) -> State {
       waiting: state.waiting[..depth - 1],
       outcome: none,
     }
+  } else if state.outcome == :too_deep and rules.is_stubbed(state.address) {
+    if rules.can_go_past(state.address) {
+      State {
+        ..state,
+        address: state.address + Opcode.call.size / 2,
+        fuel: state.fuel - 1,
+        outcome: none,
+      }
+    } else {
+      State { ..state, outcome: :halted }
+    }
   } else if state.outcome == :too_deep and depth < rules.call_depth {
     State {
       ..state,
@@ -242,10 +281,33 @@ pub proof fn has_one_end(rules: Rules, start: State, one: State, other: State) {
   // Once a run has ended, more steps change nothing.
   prove every a: Steps {
     every b: Steps {
-      if 0 <= a.count <= b.count
-          and resumed(rules, after(rules, start, a.count)).outcome is not none {
+      if 0 <= a.count <= b.count and has_ended(rules, after(rules, start, a.count)) {
         after(rules, start, b.count) == after(rules, start, a.count)
       }
     }
   }
+}
+
+// At no point in a run is it inside a call to a stubbed routine, and no such call is too deep.
+pub proof fn no_stub_is_entered(rules: Rules, start: State, state: State) {
+  require start.waiting.size == 0, reaches(rules, start, state)
+  claim is_in_no_stub(rules, state)
+  claim if has_ended(rules, state) and state.outcome == :too_deep {
+    not rules.is_stubbed(state.address)
+  }
+
+  prove every steps: Steps { is_in_no_stub(rules, after(rules, start, steps.count)) } by {
+    stays_out_of_stubs(rules, start, steps.count)
+  }
+}
+
+spec fn is_in_no_stub(rules: Rules, state: State) -> Bool {
+  every address in state.waiting { not rules.is_stubbed(address - Opcode.call.size / 2) }
+}
+
+proof fn stays_out_of_stubs(rules: Rules, start: State, steps: Int) {
+  require start.waiting.size == 0
+  claim is_in_no_stub(rules, after(rules, start, steps))
+
+  if steps > 0 { stays_out_of_stubs(rules, start, steps - 1) }
 }

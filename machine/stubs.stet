@@ -3,10 +3,19 @@
 // `filter` has a bit for each routine's index, modulo 64. So most calls are known not to be stubbed
 // without a lookup, and all of them are if there are no stubs.
 pub type Stubs { pub readonly routines: Set<u32> = Set(), pub readonly filter: u64 = 0 }
+  claim every routine in @routines { may_be_stubbed(@filter, routine) }
 
-pub fn Stubs.new() -> Stubs { Stubs {} }
+pub fn Stubs.new() -> Stubs {
+  claim result.routines.is_empty()
+
+  Stubs {}
+}
 
 pub fn Stubs.add(edit self, routine: u32) {
+  claim every each: u32 {
+    @routines.has(each) == (each == routine or (old @routines).has(each))
+  }
+
   @routines.add(routine)
   @filter |= u64(1) << (routine & 63)
 }

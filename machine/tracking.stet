@@ -48,6 +48,11 @@ spec fn has_counts(context: Context, hits: [Int], first: Int, counters: [Count])
     }
 }
 
+// No stubbed call gets past this filter.
+spec fn catches_stubs(filter: u64, rules: Rules) -> Bool {
+  every routine in rules.stubs { may_be_stubbed(filter, routine) }
+}
+
 spec fn hides_nothing(progress: Progress, counters: [Count]) -> Bool {
   progress.first_counter == 0
     and progress.context.hidden_depth == 0
@@ -70,6 +75,7 @@ spec data Snapshot {
 spec fn has_run(
   opcodes: (Opcode?, Opcode)?,
   window: [u8],
+  stub_filter: u64,
   before: Snapshot,
   after: Snapshot,
   outcome: Outcome?,
@@ -82,6 +88,7 @@ spec fn has_run(
     before.progress, before.registers, before.memory, before.stack, before.counters,
   )
     and before.progress.state.outcome is none
+    and (before.stack.size == 0 or catches_stubs(stub_filter, before.progress.context.rules))
     and at + window_size <= bytes.size
     and window == bytes[at..at + window_size]
     and opcodes == meaning.decode(window.le16(0) else 0)
