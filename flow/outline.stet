@@ -43,6 +43,8 @@ pub fn outline_of(plan: Plan, routine_count: Size, is_marked: [Bool]) -> Outline
   for routine in 0..routine_count {
     invariant is_reachable.size == instructions_before(plan, plan.blocks_before(routine))
     invariant forks.size == branches_before(plan, plan.blocks_before(routine))
+
+    // The lines of the routines that are done keep what they were given.
     invariant every done in 0..routine {
       every node in 0..size_of(plan, done) { shows_block(is_reachable, reached, plan, done, node) }
     }

@@ -172,6 +172,8 @@ fn Executable.list_counters(self, routines: [u32]) -> List<u32> {
   )
 
   spec entries = counters
+
+  // So far, the list has the counter on each routine's way in.
   prove every index in routines {
     if @routines[index].entry_counter is some(counter) { entries.has(counter) }
   }
