@@ -53,6 +53,7 @@ demo/main.stet is a longer example, which prints a listing with each line's coun
 | `Program(source)` | Assembles the source and places the counters. A `SourceError` has the line of a mistake. |
 | `program.run(name, edit machine, limits)` | Runs a routine, and returns its `outcome`, the lines that it `stopped_at`, and its `counts`. |
 | `program.run_into(name, edit machine, edit total, limits)` | Runs a routine and adds its counts to `total`, with the same results and failures as `run` and then `merge`. On a large program it's much faster. |
+| `program.with_stubs(names)` | Returns the same program with these routines stubbed. It fails with `UnknownRoutine`, which has the first name that isn't a routine. |
 | `total.merge(counts)` | Adds counts up. It fails with `:different_code`, or `:too_large` past 2^63 - 1. |
 | `program.report(counts)` | Returns the counts of `routines`, `blocks`, `lines` and `branches`. It fails in the same two ways, or with `:damaged` if a count would be negative or a stop is outside the code. |
 | `report.untaken_branches()` | Lists each way of each `if` that no run went. |
@@ -78,6 +79,15 @@ It has sixteen 64-bit registers, `r0` to `r15`, and a list of words for memory, 
 
 A run's outcome is `returned`, `halted`, `divided_by_zero`, `bad_address`, `out_of_fuel` or `too_deep`. `Limits { fuel, call_depth }` sets the last two. Each `goto`, `if` and `call` uses one unit of fuel. By default a run may go on for ever, and 2^20 calls may be waiting.
 
+## Stubs
+To test a routine without running all that it calls, name the routines to stub. Do that once for many runs, as in `stubbed = program.with_stubs(["fetch"])`, or with each, as in `program.with_stubs(["fetch"]).run("sum", edit machine)`. The code isn't copied, and `program` keeps running as it did.
+
+- A `call` to a stubbed routine comes straight back, at any depth, and leaves the registers and the memory alone. It uses one unit of fuel, and no call depth.
+- The `call`'s line is reached. The routine isn't entered, so it and its lines gain nothing.
+- Only calls are stubbed. The routine can still be run by name, and then its calls to itself come straight back.
+- Stubs don't make code different, so runs with any stubs, or none, share totals, reports and summaries.
+- **A stubbed call can't come back to an unreachable line.** If the routine can never return, and nothing else leads to the line after the `call`, the run ends as `halted`, stopped at that `call`. The routine still isn't entered.
+
 ## Summaries
 Each instruction's line, and each way of each `if`, has the first of these standings that applies. They're listed in the order of the source, with a jump before its fall-through.
 
@@ -99,7 +109,7 @@ Each instruction's line, and each way of each `if`, has the first of these stand
 ## Limits
 - **The guessed weights fade.** After about 150 `if`s in a row that may each leave a routine, they round to 0, so a loop that follows can get its counters on its busy edges. The counts are still exact, and one such loop paid 1.5 increments a pass in place of 1.
 - **Fuel is unlimited by default,** so code that never ends hangs its caller. Set `fuel` for code that might not end.
-- **Forged counts may be accepted.** A report solves each routine alone, so it accepts some counts that no runs could make, such as a call whose routine was never entered. A summary accepts those too, unless an unreachable line ran.
+- **Forged counts may be accepted.** A report only checks that each routine's counts add up, so it accepts some that no runs could make, such as a stop on a line that can't end a run. A summary accepts those too, unless an unreachable line ran.
 
 ## Speed
 bench/suite.stet is a test suite's load: a program of 10,000 routines and 330,000 instructions gets 100,000 runs of 600 instructions and 20 runs of 20 million. These are the best of five runs, taken in turns on a busy machine, so trust the ratios more than the times. When it was quiet, the first version took 6.3 s.
@@ -111,6 +121,8 @@ bench/suite.stet is a test suite's load: a program of 10,000 routines and 330,00
 | The first version | 0.18 s | 7.6 s | 1.15 s | 0.02 s | 9.2 s | 61 MB |
 
 `run` returns a list of all the program's counters, and clearing that takes 14 µs or more for this one's 68,000, however short the run is. So use `run_into` unless you need each run's own counts. About 18 MB of the peak is the load's own source text and machine memory.
+
+With three stubs given for each run, those short runs take about as long. `with_stubs` takes about 0.1 µs for three names, whatever the program's size, and a stubbed call takes about 4 ns more than a call to a routine of two lines. So 100,000 runs that do little but make 30 such calls take 58 ms with stubs given once and 68 ms with stubs given for each, against 46 ms without (test/large_stubs.stet).
 
 bench/main.stet times four routines, against the same interpreter with no counters.
 
@@ -136,13 +148,18 @@ These hold for all the counts that a caller can get, including any that are read
 - If the routine exists, `run_into` fails with `:different_code` just when the total is from different code, and then leaves the machine alone. Any refusal leaves the total as it was.
 - The interpreter does what machine/meaning.stet says of its ops, and no op can write the hidden register that holds 0. This starts from the linked ops, and shares the interpreter's tables of opcodes and handlers, and its lookup of the instruction and line that a run stopped on.
 
+**Stubs** (coverage.stet, machine/meaning.stet, machine/stubs.stet)
+- `with_stubs` is refused just when a name isn't a routine, and gives the first such name. Otherwise the new program has just the named routines stubbed, and differs in nothing else. `Program(source)` has no stubs.
+- All that's proved of running holds with any stubs, and a run follows only its own program's.
+- No run enters a stubbed routine by a call, or is too deep at such a call. Given fuel, the call uses one unit, changes no register, word or counter, and goes on to the next op. It halts instead just when the next line is one that a summary calls unreachable. This starts from the linked ops too. That a call's op names the right routine and line, and that a report then gives the stubbed routine nothing, is only tested.
+
 **Reporting** (coverage.stet, flow/report_rules.stet)
 - Take any counts of a routine's edges that agree with its counters, and in which whatever enters a block leaves it or stops there. A report shows just those, for the routine and for each of its blocks, lines and branches. That a real run's edges have such counts is only tested.
 - A report is refused as `:different_code` just when the counts are from different code. It accepts any others if every routine has such edge counts, none is negative, each edge's and block's count fits in 63 bits, and every stop is in the code. Whether the rest are `:too_large` or `:damaged` is only tested.
 - The untaken branches are just the ways whose count is 0.
 
 **Summarizing** (coverage.stet, flow/summary_rules.stet, flow/reachable_rules.stet, flow/outline.stet, flow/figures.stet, flow/minimums.stet)
-- A line is called unreachable just when no path leads to its block, and no sequence of jumps, calls and returns can get to it. This starts from the blocks. That they match the source, and that real runs follow them, is only tested.
+- A line is called unreachable just when no path leads to its block, and no sequence of jumps, calls and returns can get to it, given that a stubbed call never comes back to such a block. This starts from the blocks. That they match the source, and that real runs follow them, is only tested.
 - A summary has the report's lines, ways and routines, with the report's counts. Each line and way has the first standing that applies, and the figures count just those standings. Finding the marks, each `if`'s place and target, and where each routine starts and ends is only tested.
 - A summary is refused whenever a report is, and as `:different_code` just when the counts are from different code. Any other counts are refused just when an unreachable line ran, and then as `:damaged`.
 - A score follows its formula, and is 1000 just when nothing is missed. If no count in a report falls, no score does. That merging in runs lowers none of a report's counts is only tested.
@@ -156,16 +173,17 @@ These hold for all the counts that a caller can get, including any that are read
 ## What's checked as it runs
 These aren't proved. If one were false, the call would panic, and not give a wrong count.
 - Every report checks that each tree that it rebuilds is one that the solver's proof covers, and that its blocks and counters are in range (flow/routine_graph.stet). That the check is enough is proved.
-- Every summary checks that its outline of the code has a mark for each instruction, and that its `if`s and routines are in range (flow/outline.stet).
+- `Program(source)` and every summary check that their outline of the code has a mark for each instruction, and that its `if`s and routines are in range (flow/outline.stet).
 - A short `run` lists the counters that it can have touched, so that a merge can skip the others. The list is complete because each increment is checked to be in the routine that's running.
 - `run_into` counts straight into a total only if its counts were all below 2^62 at some time since it was last merged or read. Each increment is still checked for overflow, which would take over a century of running.
 
 ## What's only tested
 - That the whole package gives the same counts as counting directly, and doesn't change what the code does. Random programs of up to 300 routines, with runs that stop in each of the six ways, are compared with a plain machine that counts every line and branch (tests/model.tests). That includes short runs of scattered routines, merged in random orders. Code that comes after 65,536 other routines is compared with the same code alone. This covers what the proofs start from: assembling, splitting blocks, placing and numbering counters, writing ops, and the names and line numbers in a report.
-- That a summary and its LCOV text are those that a plain version works out from the source text and direct counts, for random programs with random marks (tests/plain_summary.tests). Those runs never reach an unreachable line or lower a score. Forged counts that a report refuses get the same failure from a summary.
-- That `Program(source)`, `run` and `run_into` don't panic, and that the checks above pass.
+- That the same holds for random runs with random stubs, by `run` and by `run_into`, and that tasks which share a program get only their own stubs.
+- That a summary and its LCOV text are those that a plain version works out from the source text and direct counts, for random programs with random marks (tests/plain_summary.tests). Those runs, with stubs and without, never reach an unreachable line or lower a score. Forged counts that a report refuses get the same failure from a summary.
+- That `Program(source)`, `with_stubs`, `run` and `run_into` don't panic, and that the checks above pass.
 - That the assembler, the choice of counters and the fingerprint give what the first version's did, so its saved counts still open. The plain versions are in tests/.
 - That the edges without counters are a spanning tree, and the heaviest by the guessed weights.
 - That different code gets a different fingerprint, which is a SHA-256 hash of the instructions, the routines' names and the counted edges.
 - That equal counts are saved as equal bytes, and damaged ones are refused. The checksum catches accidents, and not forgery.
-- That a program which imports the package can be released. Its release proves again the claims that it depends on, and test/importer.sh tries four such programs.
+- That a program which imports the package can be released. Its release proves again the claims that it depends on, and test/importer.sh tries five such programs.
