@@ -120,7 +120,7 @@ bench/suite.stet is a test suite's load: a program of 10,000 routines and 330,00
 | `run` and `merge` | 0.08 s | 2.7 s | 0.89 s | 0.02 s | 3.7 s | 29 MB |
 | The first version | 0.18 s | 7.6 s | 1.15 s | 0.02 s | 9.2 s | 61 MB |
 
-`run` returns a list of all the program's counters, and clearing that takes 14 µs or more for this one's 68,000, however short the run is. So use `run_into` unless you need each run's own counts. About 18 MB of the peak is the load's own source text and machine memory.
+`run` returns a list of all the program's counters, and clearing that takes 14 µs or more for this one's 68,000, however short the run is. So use `run_into` unless you need each run's own counts. About 18 MB of the peak is the load's own source text and machine memory. Preparing a program now also finds its unreachable lines, for stubs, which has since raised the peak to 35 MB.
 
 With three stubs given for each run, those short runs take about as long. `with_stubs` takes about 0.1 µs for three names, whatever the program's size, and a stubbed call takes about 4 ns more than a call to a routine of two lines. So 100,000 runs that do little but make 30 such calls take 58 ms with stubs given once and 68 ms with stubs given for each, against 46 ms without (test/large_stubs.stet).
 
