@@ -136,39 +136,44 @@ bench/main.stet times four routines, against the same interpreter with no counte
 Preparing a program uses several cores if it can. One routine of a million instructions takes about 0.4 s to prepare and 0.1 to 0.15 s to report on (test/large.stet). A summary of a million instructions takes 0.1 to 0.4 s, however their calls are chained (test/large_summary.stet). The interpreter has 359 handlers, which add about 10 s to the first optimized build of a program that uses it.
 
 ## What's proved
-These hold for all the counts that a caller can get, including any that are read from forged bytes. Apart from those about panics, they're about calls that return or fail. "Different code" means another fingerprint or another number of counters.
+**The proofs start from the program that `Program(source)` has prepared, and not from your source.** Preparing it is only tested: reading the instructions and marks, finding the blocks and the edges between them, placing the counters, and translating the code for the interpreter. The names and line numbers in the answers are only tested too. That a report's counts are those that you'd get by counting directly is tested as a whole, and proved only in the parts below.
+
+These hold for any counts, even those read from forged bytes. A rule about a call's answer doesn't say that the call ends, or that it can't panic. "Different code" means that the counts have another fingerprint (a hash of the code) or another number of counters.
 
 **Merging** (flow/counts.stet, coverage.stet, proved.stet)
-- A merge is refused as `:different_code` just when the counts are from different code, and otherwise just when a sum doesn't fit. A merge that's refused changes nothing, and any other adds every counter and every stop exactly.
+- A merge is refused only if the counts are from different code (`:different_code`) or a sum doesn't fit, and always then. A refused merge changes nothing. Any other adds up every counter, and the runs that stopped on each line, exactly.
 - If some runs can be merged in one order, they can be in any other, and the totals are the same.
 - `empty_counts` has nothing in it, and counts are `==` just when their code, counters and stops are the same.
 
-**Running** (coverage.stet, proved.stet, machine/interpreter.stet)
+**Running,** with any stubs or none (coverage.stet, proved.stet, machine/interpreter.stet)
 - `run_into` gives the result or the failure that `run` and then `merge` would, and leaves the same total. It leaves the same machine too, unless the total is from different code.
 - If the routine exists, `run_into` fails with `:different_code` just when the total is from different code, and then leaves the machine alone. Any refusal leaves the total as it was.
-- The interpreter does what machine/meaning.stet says of its ops, and no op can write the hidden register that holds 0. This starts from the linked ops, and shares the interpreter's tables of opcodes and handlers, and its lookup of the instruction and line that a run stopped on.
+- The interpreter runs the translated code as the step-by-step rules in machine/meaning.stet say. The two share their tables of operations, and their way of finding the line that a run stopped on, so those are only tested.
 
 **Stubs** (coverage.stet, machine/meaning.stet, machine/stubs.stet)
-- `with_stubs` is refused just when a name isn't a routine, and gives the first such name. Otherwise the new program has just the named routines stubbed, and differs in nothing else. `Program(source)` has no stubs.
-- All that's proved of running holds with any stubs, and a run follows only its own program's.
-- No run enters a stubbed routine by a call, or is too deep at such a call. Given fuel, the call uses one unit, changes no register, word or counter, and goes on to the next op. It halts instead just when the next line is one that a summary calls unreachable. This starts from the linked ops too. That a call's op names the right routine and line, and that a report then gives the stubbed routine nothing, is only tested.
+- `with_stubs` is refused just when a name isn't a routine, and gives the first such name. Otherwise the new program has just the named routines stubbed, and differs in nothing else.
+- A run has only its own program's stubs, and `Program(source)` has none.
+- A call never enters a stubbed routine. That a report then gives the routine no credit is only tested.
+- A stubbed call is never too deep, and changes no register, memory or counter. If there's fuel, it uses one unit and comes straight back. The one exception is that it halts the run if a summary calls the next line unreachable.
 
 **Reporting** (coverage.stet, flow/report_rules.stet)
-- Take any counts of a routine's edges that agree with its counters, and in which whatever enters a block leaves it or stops there. A report shows just those, for the routine and for each of its blocks, lines and branches. That a real run's edges have such counts is only tested.
-- A report is refused as `:different_code` just when the counts are from different code. It accepts any others if every routine has such edge counts, none is negative, each edge's and block's count fits in 63 bits, and every stop is in the code. Whether the rest are `:too_large` or `:damaged` is only tested.
+- A report works out the only answer that fits. Suppose that some counts of a routine's edges agree with its counters, and that whatever enters a block leaves it or stops there. Then the report shows those counts, for the routine and its blocks, lines and branches. That a real run's counts fit in this way is only tested.
+- A report is refused as `:different_code` just when the counts are from different code.
+- Counts from the same code are accepted if every routine has such an answer, every edge's and block's count in it is from 0 to 2^63 - 1, and every stop is in the code. That other counts are refused, and whether as `:too_large` or `:damaged`, is only tested.
 - The untaken branches are just the ways whose count is 0.
 
 **Summarizing** (coverage.stet, flow/summary_rules.stet, flow/reachable_rules.stet, flow/outline.stet, flow/figures.stet, flow/minimums.stet)
-- A line is called unreachable just when no path leads to its block, and no sequence of jumps, calls and returns can get to it, given that a stubbed call never comes back to such a block. This starts from the blocks. That they match the source, and that real runs follow them, is only tested.
-- A summary has the report's lines, ways and routines, with the report's counts. Each line and way has the first standing that applies, and the figures count just those standings. Finding the marks, each `if`'s place and target, and where each routine starts and ends is only tested.
-- A summary is refused whenever a report is, and as `:different_code` just when the counts are from different code. Any other counts are refused just when an unreachable line ran, and then as `:damaged`.
+- A line is called unreachable just when no path through the blocks leads to it. No sequence of jumps, calls and returns can get to such a line, given that a stubbed call halts rather than come back to it. That real runs keep to those paths is only tested.
+- A summary has the report's lines, ways and routines, with the report's counts. Each line and way has the first standing that applies, and the figures count just those standings. Finding which lines a way joins, and which lines and ways belong to each routine, is only tested.
+- A summary is refused whenever a report is, and as `:different_code` just when the counts are from different code. If a report accepts the counts, a summary refuses them just when an unreachable line ran, and then as `:damaged`.
 - A score follows its formula, and is 1000 just when nothing is missed. If no count in a report falls, no score does. That merging in runs lowers none of a report's counts is only tested.
 - The shortfalls are just the scores below their minimums, in the order given above. Minimums of 1000 for the whole program pass just when nothing is missed.
 - `lcov` refuses just the names that are empty or hold a line feed or a carriage return. The text that it writes is only tested.
 
 **Saved counts, and panics**
 - Saved counts read back the same.
-- `to_bytes`, `from_bytes`, `merge`, `untaken_branches`, `score`, `shortfalls` and `lcov` never panic. `report` and `summary` can only panic while they rebuild a routine's graph or outline the code, which is done without looking at the counts. So no saved bytes can cause a panic in these calls, short of running out of memory. To rely on that for `merge`, write `claim never panics` in your own function, as test/users/merger.stet does. Under `must not panic`, a release refuses the call.
+- `to_bytes`, `from_bytes`, `merge`, `untaken_branches`, `score`, `shortfalls` and `lcov` never panic, short of running out of memory. To rely on that for `merge`, write `claim never panics` in your own function, as test/users/merger.stet does. Under `must not panic`, a release refuses the call.
+- No counts can be the cause of a panic in `report` or `summary`. Those can only panic in steps that look at the code alone.
 
 ## What's checked as it runs
 These aren't proved. If one were false, the call would panic, and not give a wrong count.
