@@ -1,5 +1,36 @@
 # Reviews
 
+## 2027-01-07, a second review after the ticket on stubs
+**One bug found.** I looked where the review below didn't, and its seven points are still open.
+
+### Bug: a caller that keeps its Program in a constant no longer compiles
+**Input.** This is src/main.stet, in a project that has added the package:
+```stet
+import local/coverage { Machine, Program }
+
+const program = Program("routine main\nr0 = 7\nreturn") catch _ { panic("bad source") }
+
+fn main() {
+  var machine = Machine {}
+  run = program.run("main", edit machine)
+  Console.print("{machine.registers[0]} {program.report(run.counts).lines.map(line => line.count)}")
+}
+```
+**The right answer.** It's released, and prints `7 [1, 1]`, as it does with the package from just before the ticket (1c395b3). The ticket says that "today's callers need no change", and NOTES.md's rule 8 that a program which uses the package can be released. A constant is a natural way for tests to share one prepared program, and neither README.md nor NOTES.md rules it out.
+
+**What it did.** `stet test`, `stet build --dev` and `stet release` all refuse it, though it uses no stubs: `src/main.stet:3:1: error: const-owns: A constant can't hold a Frozen`. The message says to store the value without the `Frozen`, which the caller can't do. It's released with 7177f4f, and refused with the next commit, 77dc56d.
+
+### What else I tried
+- **Wrong and nearly equal source:** 202,100 programs, most with one line or word changed, moved or cut, against a new parser in Python. The 115,374 with mistakes were refused, each on a line that has one. The others ran and were summarized with no panic, and two had the same fingerprint just when they had the same code.
+- **Other builds:** 4,606 sources gave the same refusals, fingerprints, saved bytes, runs and LCOV text when optimized, built with `--dev`, run on one core and built as JavaScript. This machine's engine couldn't run my caller as Wasm.
+- **Other callers:** ten more programs were released, most of which use only a part of the package. A Program worked in `tasks.isolated`, across cores and in a user's generated tests, and a CPU limit stopped an endless run. The package itself passed `stet release` and `stet publish`.
+- **The limits:** a routine of 2^28 instructions was prepared, run and reported rightly in 22 s and 13 GB, and one with an instruction more was refused. Five billion passes of a loop, 50 million waiting calls, and instructions 65,535 lines apart gave the right counts and lines.
+- **Speed without stubs:** bench/suite.stet took 0.88 s before the ticket and 0.89 s after it, at best of three.
+
+### For the owner to decide
+1. **`run` and `merge` are slow for short runs of one large routine.** `main` starts with an `if` that skips to its `return`, past 68,000 other `if`s. 100,000 such runs took 30 s, against 5.6 s in the first version, and 1.5 s with those `if`s in another routine. With 1,000 `if`s they took 0.34 s, against 0.08 s in the first version. README.md says only "14 µs or more" for a run with that many counters, and this is 300 µs. It does advise `run_into`.
+2. **Source with several mistakes isn't always refused at the first.** About one in eleven of my refusals named a later one. README.md promises only "the line of a mistake", and a test pins the present order.
+
 ## 2027-01-07, after the ticket on stubs
 **No bug found.** One known departure from the ticket needs the owner's decision, and is first below.
 
