@@ -17,6 +17,7 @@
 11. The standings, the figures and the LCOV text always agree with each other and with the report.
 12. A stubbed routine gets no credit for a call that skipped it.
 13. One test's stubs never affect a run that didn't ask for them.
+14. I can share one prepared program as a constant, and it gives the answers and counts of one that's prepared as my tests run.
 
 ## Other rules
 - A block's count is the times that it was entered, and a line's count is the times that it was reached, even if the run stopped on it.

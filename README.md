@@ -46,6 +46,8 @@ line 5: 2
 line 2: no fall_through
 lines scored 666, against 900
 ```
+Tests can share one prepared program as a constant, as in `const program = Program(source) catch _ { panic("bad source") }`, and ask it for stubs too.
+
 demo/main.stet is a longer example, which prints a listing with each line's count. Build it with `stet build demo/main.stet -o tmp/demo`.
 
 | Call | What it does |
@@ -53,7 +55,7 @@ demo/main.stet is a longer example, which prints a listing with each line's coun
 | `Program(source)` | Assembles the source and places the counters. A `SourceError` has the line of a mistake. |
 | `program.run(name, edit machine, limits)` | Runs a routine, and returns its `outcome`, the lines that it `stopped_at`, and its `counts`. |
 | `program.run_into(name, edit machine, edit total, limits)` | Runs a routine and adds its counts to `total`, with the same results and failures as `run` and then `merge`. On a large program it's much faster. |
-| `program.with_stubs(names)` | Returns the same program with these routines stubbed. It fails with `UnknownRoutine`, which has the first name that isn't a routine. |
+| `program.with_stubs(names)` | Returns a `StubbedProgram`, which is the same program with these routines stubbed. It fails with `UnknownRoutine`, which has the first name that isn't a routine. |
 | `total.merge(counts)` | Adds counts up. It fails with `:different_code`, or `:too_large` past 2^63 - 1. |
 | `program.report(counts)` | Returns the counts of `routines`, `blocks`, `lines` and `branches`. It fails in the same two ways, or with `:damaged` if a count would be negative or a stop is outside the code. |
 | `report.untaken_branches()` | Lists each way of each `if` that no run went. |
@@ -81,6 +83,8 @@ A run's outcome is `returned`, `halted`, `divided_by_zero`, `bad_address`, `out_
 
 ## Stubs
 To test a routine without running all that it calls, name the routines to stub. Do that once for many runs, as in `stubbed = program.with_stubs(["fetch"])`, or with each, as in `program.with_stubs(["fetch"]).run("sum", edit machine)`. The code isn't copied, and `program` keeps running as it did.
+
+**`with_stubs` now returns a `StubbedProgram`, and no longer a `Program`.** It has all of a Program's methods, but borrows the Program, so it can't outlive it, or be passed where a `Program` is expected. A helper that runs with stubs or without can take a `StubbedProgram`, and be given `program.with_stubs([])`. To keep stubs for longer, keep the Program and the names. That's what lets a constant hold a Program, which can't then share its parts with its copies. So copying a Program copies its code, as it did before there were stubs, and `Frozen.of(program)` shares one.
 
 - A `call` to a stubbed routine comes straight back, at any depth, and leaves the registers and the memory alone. It uses one unit of fuel, and no call depth.
 - The `call`'s line is reached. The routine isn't entered, so it and its lines gain nothing.
@@ -151,8 +155,8 @@ These hold for any counts, even those read from forged bytes. A rule about a cal
 - The interpreter runs the translated code as the step-by-step rules in machine/meaning.stet say. The two share their tables of operations, and their way of finding the line that a run stopped on, so those are only tested.
 
 **Stubs** (coverage.stet, machine/meaning.stet, machine/stubs.stet)
-- `with_stubs` is refused just when a name isn't a routine, and gives the first such name. Otherwise the new program has just the named routines stubbed, and differs in nothing else.
-- A run has only its own program's stubs, and `Program(source)` has none.
+- `with_stubs` is refused just when a name isn't a routine, and gives the first such name. Otherwise its result is the same program, with just the named routines stubbed.
+- A run has only its own StubbedProgram's stubs.
 - A call never enters a stubbed routine. That a report then gives the routine no credit is only tested.
 - A stubbed call is never too deep, and changes no register, memory or counter. If there's fuel, it uses one unit and comes straight back. The one exception is that it halts the run if a summary calls the next line unreachable.
 
@@ -186,9 +190,10 @@ These aren't proved. If one were false, the call would panic, and not give a wro
 - That the whole package gives the same counts as counting directly, and doesn't change what the code does. Random programs of up to 300 routines, with runs that stop in each of the six ways, are compared with a plain machine that counts every line and branch (tests/model.tests). That includes short runs of scattered routines, merged in random orders. Code that comes after 65,536 other routines is compared with the same code alone. This covers what the proofs start from: assembling, splitting blocks, placing and numbering counters, writing ops, and the names and line numbers in a report.
 - That the same holds for random runs with random stubs, by `run` and by `run_into`, and that tasks which share a program get only their own stubs.
 - That a summary and its LCOV text are those that a plain version works out from the source text and direct counts, for random programs with random marks (tests/plain_summary.tests). Those runs, with stubs and without, never reach an unreachable line or lower a score. Forged counts that a report refuses get the same failure from a summary.
+- That a Program in a constant gives the answers and counts of one that's prepared as the caller runs (tests/constants.tests).
 - That `Program(source)`, `with_stubs`, `run` and `run_into` don't panic, and that the checks above pass.
 - That the assembler, the choice of counters and the fingerprint give what the first version's did, so its saved counts still open. The plain versions are in tests/.
 - That the edges without counters are a spanning tree, and the heaviest by the guessed weights.
 - That different code gets a different fingerprint, which is a SHA-256 hash of the instructions, the routines' names and the counted edges.
 - That equal counts are saved as equal bytes, and damaged ones are refused. The checksum catches accidents, and not forgery.
-- That a program which imports the package can be released. Its release proves again the claims that it depends on, and test/importer.sh tries five such programs.
+- That a program which imports the package can be released. Its release proves again the claims that it depends on, and test/importer.sh tries six such programs.

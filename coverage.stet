@@ -57,18 +57,21 @@ pub type Place = summary.Place
 pub type ScoreKind = summary.ScoreKind
 pub type BadSourceName = summary.BadSourceName
 
-// Routines that have their counters in place. Running them doesn't change a Program. Its large
-// parts are shared, so a copy takes the same short time however much code it has.
+// Routines that have their counters in place. Running them doesn't change a Program. Callers keep
+// one in a constant, so it can't share its parts through a Frozen.
 pub type Program {
-  routine_indexes: Frozen<Map<Text, Size>>,
-  lines: Frozen<Rising>,
-  is_marked: Frozen<List<Bool>>,
-  is_reachable: Frozen<List<Bool>>,
-  plan: Frozen<Plan>,
-  executable: Frozen<Executable>,
+  routine_indexes: Map<Text, Size>,
+  lines: Rising,
+  is_marked: List<Bool>,
+  is_reachable: List<Bool>,
+  plan: Plan,
+  executable: Executable,
   fingerprint: Fingerprint,
-  stubs: Stubs = Stubs(),
 }
+
+// A program with some routines stubbed, or none. It has a Program's methods, and borrows the
+// Program, so making one takes the same short time however much code there is.
+pub type StubbedProgram { program: read Program, stubs: Stubs }
 
 // `stopped_at` has the lines of the calls that were waiting, outermost first, and then the line
 // that ended the run. It's empty if the routine returned.
@@ -85,12 +88,10 @@ pub UnknownRoutine is Shown {
 
 // Assembles the source, and chooses where its counters go.
 pub fn Program.new(source: Str) -> Program fails SourceError {
-  claim if succeeds { result.stubs.routines.is_empty() }
-
   // Runs and summaries agree on which lines are unreachable.
   claim if succeeds {
     if outline_of(result.plan, result.routine_indexes.size, result.is_marked) returns outline {
-      result.is_reachable.value == outline.is_reachable
+      result.is_reachable == outline.is_reachable
     }
   }
 
@@ -110,12 +111,12 @@ pub fn Program.new(source: Str) -> Program fails SourceError {
 
   fingerprint = fingerprint_of(code_hash, chosen)
   Program {
-    routine_indexes: Frozen.of(take assembled.routine_indexes),
-    lines: Frozen.of(take assembled.lines),
-    is_marked: Frozen.of(take assembled.is_marked),
-    is_reachable: Frozen.of(is_reachable),
-    plan: Frozen.of(chosen),
-    executable: Frozen.of(executable),
+    routine_indexes: take assembled.routine_indexes,
+    lines: take assembled.lines,
+    is_marked: take assembled.is_marked,
+    is_reachable,
+    plan: chosen,
+    executable,
     fingerprint,
   }
 }
@@ -124,14 +125,15 @@ pub fn Program.new(source: Str) -> Program fails SourceError {
 // Its counts are this program's too. It's quick enough to ask for with each run.
 //
 // If the line after such a call is unreachable, the call ends the run as `:halted` instead.
-pub fn Program.with_stubs(self, routines: [Str]) -> Program fails UnknownRoutine {
+pub fn Program.with_stubs(self, routines: [Str]) -> StubbedProgram fails UnknownRoutine {
+  from self
   claim match routines.first_where(name => not @routine_indexes.has(name)) {
     some(unknown) => fails UnknownRoutine(error) and error.name == unknown
     none => succeeds
   }
 
-  // Only the stubs differ, and it has none that weren't asked for.
-  claim if succeeds { identical(result, Program { ..self, stubs: result.stubs }) }
+  // It's the same program, and has no stubs that weren't asked for.
+  claim if succeeds { identical(result.program, self) }
   claim if succeeds {
     every index: u32 {
       result.stubs.routines.has(index)
@@ -141,7 +143,13 @@ pub fn Program.with_stubs(self, routines: [Str]) -> Program fails UnknownRoutine
 
   var stubs = Stubs()
   for name in routines { stubs.add(u32(@find_routine(name))) }
-  Program { ..self, stubs }
+  StubbedProgram { program: self, stubs }
+}
+
+fn Program.without_stubs(self) -> StubbedProgram {
+  claim identical(result.program, self) and result.stubs.routines.is_empty()
+
+  StubbedProgram { program: self, stubs: Stubs() }
 }
 
 pub fn Program.counter_count(self) -> Size { @plan.counter_count }
@@ -158,10 +166,6 @@ pub fn Program.empty_counts(self) -> Counts {
   counts_of_run(@fingerprint, List.filled(@counter_count(), 0), [])
 }
 
-// Noting a call takes about as long as merging this many counters, so a run that makes more calls
-// than that would pay for stops noting them.
-const counters_per_call = 128
-
 // Runs a routine until it returns or the machine stops. The counts are exact either way.
 pub fn Program.run(self, routine: Str, edit machine: Machine, limits: Limits = Limits {}) -> Run
     fails UnknownRoutine {
@@ -169,30 +173,13 @@ pub fn Program.run(self, routine: Str, edit machine: Machine, limits: Limits = L
   claim if succeeds { @owns(result.counts) }
   claim if succeeds {
     any ending: Ending {
-      @ends_with(ending, routine, old machine, limits, machine)
+      @without_stubs().ends_with(ending, routine, old machine, limits, machine)
         and @tells_of(ending, result.outcome, result.stopped_at)
         and is_just(result.counts, ending)
     }
   }
 
-  index = @find_routine(routine)
-  var counters = List<Count>.filled(@counter_count(), 0)
-  call_limit = counters.size / counters_per_call
-  ending = interpreter.run(
-    @executable,
-    index,
-    edit machine,
-    limits,
-    edit counters,
-    call_limit,
-    @stubs,
-    @is_reachable,
-  )
-  Run {
-    outcome: ending.outcome,
-    stopped_at: @lines_of(ending.unfinished),
-    counts: counts_of_run(@fingerprint, counters, ending.unfinished, take ending.touched),
-  }
+  @without_stubs().run(routine, edit machine, limits)
 }
 
 // Does what `run` and then `total.merge` would, without making counts for the run, which takes time
@@ -204,22 +191,74 @@ pub fn Program.run_into(
   edit total: Counts,
   limits: Limits = Limits {},
 ) -> RunEnd fails UnknownRoutine | CountsError {
-  spec is_known = @routine_indexes.has(routine)
+  @without_stubs().run_into(routine, edit machine, edit total, limits)
+}
+
+// Noting a call takes about as long as merging this many counters, so a run that makes more calls
+// than that would pay for stops noting them.
+const counters_per_call = 128
+
+// As `Program.run`, with these stubs.
+pub fn StubbedProgram.run(
+  self,
+  routine: Str,
+  edit machine: Machine,
+  limits: Limits = Limits {},
+) -> Run fails UnknownRoutine {
+  claim succeeds == @program.routine_indexes.has(routine)
+  claim if succeeds { @program.owns(result.counts) }
+  claim if succeeds {
+    any ending: Ending {
+      @ends_with(ending, routine, old machine, limits, machine)
+        and @program.tells_of(ending, result.outcome, result.stopped_at)
+        and is_just(result.counts, ending)
+    }
+  }
+
+  index = @program.find_routine(routine)
+  var counters = List<Count>.filled(@program.counter_count(), 0)
+  call_limit = counters.size / counters_per_call
+  ending = interpreter.run(
+    @program.executable,
+    index,
+    edit machine,
+    limits,
+    edit counters,
+    call_limit,
+    @stubs,
+    @program.is_reachable,
+  )
+  Run {
+    outcome: ending.outcome,
+    stopped_at: @program.lines_of(ending.unfinished),
+    counts: counts_of_run(@program.fingerprint, counters, ending.unfinished, take ending.touched),
+  }
+}
+
+// As `Program.run_into`, with these stubs.
+pub fn StubbedProgram.run_into(
+  self,
+  routine: Str,
+  edit machine: Machine,
+  edit total: Counts,
+  limits: Limits = Limits {},
+) -> RunEnd fails UnknownRoutine | CountsError {
+  spec is_known = @program.routine_indexes.has(routine)
 
   claim (fails UnknownRoutine) == not is_known
-  claim (fails CountsError.different_code) == (is_known and not @owns(old total))
-  claim if is_known and @owns(old total) and (old total).is_small() { succeeds }
+  claim (fails CountsError.different_code) == (is_known and not @program.owns(old total))
+  claim if is_known and @program.owns(old total) and (old total).is_small() { succeeds }
 
   // A refusal leaves the total as it was. Unless a sum didn't fit, nothing has run either.
   claim if fails { identical(total, old total) }
   claim if fails { fails CountsError.too_large or machine == old machine }
 
   // It adds just what the run counted. proved.stet compares that with `run` and `merge`.
-  claim if succeeds { @owns(total) and total.is_at_least(old total) }
+  claim if succeeds { @program.owns(total) and total.is_at_least(old total) }
   claim if succeeds {
     any ending: Ending {
       @ends_with(ending, routine, old machine, limits, machine)
-        and @tells_of(ending, result.outcome, result.stopped_at)
+        and @program.tells_of(ending, result.outcome, result.stopped_at)
         and has_added(total, old total, ending)
     }
   }
@@ -230,8 +269,8 @@ pub fn Program.run_into(
     }
   }
 
-  index = @find_routine(routine)
-  if total.fingerprint != @fingerprint or total.counters.size != @counter_count() {
+  index = @program.find_routine(routine)
+  if total.fingerprint != @program.fingerprint or total.counters.size != @program.counter_count() {
     fail CountsError.different_code
   }
 
@@ -243,18 +282,18 @@ pub fn Program.run_into(
 
   ending = count_into(edit total, (edit counters) => {
     interpreter.run(
-      @executable,
+      @program.executable,
       index,
       edit machine,
       limits,
       edit counters,
       0,
       @stubs,
-      @is_reachable,
+      @program.is_reachable,
     )
   })
 
-  RunEnd { outcome: ending.outcome, stopped_at: @lines_of(ending.unfinished) }
+  RunEnd { outcome: ending.outcome, stopped_at: @program.lines_of(ending.unfinished) }
 }
 
 fn Program.find_routine(self, name: Str) -> Size fails UnknownRoutine {
@@ -340,17 +379,38 @@ pub fn Program.summary(self, measured: Counts) -> Summary fails CountsError {
   summarize(@report(measured), outline_of(@plan, @routine_indexes.size, @is_marked))
 }
 
+// Stubs change nothing but runs, so these are the Program's.
+pub fn StubbedProgram.with_stubs(self, routines: [Str]) -> StubbedProgram fails UnknownRoutine {
+  from self
+
+  @program.with_stubs(routines)
+}
+
+pub fn StubbedProgram.counter_count(self) -> Size { @program.counter_count() }
+
+pub fn StubbedProgram.edge_count(self) -> Size { @program.edge_count() }
+
+pub fn StubbedProgram.empty_counts(self) -> Counts { @program.empty_counts() }
+
+pub fn StubbedProgram.report(self, measured: Counts) -> Report fails CountsError {
+  @program.report(measured)
+}
+
+pub fn StubbedProgram.summary(self, measured: Counts) -> Summary fails CountsError {
+  @program.summary(measured)
+}
+
 spec fn Program.owns(self, measured: Counts) -> Bool {
   measured.fingerprint == @fingerprint and measured.counters.size == @plan.counter_count
 }
 
-spec fn Program.rules(self, limits: Limits) -> meaning.Rules {
-  meaning.rules_of(@executable, limits, @stubs, @is_reachable)
+spec fn StubbedProgram.rules(self, limits: Limits) -> meaning.Rules {
+  meaning.rules_of(@program.executable, limits, @stubs, @program.is_reachable)
 }
 
 // This is how the routine's run ends, by what its linked code means, and the machine that it
 // leaves.
-spec fn Program.ends_with(
+spec fn StubbedProgram.ends_with(
   self,
   ending: Ending,
   routine: Str,
@@ -360,11 +420,11 @@ spec fn Program.ends_with(
 ) -> Bool {
   opaque
 
-  @routine_indexes.get(routine) is some(index)
-    and meaning.is_the_end(ending.end, @rules(limits), @executable, index, before, limits)
+  @program.routine_indexes.get(routine) is some(index)
+    and meaning.is_the_end(ending.end, @rules(limits), @program.executable, index, before, limits)
     and ending.end.outcome == ending.outcome
     and ending.end.leaves(after)
-    and ending.end.stopped_in(ending.unfinished, @executable)
+    and ending.end.stopped_in(ending.unfinished, @program.executable)
 }
 
 spec fn Program.tells_of(self, ending: Ending, outcome: Outcome, stopped_at: [Int]) -> Bool {
@@ -376,7 +436,7 @@ spec fn Program.tells_of(self, ending: Ending, outcome: Outcome, stopped_at: [In
 }
 
 proof fn ends_one_way(
-  program: Program,
+  stubbed: StubbedProgram,
   routine: Str,
   before: Machine,
   limits: Limits,
@@ -385,17 +445,17 @@ proof fn ends_one_way(
   other: Ending,
   other_after: Machine,
 ) {
-  require program.ends_with(one, routine, before, limits, one_after)
-  require program.ends_with(other, routine, before, limits, other_after)
+  require stubbed.ends_with(one, routine, before, limits, one_after)
+  require stubbed.ends_with(other, routine, before, limits, other_after)
 
-  about program.ends_with(one, routine, before, limits, one_after),
-    program.ends_with(other, routine, before, limits, other_after)
+  about stubbed.ends_with(one, routine, before, limits, one_after),
+    stubbed.ends_with(other, routine, before, limits, other_after)
   claim one.end.hits == other.end.hits and one.outcome == other.outcome
   claim one.unfinished == other.unfinished and one_after == other_after
 
-  if program.routine_indexes.get(routine) is some(index)
-      and program.executable.routines.get(index) is some(linked) {
-    rules = program.rules(limits)
+  if stubbed.program.routine_indexes.get(routine) is some(index)
+      and stubbed.program.executable.routines.get(index) is some(linked) {
+    rules = stubbed.rules(limits)
     meaning.has_one_end(rules, meaning.start_of(linked.entry, before, limits), one.end, other.end)
   }
 }

@@ -1,12 +1,13 @@
 // Laws about several calls. This file is only here for its proofs, and users can't import it.
-import ./coverage { Limits, Machine, Program, RunEnd, UnknownRoutine }
+import ./coverage { Limits, Machine, Program, RunEnd, StubbedProgram, UnknownRoutine }
 import ./flow/counts { Counts, CountsError, is_same_code }
 
 // Whatever the total holds, `run_into` ends as `run` and then `merge` do, and leaves the same
 // total. It leaves the same machine too, except that it runs nothing for a total from different
-// code.
+// code. The runs are those of `stubbed` if there is one, and otherwise those of `program`.
 pub fn run_into_is_run_and_merge(
   program: Program,
+  stubbed: StubbedProgram?,
   routine: Str,
   machine: Machine,
   total: Counts,
@@ -15,14 +16,17 @@ pub fn run_into_is_run_and_merge(
   claim result
 
   var one_machine = copy machine, one = copy total, other_machine = copy machine, other = copy total
-  direct = Answer.ran(program.run_into(routine, edit one_machine, edit one, limits)) catch error {
+  direct = Answer.ran(match stubbed {
+    some(chosen) => chosen.run_into(routine, edit one_machine, edit one, limits)
+    none => program.run_into(routine, edit one_machine, edit one, limits)
+  }) catch error {
     match error {
       UnknownRoutine(_) => Answer.unknown_routine
       CountsError(reason) => Answer.refused(reason)
     }
   }
 
-  merged = run_and_merge(program, routine, edit other_machine, edit other, limits)
+  merged = run_and_merge(program, stubbed, routine, edit other_machine, edit other, limits)
   proof_only(
     direct == merged
       and one_machine == (if direct == :refused(:different_code) { machine } else { other_machine })
@@ -36,12 +40,19 @@ type Answer = ran(RunEnd) | unknown_routine | refused(CountsError)
 
 inline fn run_and_merge(
   program: Program,
+  stubbed: StubbedProgram?,
   routine: Str,
   edit machine: Machine,
   edit total: Counts,
   limits: Limits,
 ) -> Answer {
-  run = program.run(routine, edit machine, limits) catch _ { return :unknown_routine }
+  run = match stubbed {
+    some(chosen) => chosen.run(routine, edit machine, limits)
+    none => program.run(routine, edit machine, limits)
+  } catch _ {
+    return :unknown_routine
+  }
+
   total.merge(run.counts) catch reason { return :refused(reason) }
   :ran(RunEnd { outcome: run.outcome, stopped_at: run.stopped_at })
 }

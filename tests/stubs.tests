@@ -1,5 +1,7 @@
 // Stubs, as a user gets them.
-import coverage { Counts, Figures, Limits, Machine, Program, Report, RunEnd, UnknownRoutine }
+import coverage {
+  Counts, Figures, Limits, Machine, Program, Report, RunEnd, StubbedProgram, UnknownRoutine,
+}
 import parallel
 
 const source = """
@@ -36,7 +38,7 @@ const bounded = Limits { fuel: 1000 }
 data Ran { end: RunEnd, registers: List<Int>, counts: Counts }
 
 // Expects the same of a run that returns its counts and one that counts into a total.
-fn run_both_ways(program: Program, routine: Str, r0: Int, limits: Limits = bounded) -> Ran {
+fn run_both_ways(program: StubbedProgram, routine: Str, r0: Int, limits: Limits = bounded) -> Ran {
   var machine = Machine {}, total = program.empty_counts()
   machine.registers[0] = r0
   var same_machine = copy machine
@@ -66,7 +68,12 @@ test "a stubbed call comes straight back, and its routine gains nothing" {
   report = program.report(ran.counts)
   expect routine_counts(report) == [1, 0, 0, 0] and lines_reached(report) == [2, 3, 4, 5, 6, 7]
   expect written(program.summary(ran.counts).line_figures) == "6/10/0/0, 375"
-  expect run_both_ways(program, "sum", 5).end == bad_address
+
+  var machine = Machine {}, total = program.empty_counts()
+  run = program.run("sum", edit machine, bounded)
+  expect RunEnd { outcome: run.outcome, stopped_at: run.stopped_at } == bad_address
+  expect program.run_into("sum", edit machine, edit total, bounded) == bad_address
+  expect total == run.counts and machine == Machine {}
 }
 
 test "runs with and without stubs go into one total, which a new program can read" {
@@ -77,7 +84,7 @@ test "runs with and without stubs go into one total, which a new program can rea
     var machine = Machine { memory: if is_stubbed { [] } else { [3, 4] } }
     if is_stubbed { machine.registers[0] = 5 }
     var same_machine = copy machine
-    chosen = if is_stubbed { stubbed } else { program }
+    chosen = if is_stubbed { stubbed } else { program.with_stubs([]) }
     total.merge(chosen.run("sum", edit machine, bounded).counts)
     expect chosen.run_into("sum", edit same_machine, edit counted_into, bounded) == returned
     expect machine.registers[1] == (if is_stubbed { 10 } else { 7 }) and same_machine == machine
@@ -87,7 +94,9 @@ test "runs with and without stubs go into one total, which a new program can rea
   expect counted_into == total and routine_counts(report) == [2, 2, 0, 0]
   expect lines_reached(report) == [2, 3, 4, 5, 6, 7, 9, 10, 11].flat_map(line => [line, line])
   expect Program(source).report(Counts.from_bytes(total.to_bytes())) == report
-  expect stubbed.report(total) == report
+  expect stubbed.report(total) == report and stubbed.summary(total) == program.summary(total)
+  expect stubbed.counter_count() == program.counter_count()
+  expect stubbed.edge_count() == program.edge_count()
 }
 
 test "a stubbed call uses one unit of fuel" {
@@ -145,6 +154,14 @@ test "a program that's made from a stubbed one has only its own stubs" {
   stubbed = Program(source).with_stubs(["fetch"])
   expect run_both_ways(stubbed.with_stubs(["countdown"]), "sum", 5).end == bad_address
   expect run_both_ways(stubbed.with_stubs([]), "sum", 5).end == bad_address
+  expect run_both_ways(stubbed, "sum", 5).end == returned
+}
+
+test "stubs outlive their names, and a Program can be shared as any owned value is" {
+  program = Frozen.of(Program(source))
+  var names: List<Text> = ["fetch"]
+  stubbed = program.with_stubs(names)
+  names.clear()
   expect run_both_ways(stubbed, "sum", 5).end == returned
 }
 
