@@ -86,8 +86,8 @@ fn expect_direct_counts(
   calls = tally.entered.values().sum() - 1
   expect (ending.touched is not none) == (calls < call_limit)
   if ending.touched is some(touched) {
-    expect touched == Set.of(touched).keys().sorted()
-    for counter, count in counters { expect count == 0 or touched.has(u32(counter)) }
+    // With any others in the list, a merge's work would grow with code that the run skipped.
+    expect touched == List.filled_by(counters.size, at => u32(at)).filter(at => counters[at] > 0)
   }
 }
 
@@ -107,6 +107,25 @@ test "each of the sixteen registers keeps its own value" (seed: u64) {
     source = samples.wide_source(edit rng, 6)
     expect_direct_counts(source, rng.float(), seed, samples.random_model(edit rng), rng.below(8))
   }
+}
+
+test "a short run lists just the counters that it added to, however large its routines are" (
+  seed: u64,
+) {
+  var rng = random.new(seed)
+  var source = ""
+  for routine in 0..2 {
+    size = 1 + rng.below(400)
+    source.add("routine f{routine}\n")
+    for at in 0..size {
+      label = "at{at + 1 + rng.below(min(size - at, [1, 300][rng.below(2)]))}"
+      source.add("at{at}:\nif r{rng.below(16)} < 3 goto {label}\n")
+    }
+
+    source.add("at{size}:\n{if routine == 0 { "call f1\n" } else { "" }}return\n")
+  }
+
+  expect_direct_counts(source, rng.float(), seed, samples.random_model(edit rng), 8)
 }
 
 // One line for each opcode. A label that's jumped to puts a count there, if edges are counted.
