@@ -20,7 +20,7 @@ fn run_with(code: Code, plan: Plan, limits: Limits) -> (List<List<Count>>, List<
   var counters = List<Count>.filled(plan.counter_count, 0)
   ending = run(executable, 0, edit machine, limits, edit counters)
   by_routine = List.filled_by(code.routines.size, routine => {
-    executable.counters_of([u32(routine)]).map(index => counters[index])
+    executable.routines[routine].counters().map(index => counters[index])
   })
 
   (by_routine, ending.unfinished)

@@ -55,7 +55,7 @@ data Progress {
 const first_stack_size = 32
 
 // Adds to `counters` as the routine runs. A run that makes fewer than `call_limit` calls also says
-// which of them it can have touched, which costs it some time at each call. A run with
+// which of them it touched, which costs it some time at each call. A run with
 // stubs needs `is_reachable`, which says of each instruction whether a path leads to it.
 pub fn run(
   executable: Executable,
@@ -172,7 +172,7 @@ pub fn run(
       }
 
       if not is_watching { return Ending { outcome, unfinished, end: progress.state } }
-      touched = executable.counters_of(visited)
+      touched = executable.nonzero_counters(visited, counters)
       if touched.last() is some(last) and last >= counters.size {
         panic("there's a place for each of the code's counters")
       }

@@ -2,6 +2,7 @@
 // just the operands that it needs. A register takes one byte, and a number takes four.
 import ./code { Register, register_count }
 import ./rising { Rising }
+import ./sparse { list_nonzero }
 
 // The interpreter has two registers more than the code can name. The first always holds 0, and the
 // last holds a constant that the next op has no room for.
@@ -142,51 +143,58 @@ pub fn Executable.instruction_with(self, address: Address) -> u32 {
   u32(@addresses.count_up_to(address) - 1)
 }
 
-// The counters in these routines, in rising order.
-pub fn Executable.counters_of(self, take routines: List<u32>) -> List<u32> {
+// The counters in these routines whose counts aren't 0, in rising order.
+pub fn Executable.nonzero_counters(self, take routines: List<u32>, counts: [Int]) -> List<u32> {
   claim every i in 0..result.size {
     every j in 0..i { result[j] < result[i] }
   }
 
-  claim every counter: Int {
-    if @any_has_counter(old routines, counter) { result.any(each => each == counter) }
+  claim every counter in 0..counts.size {
+    if counts[counter] != 0 and @any_has_counter(old routines, counter) {
+      result.any(each => each == counter)
+    }
   }
 
   sort_distinct(edit routines)
-  var counters = @list_counters(routines)
+  var counters = @list_counters(routines, counts)
 
   // The linker numbers them so that this finds nothing to do, but a merge mustn't depend on that.
   sort_distinct(edit counters)
   counters
 }
 
-// The counters on the ways into these routines, and then their others.
-fn Executable.list_counters(self, routines: [u32]) -> List<u32> {
+// Those on the ways into the routines, and then their others.
+fn Executable.list_counters(self, routines: [u32], counts: [Int]) -> List<u32> {
   claim every counter: u32 {
-    if @any_has_counter(routines, counter) { result.has(counter) }
+    if counts.get(counter) != 0 and @any_has_counter(routines, counter) { result.has(counter) }
   }
 
   var counters = routines.filter_map(index => @routines[index].entry_counter)
+  counters.retain(counter => counts[counter] != 0)
   counters.reserve(
     routines.sum(index => Int(@routines[index].end_counter - @routines[index].first_counter))
   )
 
   spec entries = counters
 
-  // So far, the list has the counter on each routine's way in.
+  // So far, the list has those on the routines' ways in.
   prove every index in routines {
-    if @routines[index].entry_counter is some(counter) { entries.has(counter) }
+    if @routines[index].entry_counter is some(counter) {
+      counts.get(counter) == 0 or entries.has(counter)
+    }
   }
 
   for done, index in routines {
-    // The list keeps the entry counters, and gains all the others of each routine that's done.
+    // The list keeps the entry counters, and gains the others of each routine that's done.
     invariant every counter: u32 {
-      if entries.has(counter) or @any_has_counter(routines[..done], counter) {
+      if entries.has(counter)
+          or (counts.get(counter) != 0 and @any_has_counter(routines[..done], counter)) {
         counters.has(counter)
       }
     }
 
-    @routines[index].list_other_counters(edit counters)
+    routine = @routines[index]
+    list_nonzero(counts, routine.first_counter, routine.end_counter, edit counters)
   }
 
   counters
@@ -208,17 +216,8 @@ pub fn LinkedRoutine.counters(self) -> List<u32> {
   var counters = List<u32>()
   counters.reserve(1 + Int(@end_counter - @first_counter))
   if @entry_counter is some(counter) { counters.push(counter) }
-  @list_other_counters(edit counters)
-  counters
-}
-
-fn LinkedRoutine.list_other_counters(self, edit counters: List<u32>) {
-  claim every counter: u32 {
-    counters.has(counter)
-      == ((old counters).has(counter) or @first_counter <= counter < @end_counter)
-  }
-
   for counter in @first_counter..@end_counter { counters.push(u32(counter)) }
+  counters
 }
 
 pub spec fn LinkedRoutine.has_counter(self, counter: Int) -> Bool {
