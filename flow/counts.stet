@@ -3,6 +3,7 @@
 import bytes { Bytes }
 import crc
 import ../machine/interpreter { Count, Ending }
+import ../machine/sparse { add_all, all_fit }
 
 // Stands for some code and the places of its counters.
 pub type Fingerprint = [u8; 32]
@@ -76,10 +77,8 @@ pub fn Counts.merge(edit self, other: Counts) fails CountsError {
     for index in touched {
       if other.counters[index] > Int.max_value() - @counters[index] { fail :too_large }
     }
-  } else {
-    for index, count in other.counters {
-      if count > Int.max_value() - @counters[index] { fail :too_large }
-    }
+  } else if not all_fit(@counters, other.counters) {
+    fail :too_large
   }
 
   for instruction, count in other.stops {
@@ -134,7 +133,7 @@ fn add_counters(edit counters: [Count], other: Counts) {
       counters[index] += other.counters[index]
     }
   } else {
-    for index, count in other.counters { counters[index] += count }
+    add_all(edit counters, other.counters)
   }
 }
 

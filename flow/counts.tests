@@ -47,6 +47,19 @@ test "a merge that's refused changes nothing" {
   expect false
 }
 
+test "a lone count is added or refused, wherever it is among 0s" {
+  size = each(1, 127, 128, 129, 300)
+  for at in 0..size {
+    var lone = List<Count>.filled(size, 0), expected = List<Count>.filled(size, 1)
+    (lone[at], expected[at]) = (1 << 62, (1 << 62) + 1)
+    var total = counts_of_run(ours, List.filled(size, 1), [])
+    total.merge(counts_of_run(ours, lone, []))
+    expect total.counters == expected
+    expect total.merge(counts_of_run(ours, lone, [])) fails :too_large
+    expect total.counters == expected
+  }
+}
+
 test "a total can be the largest Int" {
   var total = counts_of_run(ours, [1], [])
   total.merge(counts_of_run(ours, [Int.max_value() - 1], []))
