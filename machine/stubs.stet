@@ -3,7 +3,8 @@
 // `filter` has a bit for each routine's index, modulo 64. So most calls are known not to be stubbed
 // without a lookup, and all of them are if there are no stubs.
 pub type Stubs { pub readonly routines: Set<u32> = Set(), pub readonly filter: u64 = 0 }
-  claim every routine in @routines { may_be_stubbed(@filter, routine) }
+  // The interpreter's handlers stop for just the calls that are stubbed.
+  claim every routine: u32 { may_be_stubbed(@filter, routine) == @routines.has(routine) }
 
 pub fn Stubs.new() -> Stubs {
   claim result.routines.is_empty()
