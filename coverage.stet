@@ -141,7 +141,7 @@ pub fn Program.with_stubs(self, routines: [Str]) -> StubbedProgram fails Unknown
     }
   }
 
-  var stubs = Stubs()
+  var stubs = Stubs(routines.size)
   for name in routines { stubs.add(u32(@find_routine(name))) }
   StubbedProgram { program: self, stubs }
 }

@@ -350,7 +350,7 @@ test "runs with any stubs give direct counts, whether or not their calls are not
   expect_direct_counts(program.report(counted_into), source, tally)
 }
 
-test "routines that share a bit of the filter with a stub are still called" {
+test "routines that share a slot of the table with a stub are still called" {
   set_time_limit(120s)
   var rng = random.new(1), tally = Tally {}
   source = samples.wide_source(edit rng, 200)

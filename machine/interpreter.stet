@@ -8,7 +8,7 @@ import ./ops {
   Address, Executable, LinkedRoutine, Opcode, constant_slot, first_register_slot, window_size,
   zero_slot,
 }
-import ./stubs { Stubs, may_be_stubbed }
+import ./stubs { Stubs }
 
 // All routines share the registers and the memory. The caller puts a run's input there, and finds
 // its output there.
@@ -53,6 +53,7 @@ data Progress {
 }
 
 const first_stack_size = 32
+const no_stubs = Stubs()
 
 // Adds to `counters` as the routine runs. A run that makes fewer than `call_limit` calls also says
 // which of them it touched, which costs it some time at each call. A run with
@@ -64,7 +65,7 @@ pub fn run(
   limits: Limits,
   edit counters: [Count],
   call_limit: Size = 0,
-  stubs: Stubs = Stubs(),
+  stubs: Stubs = no_stubs,
   is_reachable: [Bool] = [],
 ) -> Ending {
   spec rules = meaning.rules_of(executable, limits, stubs, is_reachable)
@@ -130,7 +131,7 @@ pub fn run(
     } else {
       interpret(
         executable.bytes,
-        stubs.filter,
+        stubs,
         edit progress,
         edit registers,
         edit machine.memory,
@@ -141,7 +142,7 @@ pub fn run(
 
     proof reaches_the_next(rules, start, progress.state)
     op = executable.bytes[2 * progress.address..]
-    if outcome == :too_deep and stubs.routines.has(op.load_le32(ops.routine_at)) {
+    if outcome == :too_deep and stubs.has(op.load_le32(ops.routine_at)) {
       progress.state = proof_only(resumed(rules, progress.state))
       if is_reachable[Int(op.load_le32(ops.instruction_at)) + 1] {
         if is_watching { calls_left -= 1 }
@@ -161,7 +162,7 @@ pub fn run(
     } else if outcome == :too_deep and progress.depth < limits.call_depth {
       if progress.depth == stack.size { stack.grow_to(min(2 * stack.size, limits.call_depth), 0) }
       if is_watching { calls_left -= 1 }
-      steer(:call, op, 0, edit progress, registers, edit stack, edit counters) catch _ {
+      steer(:call, op, no_stubs, edit progress, registers, edit stack, edit counters) catch _ {
         panic("the call has fuel and room")
       }
     } else {
@@ -232,7 +233,7 @@ fn interpret_within(
 
   outcome = interpret(
     bytes,
-    0,
+    no_stubs,
     edit within,
     edit registers,
     edit memory,
@@ -277,11 +278,11 @@ fn count_entry(counter: u32, bytes: [u8], edit progress: Progress, edit counters
 }
 
 // Runs ops until one can't go on. The stack holds the addresses that calls will return to. A call
-// that finds it full is left undone, so the run can be resumed with a larger one. So is a call that
-// may be stubbed, which keeps the lookup out of the handlers.
+// that finds it full is left undone, so the run can be resumed with a larger one. So is a stubbed
+// call.
 fn interpret(
   bytes: [u8],
-  stub_filter: u64,
+  stubs: Stubs,
   edit saved: Progress,
   edit registers: Registers,
   edit memory: [Int],
@@ -297,7 +298,7 @@ fn interpret(
   spec was_right = is_on_track(old saved, old registers, old memory, old stack, old counters)
     and (old saved).state.outcome is none
     and (old saved).context.rules.bytes == bytes
-    and (stack.size == 0 or catches_stubs(stub_filter, (old saved).context.rules))
+    and (stack.size == 0 or catches_stubs(stubs, (old saved).context.rules))
 
   claim keeps_context(saved, old saved)
   claim if was_right {
@@ -324,7 +325,7 @@ fn interpret(
       window = bytes[2 * address..2 * address + window_size]
       run_handler(
         window,
-        stub_filter,
+        stubs,
         edit progress,
         edit registers,
         edit memory,
@@ -341,7 +342,7 @@ fn interpret(
 // Runs the one or two ops at the start of the window.
 inline fn run_handler(
   window: [u8],
-  stub_filter: u64,
+  stubs: Stubs,
   edit progress: Progress,
   edit registers: Registers,
   edit memory: [Int],
@@ -351,7 +352,7 @@ inline fn run_handler(
   claim has_run(
     meaning.decode(window.le16(0) else 0),
     window,
-    stub_filter,
+    stubs,
     Snapshot {
       progress: old progress,
       registers: old registers,
@@ -369,7 +370,7 @@ inline fn run_handler(
       first,
       last,
       window,
-      stub_filter,
+      stubs,
       edit progress,
       edit registers,
       edit memory,
@@ -384,7 +385,7 @@ inline fn run_ops(
   first: Opcode?,
   last: Opcode,
   window: [u8],
-  stub_filter: u64,
+  stubs: Stubs,
   edit progress: Progress,
   edit registers: Registers,
   edit memory: [Int],
@@ -394,7 +395,7 @@ inline fn run_ops(
   claim has_run(
     (first, last),
     window,
-    stub_filter,
+    stubs,
     Snapshot {
       progress: old progress,
       registers: old registers,
@@ -418,7 +419,7 @@ inline fn run_ops(
 
   op = window[(first?.size else 0)..]
   if last.action.can_steer() {
-    steer(last, op, stub_filter, edit progress, registers, edit stack, edit counters)
+    steer(last, op, stubs, edit progress, registers, edit stack, edit counters)
   } else {
     work(last, op, edit progress, edit registers, edit memory, edit counters)
   }
@@ -492,7 +493,7 @@ inline fn work(
 inline fn steer(
   opcode: Opcode,
   op: [u8],
-  stub_filter: u64,
+  stubs: Stubs,
   edit progress: Progress,
   registers: Registers,
   edit stack: [Address],
@@ -508,7 +509,7 @@ inline fn steer(
     and (opcode.action != :call
       or stack.size == 0
       or not rules.is_stubbed(before.address)
-      or may_be_stubbed(stub_filter, op.le32(ops.routine_at) else 0))
+      or stubs.routines.has(op.le32(ops.routine_at) else 0))
 
   claim keeps_context(progress, before) and (opcode.is_counted or counters == old counters)
   claim progress.state == if succeeds { resumed(rules, stopped) } else { stopped }
@@ -539,15 +540,14 @@ inline fn steer(
     return
   }
 
-  if progress.fuel == 0 { fail :out_of_fuel }
   if action == :call {
-    if may_be_stubbed(stub_filter, op.load_le32(ops.routine_at)) { fail :too_deep }
+    if progress.fuel == 0 { fail :out_of_fuel }
+    if stubs.has(op.load_le32(ops.routine_at)) { fail :too_deep }
     edit return_address = stack.get(progress.depth) else fail :too_deep
     return_address = Address(progress.address + opcode.size / 2)
     progress.depth += 1
   }
 
-  progress.fuel -= 1
   tested = register_at(op, ops.tested_at, registers)
   other = if opcode.has_constant {
     constant_at(op, ops.bound_at)
@@ -563,16 +563,20 @@ inline fn steer(
     else => true
   }
 
+  // Each way tests the fuel, which keeps this from compiling to a much slower conditional move.
   if is_taken {
+    if progress.fuel == 0 { fail :out_of_fuel }
     if opcode.is_counted {
       counters[counter_index(op, opcode.size, progress.first_counter)] += 1
     }
 
     progress.address = op.load_le32(ops.target_at)
   } else {
+    if progress.fuel == 0 { fail :out_of_fuel }
     progress.address += opcode.size / 2
   }
 
+  progress.fuel -= 1
   progress.state = proof_only(resumed(rules, stopped))
 }
 

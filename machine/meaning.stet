@@ -32,7 +32,7 @@ pub spec fn rules_of(
   Rules {
     bytes: executable.bytes,
     call_depth: limits.call_depth,
-    stubs: stubs.routines.keys(),
+    stubs: stubs.routines,
     is_reachable,
   }
 }

@@ -48,9 +48,9 @@ spec fn has_counts(context: Context, hits: [Int], first: Int, counters: [Count])
     }
 }
 
-// No stubbed call gets past this filter.
-spec fn catches_stubs(filter: u64, rules: Rules) -> Bool {
-  every routine in rules.stubs { may_be_stubbed(filter, routine) }
+// No call that the rules stub gets past these stubs.
+spec fn catches_stubs(stubs: Stubs, rules: Rules) -> Bool {
+  every routine in rules.stubs { stubs.routines.has(routine) }
 }
 
 spec fn hides_nothing(progress: Progress, counters: [Count]) -> Bool {
@@ -75,7 +75,7 @@ spec data Snapshot {
 spec fn has_run(
   opcodes: (Opcode?, Opcode)?,
   window: [u8],
-  stub_filter: u64,
+  stubs: Stubs,
   before: Snapshot,
   after: Snapshot,
   outcome: Outcome?,
@@ -88,7 +88,7 @@ spec fn has_run(
     before.progress, before.registers, before.memory, before.stack, before.counters,
   )
     and before.progress.state.outcome is none
-    and (before.stack.size == 0 or catches_stubs(stub_filter, before.progress.context.rules))
+    and (before.stack.size == 0 or catches_stubs(stubs, before.progress.context.rules))
     and at + window_size <= bytes.size
     and window == bytes[at..at + window_size]
     and opcodes == meaning.decode(window.le16(0) else 0)
