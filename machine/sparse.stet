@@ -33,8 +33,11 @@ pub fn all_fit(totals: [Count], counts: [Count]) -> Bool {
 
 simd fn blocks_fit(totals: [Count], counts: [Count]) -> Bool {
   require totals.size == counts.size
+  claim result == every index, count in counts { totals[index] + count <= Int.max_value() }
 
   for start in 0..counts.size by block_size {
+    invariant every index in 0..start { totals[index] + counts[index] <= Int.max_value() }
+
     stop = min(start + block_size, counts.size)
     if is_blank(counts[start..stop]) { continue }
     if not each_fits(totals[start..stop], counts[start..stop]) { return false }
@@ -44,6 +47,8 @@ simd fn blocks_fit(totals: [Count], counts: [Count]) -> Bool {
 }
 
 inline fn each_fits(totals: [Count], counts: [Count]) -> Bool {
+  claim if result { every index, count in counts { totals[index] + count <= Int.max_value() } }
+
   for index, count in counts {
     if count > Int.max_value() - totals[index] { return false }
   }
@@ -65,8 +70,13 @@ pub fn add_all(edit totals: [Count], counts: [Count]) {
 
 simd fn add_blocks(edit totals: [Count], counts: [Count]) {
   require totals.size == counts.size
+  claim every index, count in counts { totals[index] == (old totals)[index] + count }
 
   for start in 0..counts.size by block_size {
+    invariant every index, count in counts {
+      totals[index] == (old totals)[index] + (if index < start { count } else { 0 })
+    }
+
     stop = min(start + block_size, counts.size)
     if not is_blank(counts[start..stop]) { add_each(edit totals[start..stop], counts[start..stop]) }
   }
