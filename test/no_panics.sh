@@ -1,6 +1,6 @@
 #!/bin/sh
-# Releases a user's tool that declares `must not panic`. Its release has to prove each guard that it
-# reaches in this package, and can't go by our `claim never panics`.
+# Releases users' programs that declare `must not panic`. A release has to prove each guard that they
+# reach in this package, and can't go by our `claim never panics`.
 set -eu
 
 package=$PWD
@@ -48,3 +48,32 @@ stet build suite.stet --dev -o tmp/suite
 tmp/suite
 out/main
 test "$(tmp/suite total)" = "[(2, 2), (3, 2)]"
+
+# This has every call that README.md says can't panic. Preparing a program can, so that's outside it.
+cat > src/steps.stet <<'END'
+must not panic
+
+import local/coverage { Counts, Minimums, Report, Summary }
+
+pub fn describe(edit total: Counts, counts: Counts, report: Report, summary: Summary) -> Text {
+  total.merge(counts)
+  total.merge(Counts.from_bytes(counts.to_bytes()))
+  untaken = report.untaken_branches()
+  shortfalls = summary.shortfalls(Minimums { lines: 1000 })
+  "{total.counters.size} {untaken.size} {shortfalls.size} {summary.line_figures.score()} "
+    + summary.lcov("main.src")
+}
+END
+cat > src/main.stet <<'END'
+import local/coverage { Program }
+import ./steps
+
+fn main() {
+  program = Program("routine main\nreturn")
+  counts = program.empty_counts()
+  var total = program.empty_counts()
+  Console.print(steps.describe(edit total, counts, program.report(counts), program.summary(counts)))
+}
+END
+stet release
+out/main
