@@ -178,7 +178,7 @@ These hold for any counts, even those read from forged bytes. A rule about a cal
 
 **Saved counts, and panics**
 - Saved counts read back the same.
-- `to_bytes`, `from_bytes`, `merge`, `untaken_branches`, `score`, `shortfalls` and `lcov` never panic, short of running out of memory. To rely on that for `merge`, write `claim never panics` in your own function, as test/users/merger.stet does. Under `must not panic`, a release refuses the call.
+- `to_bytes`, `from_bytes`, `merge`, `untaken_branches`, `score`, `shortfalls` and `lcov` never panic, short of running out of memory.
 - No counts can be the cause of a panic in `report` or `summary`. Those can only panic in steps that look at the code alone.
 
 ## What's checked as it runs
@@ -198,4 +198,4 @@ These aren't proved. If one were false, the call would panic, and not give a wro
 - That the edges without counters are a spanning tree, and the heaviest by the guessed weights.
 - That different code gets a different fingerprint, which is a SHA-256 hash of the instructions, the routines' names and the counted edges.
 - That equal counts are saved as equal bytes, and damaged ones are refused. The checksum catches accidents, and not forgery.
-- That a program which imports the package can be released. Its release proves again the claims that it depends on, and test/importer.sh tries six such programs.
+- That a program which imports the package can be released. Its release proves again the claims that it depends on, and test/importer.sh tries six such programs. Those that declare `must not panic` can be released with each of the calls above that never panic (test/no_panics.sh).

@@ -85,6 +85,9 @@ pub fn Counts.merge(edit self, other: Counts) fails CountsError {
     if count > Int.max_value() - (@stops.get(instruction) else 0) { fail :too_large }
   }
 
+  // A release under `must not panic` needs this step to see that no sum below overflows. It can't
+  // see that if a helper has a `proved require`, so they have none.
+  prove sums_fit(self, other)
   @touched = none
   @has_room = false
   add_counters(edit @counters, other)
@@ -92,11 +95,6 @@ pub fn Counts.merge(edit self, other: Counts) fails CountsError {
 }
 
 fn add_stops(edit stops: Map<u32, Positive>, more: Map<u32, Positive>) {
-  proved require every instruction, count in more {
-    (stops.get(instruction) else 0) + count <= Int.max_value()
-  }
-
-  claim never panics
   claim every instruction: u32 {
     (stops.get(instruction) else 0)
       == ((old stops).get(instruction) else 0) + (more.get(instruction) else 0)
@@ -112,8 +110,6 @@ fn add_stops(edit stops: Map<u32, Positive>, more: Map<u32, Positive>) {
 
 fn add_counters(edit counters: [Count], other: Counts) {
   require counters.size == other.counters.size
-  proved require every index, count in other.counters { counters[index] + count <= Int.max_value() }
-  claim never panics
   claim every index in 0..counters.size {
     counters[index] == (old counters)[index] + other.counters[index]
   }

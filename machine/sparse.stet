@@ -47,7 +47,9 @@ simd fn blocks_fit(totals: [Count], counts: [Count]) -> Bool {
 }
 
 inline fn each_fits(totals: [Count], counts: [Count]) -> Bool {
-  claim if result { every index, count in counts { totals[index] + count <= Int.max_value() } }
+  claim if result {
+    every index, count in counts { totals[index] + count <= Int.max_value() }
+  }
 
   for index, count in counts {
     if count > Int.max_value() - totals[index] { return false }
