@@ -221,6 +221,35 @@ test "a routine that was entered is listed at its first unmarked line, even if t
   expect summary.lcov(" é:,").starts_with("SF: é:,\nFN:3,f\nFNDA:1,f\nFNF:1\nFNH:1\n")
 }
 
+test "a comma in a routine's name is written as `#` in the LCOV text, and nowhere else" {
+  program = Program("routine 9,x\ncall a,b,c\nreturn\nroutine x\nreturn\nroutine a,b,c\nreturn")
+  total = counts_of(program, [("9,x", 0)])
+  summary = program.summary(total)
+  expect program.report(total).routines.map(each => each.name) == ["9,x", "x", "a,b,c"]
+  expect summary.routines.map(each => each.name) == ["9,x", "x", "a,b,c"]
+  expect summary.lcov("a,b.src") == """
+    SF:a,b.src
+    FN:2,9#x
+    FN:5,x
+    FN:7,a#b#c
+    FNDA:1,9#x
+    FNDA:0,x
+    FNDA:1,a#b#c
+    FNF:3
+    FNH:2
+    BRF:0
+    BRH:0
+    DA:2,1
+    DA:3,1
+    DA:5,0
+    DA:7,1
+    LF:4
+    LH:3
+    end_of_record
+
+    """
+}
+
 test "a source's name is refused if it's empty or has a line break" {
   name = each("", "a\nb", "a\rb", "a\n", "\r")
   expect summary_of(guarded, []).lcov(name) fails BadSourceName { .. }
