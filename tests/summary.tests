@@ -250,6 +250,37 @@ test "a comma in a routine's name is written as `#` in the LCOV text, and nowher
     """
 }
 
+// Names of digits and LCOV's own punctuation, many of which differ in one character.
+fn odd_names(edit rng: Rng) -> List<Text> {
+  parts: List<Text> = [",", ",", ":", "9", "-", "_", ";", "\\", "é", "FN"]
+  names = List.filled_by(40, _ => {
+    List.filled_by(1 + rng.below(3), _ => parts[rng.below(parts.size)]).join("")
+  })
+
+  Set.of(names).keys()
+}
+
+test "an LCOV reader finds each routine's line and count, under a name of its own" (seed: u64) {
+  var rng = random.new(seed)
+  names = odd_names(edit rng)
+  source = names.map(name => "routine {name}\nreturn\n").join("")
+  text = summary_of(source, [(names[0], 0)]).lcov("odd")
+
+  // A reader splits a record at every comma.
+  var lines = Map<Text, Int>(), counts = Map<Text, Int>()
+  for record in text.lines() {
+    (kind, fields) = record.cut(':')
+    if kind is not ("FN" | "FNDA") { continue }
+    [number, name] = (try fields).split(',').list() else { panic("`{record}` isn't two fields") }
+    edit by_name = if kind == "FN" { lines } else { counts }
+    by_name[name] = try number.to_int()
+  }
+
+  expect lines.keys().map(name => name.replace("#", ",")) == names and counts.keys() == lines.keys()
+  expect lines.values() == List.filled_by(names.size, at => 2 * at + 2)
+  expect counts.values() == List.filled_by(names.size, at => Int(at == 0))
+}
+
 test "a source's name is refused if it's empty or has a line break" {
   name = each("", "a\nb", "a\rb", "a\n", "\r")
   expect summary_of(guarded, []).lcov(name) fails BadSourceName { .. }
