@@ -18,6 +18,7 @@
 12. A stubbed routine gets no credit for a call that skipped it.
 13. One test's stubs never affect a run that didn't ask for them.
 14. I can share one prepared program as a constant, and it gives the answers and counts of one that's prepared as my tests run.
+15. Each routine in the LCOV text has a name that no other has, and that can't be read as another field.
 
 ## Other rules
 - A block's count is the times that it was entered, and a line's count is the times that it was reached, even if the run stopped on it.
@@ -34,6 +35,6 @@
 - Any label ends the mark of the label before it, even if nothing jumps to it or no instruction lies between them. It doesn't end a routine's mark.
 - A marked `return` still lets its callers go on, since marks don't change what can be reached.
 - A minimum outside 0 to 1000 is the caller's bug, and panics.
-- The LCOV text has the source's and the routines' names just as they're given, with nothing escaped.
+- The LCOV text has the source's name just as it's given, and escapes nothing in a routine's name but its commas.
 - `with_stubs` gives a program with just the stubs that it names, even if it's asked of one that has others.
 - A stubbed call with no fuel left runs out of fuel, even if the line after it is unreachable.

@@ -108,7 +108,7 @@ Each instruction's line, and each way of each `if`, has the first of these stand
 
 **Minimums** are `lines` and `ways` for the whole program, and `routine_lines` and `routine_ways` for every routine. Each is from 0 to 1000, and 0 by default. Check a number that comes from outside with `Score.of(number)`. An equal score passes. A shortfall has its `place`, `kind`, `score` and `minimum`. The whole program's come first, and then each routine's in order, with lines before ways.
 
-**The LCOV text** has only the lines and ways that ran or were missed, and only the routines with such a line. `FN` gives the first such line. In `BRDA`, way 0 is the jump, and the count is `-` if the `if` was never reached.
+**The LCOV text** has only the lines and ways that ran or were missed, and only the routines with such a line. `FN` gives the first such line. In `FN` and `FNDA`, each comma of a routine's name is written as `#`, which no name can hold. In `BRDA`, way 0 is the jump, and the count is `-` if the `if` was never reached.
 
 ## Limits
 - **The guessed weights fade.** After about 150 `if`s in a row that may each leave a routine, they round to 0, so a loop that follows can get its counters on its busy edges. The counts are still exact, and one such loop paid 1.5 increments a pass in place of 1.
@@ -192,6 +192,7 @@ These aren't proved. If one were false, the call would panic, and not give a wro
 - That the whole package gives the same counts as counting directly, and doesn't change what the code does. Random programs of up to 300 routines, with runs that stop in each of the six ways, are compared with a plain machine that counts every line and branch (tests/model.tests). That includes short runs of scattered routines, merged in random orders. Code that comes after 65,536 other routines is compared with the same code alone. This covers what the proofs start from: assembling, splitting blocks, placing and numbering counters, writing ops, and the names and line numbers in a report.
 - That the same holds for random runs with random stubs, by `run` and by `run_into`, and that tasks which share a program get only their own stubs.
 - That a summary and its LCOV text are those that a plain version works out from the source text and direct counts, for random programs with random marks (tests/plain_summary.tests). Those runs, with stubs and without, never reach an unreachable line or lower a score. Forged counts that a report refuses get the same failure from a summary.
+- That each routine in the LCOV text has a name that no other has, and that can't be read as another field.
 - That a Program in a constant gives the answers and counts of one that's prepared as the caller runs (tests/constants.tests).
 - That `Program(source)`, `with_stubs`, `run` and `run_into` don't panic, and that the checks above pass.
 - That the assembler, the choice of counters and the fingerprint give what the first version's did, so its saved counts still open. The plain versions are in tests/.

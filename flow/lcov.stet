@@ -24,12 +24,17 @@ pub fn Summary.lcov(self, source_name: Str) -> Text fails BadSourceName {
   text + "end_of_record\n"
 }
 
-fn add_routines(edit text: Text, routines: [RoutineSummary]) {
-  for routine in routines {
-    if routine.first_scored_line is some(line) { text.add("FN:{line},{routine.name}\n") }
-  }
+data ListedRoutine { name: Text, line: Int, count: Count }
 
-  listed = routines.filter(routine => routine.first_scored_line is not none)
+fn add_routines(edit text: Text, routines: [RoutineSummary]) {
+  listed = routines.filter_map(routine => {
+    line = try routine.first_scored_line
+
+    // A comma would end a field. No name can hold a `#`, so the names stay distinct.
+    ListedRoutine { name: routine.name.replace(",", "#"), line, count: routine.count }
+  })
+
+  for routine in listed { text.add("FN:{routine.line},{routine.name}\n") }
   for routine in listed { text.add("FNDA:{routine.count},{routine.name}\n") }
   text.add("FNF:{listed.size}\nFNH:{listed.count(routine => routine.count > 0)}\n")
 }

@@ -74,8 +74,9 @@ pub fn lcov(name: Str, routines: [PlainRoutine], tally: Tally) -> Text {
   for routine in routines {
     shown = routine.lines.filter(line => line.standing is :ran | :missed)
     first = shown.first() else continue
-    starts.push("FN:{first.line},{routine.name}")
-    calls.push("FNDA:{routine.count},{routine.name}")
+    written = routine.name.split(',').list().join("#")
+    starts.push("FN:{first.line},{written}")
+    calls.push("FNDA:{routine.count},{written}")
     for line in shown { lines.push("DA:{line.line},{line.count}") }
     for index, way in routine.ways {
       if way.standing is :unreachable | :excluded { continue }
