@@ -1,7 +1,7 @@
 # Notes
 
 ## Open questions
-- **What should a stubbed call do if the line after it is unreachable?** That happens when the stubbed routine can never return, as with a `die` that halts, and nothing else leads to that line. The ticket has every stubbed call come back. But then a run would reach a line that's called unreachable, against rule 9, and a summary would refuse the whole suite's total as damaged. So rule 9 wins: just that call ends the run as `halted`, on its own line, and the routine still isn't entered. An outcome of its own would be clearer, but would break callers that match on every outcome. To let such a call come back, "unreachable" would have to take every call to return, which lowers today's scores.
+None.
 
 ## Rules that must always hold
 1. The counts that I get are the ones that I'd get by counting every branch directly, even if a run halts, faults or runs out of fuel in the middle of a call.
@@ -38,3 +38,4 @@
 - The LCOV text has the source's name just as it's given, and escapes nothing in a routine's name but its commas.
 - `with_stubs` gives a program with just the stubs that it names, even if it's asked of one that has others.
 - A stubbed call with no fuel left runs out of fuel, even if the line after it is unreachable.
+- Source with several mistakes may be refused at any of them.

@@ -90,7 +90,8 @@ To test a routine without running all that it calls, name the routines to stub. 
 - The `call`'s line is reached. The routine isn't entered, so it and its lines gain nothing.
 - Only calls are stubbed. The routine can still be run by name, and then its calls to itself come straight back.
 - Stubs don't make code different, so runs with any stubs, or none, share totals, reports and summaries.
-- **A stubbed call can't come back to an unreachable line.** If the routine can never return, and nothing else leads to the line after the `call`, the run ends as `halted`, stopped at that `call`. The routine still isn't entered.
+- **A stubbed call can't come back to an unreachable line.** If the routine can never return, and nothing else leads to the line after the `call`, the run ends as `halted`, stopped at that `call`. The routine still isn't entered. So a placeholder needs a `return` for its stub to come back: one that only has a `halt` won't do.
+- **A stub can make a loop endless,** if the loop waits for something that the routine would have done. So give such runs fuel, as in `Limits { fuel: 1_000_000 }`.
 
 ## Summaries
 Each instruction's line, and each way of each `if`, has the first of these standings that applies. They're listed in the order of the source, with a jump before its fall-through.

@@ -217,3 +217,20 @@ test "a routine that never returns is stubbed as any other is, where the next li
   expect ran.end == returned and lines_reached(stubbed.report(ran.counts)) == [2, 3, 5, 6, 10, 13]
   expect written(stubbed.summary(ran.counts).line_figures) == "6/2/1/0, 750"
 }
+
+test "a placeholder needs a `return` for its stub to come back" {
+  (last, end, r1) =
+    each(("halt", RunEnd { outcome: :halted, stopped_at: [2] }, 0), ("return", returned, 7))
+
+  program = Program("routine sum\ncall fetch\nr1 = 7\nreturn\nroutine fetch\n{last}")
+  ran = run_both_ways(program.with_stubs(["fetch"]), "sum", 0)
+  expect ran.end == end and ran.registers[1] == r1
+}
+
+test "fuel ends a loop that a stub has made endless" {
+  program = Program(
+    "routine main\nagain:\ncall next\nif r0 < 3 goto again\nreturn\nroutine next\nr0 = r0 + 1\nreturn"
+  )
+  expect run_both_ways(program.with_stubs([]), "main", 0).end == returned
+  expect run_both_ways(program.with_stubs(["next"]), "main", 0).end.outcome == :out_of_fuel
+}
