@@ -1,7 +1,7 @@
 // After a short run nearly all counters are 0, so these loops skip a blank block of them at once.
 import ./interpreter { Count }
 
-// Fewer counters than this are merged sooner by a plain loop.
+// This many are tested at once. A shorter list is merged sooner by a plain loop.
 const block_size = 128
 
 inline fn is_blank(counts: [Int]) -> Bool { counts.all(count => count == 0) }
@@ -36,6 +36,7 @@ simd fn blocks_fit(totals: [Count], counts: [Count]) -> Bool {
   claim result == every index, count in counts { totals[index] + count <= Int.max_value() }
 
   for start in 0..counts.size by block_size {
+    // The blocks so far fit, whether or not they were blank.
     invariant every index in 0..start { totals[index] + counts[index] <= Int.max_value() }
 
     stop = min(start + block_size, counts.size)
