@@ -127,9 +127,9 @@ bench/suite.stet is a test suite's load: a program of 10,000 routines and 330,00
 
 `run` returns a list of all the program's counters, and clearing that takes 14 µs or more for this one's 68,000, however short the run is. So use `run_into` unless you need each run's own counts. About 18 MB of the peak is the load's own source text and machine memory. Preparing a program now also finds its unreachable lines, for stubs, which has since raised the peak to 35 MB.
 
-A short run of a large routine also searches that routine's counters, which takes about half as long as clearing them. So 100,000 runs that skip 10,000 `if`s take 0.43 s with `run` and `merge`, against 0.27 s with those `if`s in another routine, and 0.92 s in the first version (test/large_routine.stet).
+A short run of a large routine also searches that routine's counters, which takes about half as long as clearing them. So 100,000 runs that skip 10,000 `if`s take 0.43 s with `run` and `merge`, against 0.27 s with those `if`s in another routine, and 0.92 s in the first version (bench/large_routine.stet).
 
-With three stubs given for each run, those short runs take about as long. `with_stubs` takes about 0.1 µs for three names, whatever the program's size, and a stubbed call takes about 4 ns more than a call to a routine of two lines. So 100,000 runs that do little but make 30 such calls take 58 ms with stubs given once and 68 ms with stubs given for each, against 46 ms without (test/large_stubs.stet). A stub that's never called adds less than 1 ns to each other call, whichever few routines are stubbed (test/idle_stubs.stet).
+With three stubs given for each run, those short runs take about as long. `with_stubs` takes about 0.1 µs for three names, whatever the program's size, and a stubbed call takes about 4 ns more than a call to a routine of two lines. So 100,000 runs that do little but make 30 such calls take 58 ms with stubs given once and 68 ms with stubs given for each, against 46 ms without (test/large_stubs.stet). A stub that's never called adds less than 1 ns to each other call, whichever few routines are stubbed (bench/idle_stubs.stet).
 
 bench/main.stet times four routines, against the same interpreter with no counters.
 

@@ -2,9 +2,9 @@
 // merged. An argument sets another number of `if`s.
 import coverage { Counts, Machine, Program }
 
-// Batches of each kind take turns, and only the quickest counts, so a busy machine does no harm.
-const batch_count = 100
-const batch_size = 1000
+// Short batches of each kind take turns, and only the quickest counts, in case the machine is busy.
+const batch_count = 2000
+const batch_size = 50
 
 // The first version took about three times as long in `large` as runs of `small` take today.
 const most_slowdown = 3

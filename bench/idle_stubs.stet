@@ -1,9 +1,9 @@
 // Times runs that do little but make calls, with stubs that they never call and without.
 import coverage { Counts, Machine, Program, StubbedProgram }
 
-// Batches of each kind take turns, and only the quickest counts, so a busy machine does no harm.
-const batch_count = 100
-const batch_size = 1000
+// Short batches of each kind take turns, and only the quickest counts, in case the machine is busy.
+const batch_count = 2000
+const batch_size = 50
 
 const stub_lists: List<List<Text>> = [[], ["f63"], ["f64"], ["f128"], ["f64", "f4096", "f65536"]]
 
