@@ -84,7 +84,9 @@ A run's outcome is `returned`, `halted`, `divided_by_zero`, `bad_address`, `out_
 ## Stubs
 To test a routine without running all that it calls, name the routines to stub. Do that once for many runs, as in `stubbed = program.with_stubs(["fetch"])`, or with each, as in `program.with_stubs(["fetch"]).run("sum", edit machine)`. The code isn't copied, and `program` keeps running as it did.
 
-**`with_stubs` now returns a `StubbedProgram`, and no longer a `Program`.** It has all of a Program's methods, but borrows the Program, so it can't outlive it, or be passed where a `Program` is expected. A helper that runs with stubs or without can take a `StubbedProgram`, and be given `program.with_stubs([])`. To keep stubs for longer, keep the Program and the names. That's what lets a constant hold a Program, which can't then share its parts with its copies. So copying a Program copies its code, as it did before there were stubs, and `Frozen.of(program)` shares one.
+**`with_stubs` now returns a `StubbedProgram`, and no longer a `Program`.** It has all of a Program's methods, but borrows the Program, so it can't outlive it, or be passed where a `Program` is expected. A helper that runs with stubs or without can take a `StubbedProgram`, and be given `program.with_stubs([])`. To keep stubs for longer, keep the Program and the names.
+
+That's because a constant can't hold a value that shares its parts. So copying a Program copies its code, as it did before there were stubs. To share one, use `Frozen.of(program)`.
 
 - A `call` to a stubbed routine comes straight back, at any depth, and leaves the registers and the memory alone. It uses one unit of fuel, and no call depth.
 - The `call`'s line is reached. The routine isn't entered, so it and its lines gain nothing.
@@ -159,7 +161,7 @@ These hold for any counts, even those read from forged bytes. A rule about a cal
 
 **Stubs** (coverage.stet, machine/meaning.stet, machine/stubs.stet)
 - `with_stubs` is refused just when a name isn't a routine, and gives the first such name. Otherwise its result is the same program, with just the named routines stubbed.
-- A run has only its own StubbedProgram's stubs.
+- A Program's runs have no stubs, and a StubbedProgram's have only its own. That its other methods, including `with_stubs`, give what its Program's do is only tested.
 - A call never enters a stubbed routine. That a report then gives the routine no credit is only tested.
 - A stubbed call is never too deep, and changes no register, memory or counter. If there's fuel, it uses one unit and comes straight back. The one exception is that it halts the run if a summary calls the next line unreachable.
 
@@ -200,4 +202,4 @@ These aren't proved. If one were false, the call would panic, and not give a wro
 - That the edges without counters are a spanning tree, and the heaviest by the guessed weights.
 - That different code gets a different fingerprint, which is a SHA-256 hash of the instructions, the routines' names and the counted edges.
 - That equal counts are saved as equal bytes, and damaged ones are refused. The checksum catches accidents, and not forgery.
-- That a program which imports the package can be released. Its release proves again the claims that it depends on, and test/importer.sh tries six such programs. Those that declare `must not panic` can be released with each of the calls above that never panic (test/no_panics.sh).
+- That a program which imports the package can be released. Its release proves again the claims that it depends on, and test/importer.sh tries six such programs. A program that declares `must not panic` can use each of the seven calls that never panic, and still be released (test/no_panics.sh).
