@@ -390,6 +390,16 @@ test "a run into a total that's full or from different code leaves it as it was"
   expect total == full
 }
 
+test "a run into a total refuses an unknown routine first, and then different code" {
+  program = Program("routine main\ncall f\nr1 = 7\nreturn\nroutine f\nreturn")
+  stubbed = program.with_stubs(["f"])
+  var machine = Machine {}, total = Program("routine other\nreturn").empty_counts()
+  expect program.run_into("nope", edit machine, edit total) fails UnknownRoutine { name: "nope" }
+  expect stubbed.run_into("nope", edit machine, edit total) fails UnknownRoutine { name: "nope" }
+  expect program.run_into("main", edit machine, edit total) fails :different_code
+  expect stubbed.run_into("main", edit machine, edit total) fails :different_code
+}
+
 test "a run into a total that's nearly full keeps its stubs" {
   program = Program(guarded_division)
   var machine = Machine {}, total = counts_of_run(program.fingerprint, [1 << 62, 1 << 62], [])

@@ -250,6 +250,27 @@ test "a comma in a routine's name is written as `#` in the LCOV text, and nowher
     """
 }
 
+test "a shortfall names its routine with the comma, and a marked routine has no shortfall or record" {
+  summary = summary_of("routine a,b\nreturn\nroutine c,d # nocover\nreturn", [])
+  expect summary.shortfalls(Minimums { routine_lines: 1 })
+    == [Shortfall { place: :routine("a,b"), kind: :lines, score: 0, minimum: 1 }]
+
+  expect summary.lcov("a.src") == """
+    SF:a.src
+    FN:2,a#b
+    FNDA:0,a#b
+    FNF:1
+    FNH:0
+    BRF:0
+    BRH:0
+    DA:2,0
+    LF:1
+    LH:0
+    end_of_record
+
+    """
+}
+
 // Names of digits and LCOV's own punctuation, many of which differ in one character.
 fn odd_names(edit rng: Rng) -> List<Text> {
   parts: List<Text> = [",", ",", ":", "9", "-", "_", ";", "\\", "é", "FN"]
