@@ -41,6 +41,17 @@ pub const slot_count = first_register_slot + 256
 
 pub type Registers = [Int; slot_count]
 
+// Why `interpret` has handed the run back. It leaves the address at the op that it stopped on.
+type Pause =
+  // It has the fuel for a call, but hasn't made it.
+  | at_call
+  // It has run a return, and its stack has no address to go back to.
+  | at_return
+  | stopped(EarlyStop)
+
+// The outcomes that an op decides by itself, whatever the stack holds.
+type EarlyStop = Outcome where it is not (:returned | :too_deep)
+
 // How far a run has got. `depth` is the number of calls that are waiting to return, and
 // `first_counter` is the number of the first counter in the slice that the interpreter is given.
 data Progress {
@@ -111,7 +122,7 @@ pub fn run(
     }
 
     is_watching = calls_left > 0
-    var outcome = if is_watching {
+    pause = if is_watching {
       current = if progress.depth == 0 {
         u32(routine)
       } else {
@@ -142,6 +153,12 @@ pub fn run(
 
     proof reaches_the_next(rules, start, progress.state)
     op = executable.bytes[2 * progress.address..]
+    var outcome: Outcome = match pause {
+      :at_call => :too_deep
+      :at_return => :returned
+      :stopped(reason) => reason
+    }
+
     if outcome == :too_deep and stubs.has(op.load_le32(ops.routine_at)) {
       progress.state = proof_only(resumed(rules, progress.state))
       if is_reachable[Int(op.load_le32(ops.instruction_at)) + 1] {
@@ -204,7 +221,7 @@ fn interpret_within(
   edit memory: [Int],
   stack: ProofOnly<List<Address>>,
   edit counters: [Count],
-) -> Outcome {
+) -> Pause {
   proved require is_on_track(progress, registers, memory, stack, counters),
     hides_nothing(progress, counters)
   proved require progress.state.outcome is none, progress.context.rules.bytes == bytes
@@ -215,7 +232,7 @@ fn interpret_within(
   }
 
   claim is_on_track(progress, registers, memory, stack, counters)
-  claim keeps_context(progress, old progress) and progress.state.outcome == result
+  claim keeps_context(progress, old progress) and progress.state.outcome == result.in_state()
 
   if routine.entry_counter is some(counter) {
     count_entry(counter, bytes, edit progress, edit counters)
@@ -231,7 +248,7 @@ fn interpret_within(
     ),
   }
 
-  outcome = interpret(
+  pause = interpret(
     bytes,
     no_stubs,
     edit within,
@@ -243,7 +260,7 @@ fn interpret_within(
 
   (progress.address, progress.fuel) = (within.address, within.fuel)
   progress.state = within.state
-  outcome
+  pause
 }
 
 // The counter on the way into a routine lies apart from its others. If its op is next, this runs
@@ -288,7 +305,7 @@ fn interpret(
   edit memory: [Int],
   edit stack: [Address],
   edit counters: [Count],
-) -> Outcome {
+) -> Pause {
   require bytes.size >= window_size
   proved require registers[zero_slot] == 0
 
@@ -302,7 +319,8 @@ fn interpret(
 
   claim keeps_context(saved, old saved)
   claim if was_right {
-    is_on_track(saved, registers, memory, stack, counters) and saved.state.outcome == result
+    is_on_track(saved, registers, memory, stack, counters)
+      and saved.state.outcome == result.in_state()
   }
 
   claim if was_right and stack.size == 0 { saved.state.waiting == (old saved).state.waiting }
@@ -333,9 +351,9 @@ fn interpret(
         edit counters,
       )
     }
-  } catch outcome {
+  } catch pause {
     saved = progress
-    return outcome
+    return pause
   }
 }
 
@@ -348,7 +366,7 @@ inline fn run_handler(
   edit memory: [Int],
   edit stack: [Address],
   edit counters: [Count],
-) fails Outcome {
+) fails Pause {
   claim has_run(
     meaning.decode(window.le16(0) else 0),
     window,
@@ -361,7 +379,7 @@ inline fn run_handler(
       counters: old counters,
     },
     Snapshot { progress, registers, memory, stack, counters },
-    if fails outcome { outcome } else { none },
+    if fails pause { pause.in_state() } else { none },
   )
 
   dispatch(window.load_le16(0), (first, last) => {
@@ -391,7 +409,7 @@ inline fn run_ops(
   edit memory: [Int],
   edit stack: [Address],
   edit counters: [Count],
-) fails Outcome {
+) fails Pause {
   claim has_run(
     (first, last),
     window,
@@ -404,7 +422,7 @@ inline fn run_ops(
       counters: old counters,
     },
     Snapshot { progress, registers, memory, stack, counters },
-    if fails outcome { outcome } else { none },
+    if fails pause { pause.in_state() } else { none },
   )
 
   proof reaches_the_next(progress.context.rules, progress.context.start, progress.state)
@@ -433,7 +451,7 @@ inline fn work(
   edit registers: Registers,
   edit memory: [Int],
   edit counters: [Count],
-) fails Outcome {
+) fails Pause {
   claim registers[zero_slot] == (old registers)[zero_slot]
 
   spec before = old progress
@@ -450,7 +468,7 @@ inline fn work(
   }
 
   claim if was_right {
-    if fails outcome { progress.state.outcome == outcome } else { progress.state.outcome is none }
+    progress.state.outcome == if fails pause { pause.in_state() } else { none }
   }
 
   progress.state = proof_only(meaning.worked(opcode, op, progress.state))
@@ -465,16 +483,16 @@ inline fn work(
   match opcode.action {
     :count => counters[counter_index(op, opcode.size, progress.first_counter)] += 1
     :store => {
-      edit word = memory.get(left) else fail :bad_address
+      edit word = memory.get(left) else fail :stopped(:bad_address)
       word = registers[slot]
     }
     else => registers[slot] = match opcode.action {
       :set_wide => Int.wrap(op.load_le64(ops.right_at))
-      :load => memory.get(left) else fail :bad_address
+      :load => memory.get(left) else fail :stopped(:bad_address)
       :add => left +% right
       :subtract => left -% right
       :multiply => left *% right
-      :divide | :remainder if right == 0 => fail :divided_by_zero
+      :divide | :remainder if right == 0 => fail :stopped(:divided_by_zero)
       :divide => if right == -1 { 0 -% left } else { left / right }
       :remainder => if right == -1 { 0 } else { left % right }
       :bit_and => left & right
@@ -498,7 +516,7 @@ inline fn steer(
   registers: Registers,
   edit stack: [Address],
   edit counters: [Count],
-) fails Outcome {
+) fails Pause {
   spec before = old progress
   spec rules = before.context.rules
   spec stopped = meaning.steered(opcode, op, before.state)
@@ -523,27 +541,27 @@ inline fn steer(
   }
 
   claim if was_right {
-    if fails outcome { progress.state.outcome == outcome } else { progress.state.outcome is none }
+    progress.state.outcome == if fails pause { pause.in_state() } else { none }
   }
 
   progress.state = proof_only(stopped)
   action = opcode.action
-  if action == :halt { fail :halted }
+  if action == :halt { fail :stopped(:halted) }
   if action == :leave {
     if opcode.is_counted {
       counters[counter_index(op, opcode.size, progress.first_counter)] += 1
     }
 
-    progress.address = stack.get(progress.depth - 1) else fail :returned
+    progress.address = stack.get(progress.depth - 1) else fail :at_return
     progress.depth -= 1
     progress.state = proof_only(resumed(rules, stopped))
     return
   }
 
   if action == :call {
-    if progress.fuel == 0 { fail :out_of_fuel }
-    if stubs.has(op.load_le32(ops.routine_at)) { fail :too_deep }
-    edit return_address = stack.get(progress.depth) else fail :too_deep
+    if progress.fuel == 0 { fail :stopped(:out_of_fuel) }
+    if stubs.has(op.load_le32(ops.routine_at)) { fail :at_call }
+    edit return_address = stack.get(progress.depth) else fail :at_call
     return_address = Address(progress.address + opcode.size / 2)
     progress.depth += 1
   }
@@ -565,14 +583,14 @@ inline fn steer(
 
   // Each way tests the fuel, which keeps this from compiling to a much slower conditional move.
   if is_taken {
-    if progress.fuel == 0 { fail :out_of_fuel }
+    if progress.fuel == 0 { fail :stopped(:out_of_fuel) }
     if opcode.is_counted {
       counters[counter_index(op, opcode.size, progress.first_counter)] += 1
     }
 
     progress.address = op.load_le32(ops.target_at)
   } else {
-    if progress.fuel == 0 { fail :out_of_fuel }
+    if progress.fuel == 0 { fail :stopped(:out_of_fuel) }
     progress.address += opcode.size / 2
   }
 

@@ -11,6 +11,15 @@ spec data Context {
   hidden_depth: Int = 0,
 }
 
+// The outcome that the state has during a pause. `resumed` takes the run on from there, if it can.
+spec fn Pause.in_state(self) -> Outcome {
+  match self {
+    :at_call => :too_deep
+    :at_return => :returned
+    :stopped(reason) => reason
+  }
+}
+
 spec fn is_on_track(
   progress: Progress,
   registers: Registers,
