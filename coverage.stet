@@ -21,7 +21,7 @@ import ./flow/routine_graph { rebuild }
 import ./flow/summary { is_summary_of, ran_dead_code, summarize }
 import ./flow/tree { tree_of }
 import ./machine/assembler
-import ./machine/interpreter { Ending }
+import ./machine/interpreter { Ending, Stubbing }
 import ./machine/linker { link }
 import ./machine/meaning
 import ./machine/ops { Executable, LinkedRoutine }
@@ -224,9 +224,8 @@ pub fn StubbedProgram.run(
     edit machine,
     limits,
     edit counters,
+    @stubbing(),
     call_limit,
-    @stubs,
-    @program.is_reachable,
   )
   Run {
     outcome: ending.outcome,
@@ -281,19 +280,14 @@ pub fn StubbedProgram.run_into(
   }
 
   ending = count_into(edit total, (edit counters) => {
-    interpreter.run(
-      @program.executable,
-      index,
-      edit machine,
-      limits,
-      edit counters,
-      0,
-      @stubs,
-      @program.is_reachable,
-    )
+    interpreter.run(@program.executable, index, edit machine, limits, edit counters, @stubbing())
   })
 
   RunEnd { outcome: ending.outcome, stopped_at: @program.lines_of(ending.unfinished) }
+}
+
+fn StubbedProgram.stubbing(self) -> Stubbing {
+  Stubbing { stubs: @stubs, is_reachable: @program.is_reachable }
 }
 
 fn Program.find_routine(self, name: Str) -> Size fails UnknownRoutine {

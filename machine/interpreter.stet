@@ -66,20 +66,24 @@ data Progress {
 const first_stack_size = 32
 const no_stubs = Stubs()
 
+// The stubs of a run, and whether a path leads to each instruction. That decides whether a stubbed
+// call can come back.
+pub data Stubbing { stubs: read Stubs, is_reachable: [Bool] }
+
+const no_stubbing = Stubbing { stubs: no_stubs, is_reachable: [] }
+
 // Adds to `counters` as the routine runs. A run that makes fewer than `call_limit` calls also says
-// which of them it touched, which costs it some time at each call. A run with
-// stubs needs `is_reachable`, which says of each instruction whether a path leads to it.
+// which of them it touched, which costs it some time at each call.
 pub fn run(
   executable: Executable,
   routine: Size,
   edit machine: Machine,
   limits: Limits,
   edit counters: [Count],
+  stubbing: Stubbing = no_stubbing,
   call_limit: Size = 0,
-  stubs: Stubs = no_stubs,
-  is_reachable: [Bool] = [],
 ) -> Ending {
-  spec rules = meaning.rules_of(executable, limits, stubs, is_reachable)
+  spec rules = meaning.rules_of(executable, limits, stubbing.stubs, stubbing.is_reachable)
 
   require routine < executable.routines.size
   claim if result.touched is some(touched) { lists_changes(touched, old counters, counters) }
@@ -142,7 +146,7 @@ pub fn run(
     } else {
       interpret(
         executable.bytes,
-        stubs,
+        stubbing.stubs,
         edit progress,
         edit registers,
         edit machine.memory,
@@ -152,43 +156,15 @@ pub fn run(
     }
 
     proof reaches_the_next(rules, start, progress.state)
-    op = executable.bytes[2 * progress.address..]
-    var outcome: Outcome = match pause {
-      :at_call => :too_deep
-      :at_return => :returned
+    ended = match pause {
+      :at_call => finish_call(executable.bytes, limits, stubbing, edit progress, edit stack)
+      :at_return => finish_return(edit progress, stack)
       :stopped(reason) => reason
     }
 
-    if outcome == :too_deep and stubs.has(op.load_le32(ops.routine_at)) {
-      progress.state = proof_only(resumed(rules, progress.state))
-      if is_reachable[Int(op.load_le32(ops.instruction_at)) + 1] {
-        if is_watching { calls_left -= 1 }
-        progress.fuel -= 1
-        progress.address += Opcode.call.size / 2
-        continue
-      }
-
-      // The routine never returns, and no run may reach a line that a summary calls unreachable.
-      outcome = :halted
-    }
-
-    if outcome == :returned and progress.depth > 0 {
-      progress.depth -= 1
-      progress.address = stack[progress.depth]
-      progress.state = proof_only(resumed(rules, progress.state))
-    } else if outcome == :too_deep and progress.depth < limits.call_depth {
-      if progress.depth == stack.size { stack.grow_to(min(2 * stack.size, limits.call_depth), 0) }
-      if is_watching { calls_left -= 1 }
-      steer(:call, op, no_stubs, edit progress, registers, edit stack, edit counters) catch _ {
-        panic("the call has fuel and room")
-      }
-    } else {
+    if ended is some(outcome) {
       machine.registers.copy_from(registers[first_register_slot..constant_slot])
-      var unfinished = stack[..progress.depth].map(after => executable.call_before(after))
-      if outcome != :returned {
-        unfinished.push(executable.instruction_with(Address(progress.address)))
-      }
-
+      unfinished = unfinished_instructions(executable, outcome, progress, stack)
       if not is_watching { return Ending { outcome, unfinished, end: progress.state } }
       touched = executable.nonzero_counters(visited, counters)
       if touched.last() is some(last) and last >= counters.size {
@@ -197,7 +173,59 @@ pub fn run(
 
       return Ending { outcome, unfinished, touched, end: progress.state }
     }
+
+    if is_watching and pause == :at_call { calls_left -= 1 }
   }
+}
+
+// Skips or makes the call that the run has paused at. Returns the outcome if the run ends there.
+inline fn finish_call(
+  bytes: [u8],
+  limits: Limits,
+  stubbing: Stubbing,
+  edit progress: Progress,
+  edit stack: List<Address>,
+) -> Outcome? {
+  op = bytes[2 * progress.address..]
+  after = progress.address + Opcode.call.size / 2
+  progress.state = proof_only(resumed(progress.context.rules, progress.state))
+  if stubbing.stubs.has(op.load_le32(ops.routine_at)) {
+    // No run may reach a line that a summary calls unreachable, even past a stub.
+    if not stubbing.is_reachable[Int(op.load_le32(ops.instruction_at)) + 1] { return :halted }
+    progress.address = after
+  } else {
+    if progress.depth >= limits.call_depth { return :too_deep }
+    if progress.depth == stack.size { stack.grow_to(min(2 * stack.size, limits.call_depth), 0) }
+    stack[progress.depth] = Address(after)
+    progress.depth += 1
+    progress.address = op.load_le32(ops.target_at)
+  }
+
+  progress.fuel -= 1
+  none
+}
+
+// Goes back to the latest call that's waiting. If there is none, the run has returned.
+inline fn finish_return(edit progress: Progress, stack: [Address]) -> Outcome? {
+  if progress.depth == 0 { return :returned }
+  progress.depth -= 1
+  progress.address = stack[progress.depth]
+  progress.state = proof_only(resumed(progress.context.rules, progress.state))
+  none
+}
+
+inline fn unfinished_instructions(
+  executable: Executable,
+  outcome: Outcome,
+  progress: Progress,
+  stack: [Address],
+) -> List<u32> {
+  var unfinished = stack[..progress.depth].map(after => executable.call_before(after))
+  if outcome != :returned {
+    unfinished.push(executable.instruction_with(Address(progress.address)))
+  }
+
+  unfinished
 }
 
 // The list is in rising order, and leaves out only counters that haven't changed.

@@ -73,7 +73,8 @@ fn expect_direct_counts(
   machine.registers.copy_from(model.registers)
   limits = Limits { fuel: model.fuel, call_depth: model.call_depth }
   var counters = List<Count>.filled(plan.counter_count, 0)
-  ending = run(link(assembled, plan), 0, edit machine, limits, edit counters, call_limit)
+  ending =
+    run(link(assembled, plan), 0, edit machine, limits, edit counters, call_limit: call_limit)
 
   expect ending.outcome.name == model.run(source, "f0", edit tally)
   expect machine.registers[..] == model.registers and machine.memory == model.memory
