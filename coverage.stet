@@ -21,7 +21,7 @@ import ./flow/routine_graph { rebuild }
 import ./flow/summary { is_summary_of, ran_dead_code, summarize }
 import ./flow/tree { tree_of }
 import ./machine/assembler
-import ./machine/interpreter { Ending, Stubbing }
+import ./machine/interpreter { Ending, Stubbing, calls_worth_noting }
 import ./machine/linker { link }
 import ./machine/meaning
 import ./machine/ops { Executable, LinkedRoutine }
@@ -194,10 +194,6 @@ pub fn Program.run_into(
   @without_stubs().run_into(routine, edit machine, edit total, limits)
 }
 
-// Noting a call takes about as long as merging this many counters, so a run that makes more calls
-// than that would pay for stops noting them.
-const counters_per_call = 128
-
 // As `Program.run`, with these stubs.
 pub fn StubbedProgram.run(
   self,
@@ -217,7 +213,7 @@ pub fn StubbedProgram.run(
 
   index = @program.find_routine(routine)
   var counters = List<Count>.filled(@program.counter_count(), 0)
-  call_limit = counters.size / counters_per_call
+  calls_to_note = calls_worth_noting(counters.size)
   ending = interpreter.run(
     @program.executable,
     index,
@@ -225,7 +221,7 @@ pub fn StubbedProgram.run(
     limits,
     edit counters,
     @stubbing(),
-    call_limit,
+    calls_to_note,
   )
   Run {
     outcome: ending.outcome,

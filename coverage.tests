@@ -1,4 +1,5 @@
 import random { Rng }
+import ./machine/interpreter { counters_per_call }
 import ./tests/model { Model, Tally }
 import ./tests/plain_paths
 import ./tests/plain_placement

@@ -1,5 +1,5 @@
 // Runs linked code, and says where each routine that was still active stopped.
-part tracking
+part noting, tracking
 
 import ./code { register_count }
 import ./handlers { dispatch, handler_of }
@@ -72,8 +72,8 @@ pub data Stubbing { stubs: read Stubs, is_reachable: [Bool] }
 
 const no_stubbing = Stubbing { stubs: no_stubs, is_reachable: [] }
 
-// Adds to `counters` as the routine runs. A run that makes fewer than `call_limit` calls also says
-// which of them it touched, which costs it some time at each call.
+// Adds to `counters` as the routine runs. A run that makes fewer than `calls_to_note` calls also
+// says which of them it touched, which costs it some time at each call.
 pub fn run(
   executable: Executable,
   routine: Size,
@@ -81,14 +81,14 @@ pub fn run(
   limits: Limits,
   edit counters: [Count],
   stubbing: Stubbing = no_stubbing,
-  call_limit: Size = 0,
+  calls_to_note: Size = 0,
 ) -> Ending {
   spec rules = meaning.rules_of(executable, limits, stubbing.stubs, stubbing.is_reachable)
 
   require routine < executable.routines.size
   claim if result.touched is some(touched) { lists_changes(touched, old counters, counters) }
 
-  // It does what the code means, whatever the counters held and whatever the limit on calls is.
+  // It does what the code means, whatever the counters held and however many calls it notes.
   claim meaning.is_the_end(result.end, rules, executable, routine, old machine, limits)
   claim result.end.outcome == result.outcome and result.end.leaves(machine)
   claim result.end.stopped_in(result.unfinished, executable)
@@ -98,7 +98,7 @@ pub fn run(
 
   var registers: Registers = [0; slot_count]
   var stack = List<Address>.filled(min(first_stack_size, limits.call_depth), 0)
-  var visited = List<u32>(), calls_left = call_limit
+  var notes = Notes { calls_left: calls_to_note }
   registers[first_register_slot..constant_slot].copy_from(machine.registers)
   entry = executable.routines[routine].entry
   spec start = State {
@@ -119,21 +119,16 @@ pub fn run(
     invariant progress.state.outcome is none and hides_nothing(progress, counters)
     invariant progress.context.rules == rules and progress.context.start == start
     invariant progress.context.first_counts == old counters
-    invariant if calls_left > 0 {
+    invariant if notes.are_kept() {
       every index in 0..counters.size {
-        counters[index] == (old counters)[index] or executable.any_has_counter(visited, index)
+        counters[index] == (old counters)[index]
+          or executable.any_has_counter(notes.routines, index)
       }
     }
 
-    is_watching = calls_left > 0
-    pause = if is_watching {
-      current = if progress.depth == 0 {
-        u32(routine)
-      } else {
-        executable.callee_before(stack[progress.depth - 1])
-      }
-
-      visited.push(current)
+    pause = if notes.are_kept() {
+      current = running_routine(executable, routine, stack[..progress.depth])
+      notes.routines.push(current)
       interpret_within(
         executable.routines[current],
         executable.bytes,
@@ -164,17 +159,15 @@ pub fn run(
 
     if ended is some(outcome) {
       machine.registers.copy_from(registers[first_register_slot..constant_slot])
-      unfinished = unfinished_instructions(executable, outcome, progress, stack)
-      if not is_watching { return Ending { outcome, unfinished, end: progress.state } }
-      touched = executable.nonzero_counters(visited, counters)
-      if touched.last() is some(last) and last >= counters.size {
-        panic("there's a place for each of the code's counters")
+      return Ending {
+        outcome,
+        unfinished: unfinished_instructions(executable, outcome, progress, stack),
+        touched: notes.touched(executable, counters),
+        end: progress.state,
       }
-
-      return Ending { outcome, unfinished, touched, end: progress.state }
     }
 
-    if is_watching and pause == :at_call { calls_left -= 1 }
+    if pause == :at_call { notes.count_call() }
   }
 }
 
@@ -239,92 +232,8 @@ pub spec fn lists_changes(touched: [u32], before: [Count], after: [Count]) -> Bo
     }
 }
 
-// Runs one routine's ops, up to a call or a return, since the interpreter is given no stack. It's
-// given only that routine's counters too, so it can't change any others.
-fn interpret_within(
-  routine: LinkedRoutine,
-  bytes: [u8],
-  edit progress: Progress,
-  edit registers: Registers,
-  edit memory: [Int],
-  stack: ProofOnly<List<Address>>,
-  edit counters: [Count],
-) -> Pause {
-  proved require is_on_track(progress, registers, memory, stack, counters),
-    hides_nothing(progress, counters)
-  proved require progress.state.outcome is none, progress.context.rules.bytes == bytes
-  proved require registers[zero_slot] == 0
-  claim registers[zero_slot] == 0
-  claim every index in 0..counters.size {
-    counters[index] == (old counters)[index] or routine.has_counter(index)
-  }
-
-  claim is_on_track(progress, registers, memory, stack, counters)
-  claim keeps_context(progress, old progress) and progress.state.outcome == result.in_state()
-
-  if routine.entry_counter is some(counter) {
-    count_entry(counter, bytes, edit progress, edit counters)
-  }
-
-  var no_stack = List<Address>()
-  var within = Progress {
-    ..progress,
-    depth: 0,
-    first_counter: routine.first_counter,
-    context: proof_only(
-      Context { ..progress.context, hidden_counts: counters, hidden_depth: progress.depth }
-    ),
-  }
-
-  pause = interpret(
-    bytes,
-    no_stubs,
-    edit within,
-    edit registers,
-    edit memory,
-    edit no_stack,
-    edit counters[routine.first_counter..routine.end_counter],
-  )
-
-  (progress.address, progress.fuel) = (within.address, within.fuel)
-  progress.state = within.state
-  pause
-}
-
-// The counter on the way into a routine lies apart from its others. If its op is next, this runs
-// it.
-fn count_entry(counter: u32, bytes: [u8], edit progress: Progress, edit counters: [Count]) {
-  spec before = old progress
-
-  proved require progress.context.rules.bytes == bytes, progress.first_counter == 0
-  proved require progress.state.outcome is none, progress.state.address == progress.address
-  proved require has_counts(progress.context, progress.state.hits, 0, counters)
-  proved require reaches(progress.context.rules, progress.context.start, progress.state)
-  claim keeps_context(progress, before)
-    and progress.fuel == before.fuel
-    and progress.depth == before.depth
-  claim progress.state
-    == State { ..before.state, address: progress.address, hits: progress.state.hits }
-  claim has_counts(progress.context, progress.state.hits, 0, counters)
-  claim reaches(progress.context.rules, progress.context.start, progress.state)
-  claim every index in 0..counters.size {
-    index == counter or counters[index] == (old counters)[index]
-  }
-
-  op = bytes[2 * progress.address..2 * progress.address + window_size]
-  if op.load_le16(0) != handler_of(:count) or op.load_le32(Opcode.count.size - 4) != counter {
-    return
-  }
-
-  proof reaches_the_next(progress.context.rules, progress.context.start, progress.state)
-  progress.state = proof_only(meaning.worked(:count, op, progress.state))
-  counters[counter] += 1
-  progress.address += Opcode.count.size / 2
-}
-
-// Runs ops until one can't go on. The stack holds the addresses that calls will return to. A call
-// that finds it full is left undone, so the run can be resumed with a larger one. So is a stubbed
-// call.
+// Runs ops until one can't go on. The stack holds the addresses that calls will return to. It
+// pauses at a call that finds the stack full, and at one that's stubbed.
 fn interpret(
   bytes: [u8],
   stubs: Stubs,

@@ -61,7 +61,7 @@ fn expect_direct_counts(
   chance: F64,
   seed: u64,
   take model: Model,
-  call_limit: Size = 0,
+  calls_to_note: Size = 0,
 ) {
   assembled = assemble(source)
   plan = make_plan(assembled, flow => {
@@ -74,7 +74,7 @@ fn expect_direct_counts(
   limits = Limits { fuel: model.fuel, call_depth: model.call_depth }
   var counters = List<Count>.filled(plan.counter_count, 0)
   ending =
-    run(link(assembled, plan), 0, edit machine, limits, edit counters, call_limit: call_limit)
+    run(link(assembled, plan), 0, edit machine, limits, edit counters, calls_to_note: calls_to_note)
 
   expect ending.outcome.name == model.run(source, "f0", edit tally)
   expect machine.registers[..] == model.registers and machine.memory == model.memory
@@ -85,7 +85,7 @@ fn expect_direct_counts(
   }
 
   calls = tally.entered.values().sum() - 1
-  expect (ending.touched is not none) == (calls < call_limit)
+  expect (ending.touched is not none) == (calls < calls_to_note)
   if ending.touched is some(touched) {
     // With any others in the list, a merge's work would grow with code that the run skipped.
     expect touched == List.filled_by(counters.size, at => u32(at)).filter(at => counters[at] > 0)

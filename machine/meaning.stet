@@ -1,6 +1,6 @@
 // What linked code does, a step at a time. Only proofs use this, and the interpreter is proved to
 // follow it. It has no counters to read and no stack to outgrow, so a run can't depend on what its
-// counters held, or on whether its calls were being watched.
+// counters held, or on whether its calls were being noted.
 import ./handlers { handler_count, opcodes_of }
 import ./interpreter { Limits, Machine, Outcome, Registers, slot_count }
 import ./ops { Action, Executable, Opcode, first_register_slot, window_size }

@@ -23,7 +23,7 @@ pub fn Writer.add_count(edit self, counter: u32) {
   @bytes.put_le32(counter)
 }
 
-// The count on the way into a routine has a handler to itself, so that a run that's watching its
+// The count on the way into a routine has a handler to itself, so that a run that's noting its
 // calls can do just that op.
 pub fn Writer.add_entry_count(edit self, counter: u32) {
   @add_count(counter)

@@ -1,5 +1,6 @@
 // Helpers that several files of tests use.
 import coverage { Counts, Limits, Machine, Program, Run, RunEnd, StubbedProgram }
+import ../machine/interpreter { counters_per_call }
 
 // No case comes near this. Stet also tries altered sources, which may loop for ever.
 pub const bounded = Limits { fuel: 1000 }
@@ -38,6 +39,6 @@ pub fn run_both_ways(
 pub fn with_padding(source: Str, calls: Size = 4) -> Text {
   source.trim_end()
     + "\nroutine padding\n"
-    + "if r0 == 0 goto end\n".repeat(calls * 128)
+    + "if r0 == 0 goto end\n".repeat(calls * counters_per_call)
     + "end:\nreturn"
 }
