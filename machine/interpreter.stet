@@ -85,7 +85,7 @@ pub fn run(
 ) -> Ending {
   spec rules = meaning.rules_of(executable, limits, stubbing.stubs, stubbing.is_reachable)
 
-  require routine < executable.routines.size
+  require routine < executable.routines.size, executable.bytes.size >= window_size
   claim if result.touched is some(touched) { lists_changes(touched, old counters, counters) }
 
   // It does what the code means, whatever the counters held and however many calls it notes.
@@ -151,13 +151,14 @@ pub fn run(
     }
 
     proof reaches_the_next(rules, start, progress.state)
-    ended = match pause {
-      :at_call => finish_call(executable.bytes, limits, stubbing, edit progress, edit stack)
+    match pause {
+      :at_call => {
+        finish_call(executable.bytes, limits, stubbing, edit progress, edit stack)
+        notes.count_call()
+      }
       :at_return => finish_return(edit progress, stack)
-      :stopped(reason) => reason
-    }
-
-    if ended is some(outcome) {
+      :stopped(reason) => fail reason
+    } catch outcome {
       machine.registers.copy_from(registers[first_register_slot..constant_slot])
       return Ending {
         outcome,
@@ -166,45 +167,50 @@ pub fn run(
         end: progress.state,
       }
     }
-
-    if pause == :at_call { notes.count_call() }
   }
 }
 
-// Skips or makes the call that the run has paused at. Returns the outcome if the run ends there.
+// Skips or makes the call that the run has paused at, or fails if the run ends there.
 inline fn finish_call(
   bytes: [u8],
   limits: Limits,
   stubbing: Stubbing,
   edit progress: Progress,
   edit stack: List<Address>,
-) -> Outcome? {
-  op = bytes[2 * progress.address..]
-  after = progress.address + Opcode.call.size / 2
+) fails Outcome {
+  op = bytes[2 * progress.address..2 * progress.address + Opcode.call.size]
   progress.state = proof_only(resumed(progress.context.rules, progress.state))
   if stubbing.stubs.has(op.load_le32(ops.routine_at)) {
-    // No run may reach a line that a summary calls unreachable, even past a stub.
-    if not stubbing.is_reachable[Int(op.load_le32(ops.instruction_at)) + 1] { return :halted }
-    progress.address = after
+    skip_call(op, stubbing.is_reachable, edit progress)
   } else {
-    if progress.depth >= limits.call_depth { return :too_deep }
-    if progress.depth == stack.size { stack.grow_to(min(2 * stack.size, limits.call_depth), 0) }
-    stack[progress.depth] = Address(after)
-    progress.depth += 1
-    progress.address = op.load_le32(ops.target_at)
+    make_call(op, limits.call_depth, edit progress, edit stack)
   }
+}
 
+// No run may reach a line that a summary calls unreachable, so a call before one halts.
+inline fn skip_call(op: [u8], is_reachable: [Bool], edit progress: Progress) fails Outcome {
+  if not is_reachable[Int(op.load_le32(ops.instruction_at)) + 1] { fail :halted }
   progress.fuel -= 1
-  none
+  progress.address += Opcode.call.size / 2
+}
+
+// The stack grows only as calls need it to.
+inline fn make_call(op: [u8], call_depth: Size, edit progress: Progress, edit stack: List<Address>)
+    fails Outcome {
+  if progress.depth >= call_depth { fail :too_deep }
+  if progress.depth == stack.size { stack.grow_to(min(2 * stack.size, call_depth), 0) }
+  stack[progress.depth] = Address(progress.address + Opcode.call.size / 2)
+  progress.depth += 1
+  progress.fuel -= 1
+  progress.address = op.load_le32(ops.target_at)
 }
 
 // Goes back to the latest call that's waiting. If there is none, the run has returned.
-inline fn finish_return(edit progress: Progress, stack: [Address]) -> Outcome? {
-  if progress.depth == 0 { return :returned }
+inline fn finish_return(edit progress: Progress, stack: [Address]) fails Outcome {
+  if progress.depth == 0 { fail :returned }
   progress.depth -= 1
   progress.address = stack[progress.depth]
   progress.state = proof_only(resumed(progress.context.rules, progress.state))
-  none
 }
 
 inline fn unfinished_instructions(
