@@ -1,5 +1,6 @@
 import random { Rng }
 import ./machine/interpreter { counters_per_call }
+import ./tests/helpers { limits_of, machine_of, with_padding }
 import ./tests/model { Model, Tally }
 import ./tests/plain_paths
 import ./tests/plain_placement
@@ -174,12 +175,8 @@ test "a summary refuses just the forged counts that a report does, or that ran d
 // Runs a random routine on both machines, and expects them to do the same.
 fn run_beside_model(program: Program, source: Str, edit tally: Tally, edit rng: Rng) -> Counts {
   routine = samples.random_routine(edit rng)
-  var model = samples.random_model(edit rng), machine = Machine { memory: model.memory }
-  machine.registers.copy_from(model.registers)
-  run = program.run(routine, edit machine, Limits {
-    fuel: model.fuel,
-    call_depth: model.call_depth,
-  })
+  var model = samples.random_model(edit rng), machine = machine_of(model)
+  run = program.run(routine, edit machine, limits_of(model))
 
   expect run.outcome.name == model.run(source, routine, edit tally)
   expect run.stopped_at == model.waiting_lines
@@ -250,14 +247,6 @@ fn merge_in_pairs(take runs: List<Counts>, edit rng: Rng) -> Counts {
   runs[0]
 }
 
-// Gives a program so many counters that its short runs list the ones that they touch.
-fn with_padding(source: Str) -> Text {
-  source
-    + "routine padding\n"
-    + "if r0 == 0 goto end\n".repeat(4 * counters_per_call)
-    + "end:\nreturn"
-}
-
 test "short runs of a large program merge as their saved counts do" (seed: u64) {
   var rng = random.new(seed)
   source = samples.random_source(edit rng)
@@ -278,10 +267,9 @@ test "running into a total is the same as running and merging" (seed: u64) {
   var merged = program.run("f0", edit first, Limits { fuel: 2 }).counts, total = copy merged
   for _ in 0..10 {
     model = samples.random_model(edit rng)
-    limits = Limits { fuel: model.fuel, call_depth: model.call_depth }
+    limits = limits_of(model)
     routine = samples.random_routine(edit rng)
-    var machine = Machine { memory: model.memory }
-    machine.registers.copy_from(model.registers)
+    var machine = machine_of(model)
     var same_machine = copy machine
     run = program.run(routine, edit same_machine, limits)
     merged.merge(run.counts)
@@ -305,10 +293,9 @@ fn run_stubbed_beside_model(
   edit rng: Rng,
 ) -> Counts {
   var model = Model { ..samples.random_model(edit rng), stubs }
-  var machine = Machine { memory: model.memory }
-  machine.registers.copy_from(model.registers)
+  var machine = machine_of(model)
   var same_machine = copy machine
-  limits = Limits { fuel: model.fuel, call_depth: model.call_depth }
+  limits = limits_of(model)
   stubbed = program.with_stubs(stubs)
   run = stubbed.run(routine, edit machine, limits)
   expect stubbed.run_into(routine, edit same_machine, edit counted_into, limits)
@@ -545,10 +532,9 @@ test "short runs of scattered routines give direct counts, however they're added
   // A scattered run calls other routines, and is still short enough to list its counters.
   while scattered_runs < 10 {
     routine = "f{rng.below(200)}"
-    var model = samples.random_model(edit rng), machine = Machine { memory: model.memory }
-    machine.registers.copy_from(model.registers)
+    var model = samples.random_model(edit rng), machine = machine_of(model)
     var same_machine = copy machine
-    limits = Limits { fuel: model.fuel, call_depth: model.call_depth }
+    limits = limits_of(model)
     run = program.run(routine, edit machine, limits)
     expect program.run_into(routine, edit same_machine, edit counted_into, limits)
       == RunEnd { outcome: run.outcome, stopped_at: run.stopped_at }
@@ -582,9 +568,8 @@ test "code that comes after 2^16 routines and counters is counted as it is alone
   for _ in 0..200 {
     routine = "f{rng.below(20)}"
     model = samples.random_model(edit rng)
-    limits = Limits { fuel: model.fuel, call_depth: model.call_depth }
-    var machine = Machine { memory: model.memory }
-    machine.registers.copy_from(model.registers)
+    limits = limits_of(model)
+    var machine = machine_of(model)
     var same_machine = copy machine
     end = alone.run_into(routine, edit machine, edit expected, limits)
     run = padded.run(routine, edit same_machine, limits)

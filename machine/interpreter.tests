@@ -1,5 +1,6 @@
 import random
 import ../flow/plan { make_plan }
+import ../tests/helpers { limits_of, machine_of }
 import ../tests/model { Model, Tally }
 import ../tests/samples
 import ./assembler { assemble }
@@ -87,10 +88,8 @@ test "random programs do what the plain machine does" (seed: u64) {
   for _ in 0..20 {
     source = samples.random_source(edit rng)
     var model = samples.random_model(edit rng), tally = Tally {}
-    var machine = Machine { memory: model.memory }
-    machine.registers.copy_from(model.registers)
-    ending =
-      run_source(source, edit machine, Limits { fuel: model.fuel, call_depth: model.call_depth })
+    var machine = machine_of(model)
+    ending = run_source(source, edit machine, limits_of(model))
 
     expect ending.outcome.name == model.run(source, "f0", edit tally)
     expect machine.registers[..] == model.registers and machine.memory == model.memory

@@ -1,12 +1,13 @@
 import random
 import ../flow/blocks { Edge, split }
 import ../flow/plan { make_plan }
+import ../tests/helpers { limits_of, machine_of }
 import ../tests/model { Model, Tally }
 import ../tests/samples
 import ./assembler { assemble }
 import ./code { Comparison, Operator }
 import ./handlers { opcodes_of }
-import ./interpreter { Count, Limits, Machine, run }
+import ./interpreter { Count, run }
 import ./ops { Opcode }
 
 fn opcodes(executable: Executable) -> List<Opcode> {
@@ -69,9 +70,8 @@ fn expect_direct_counts(
     flow.edges.map(_ => rng.chance(chance))
   })
 
-  var machine = Machine { memory: model.memory }, tally = Tally {}
-  machine.registers.copy_from(model.registers)
-  limits = Limits { fuel: model.fuel, call_depth: model.call_depth }
+  var machine = machine_of(model), tally = Tally {}
+  limits = limits_of(model)
   var counters = List<Count>.filled(plan.counter_count, 0)
   ending =
     run(link(assembled, plan), 0, edit machine, limits, edit counters, calls_to_note: calls_to_note)

@@ -2,6 +2,7 @@
 // constant.
 import coverage { Limits, Machine, Program, Report, Run, Summary }
 import random
+import ./helpers { limits_of, machine_of }
 import ./samples
 
 const routine_count = 6
@@ -22,9 +23,8 @@ fn answers_of(program: Program, seed: u64) -> Answers {
   var rng = random.new(seed)
   routine = "f{rng.below(routine_count)}"
   model = samples.random_model(edit rng)
-  limits = Limits { fuel: model.fuel, call_depth: model.call_depth }
-  var machine = Machine { memory: model.memory }
-  machine.registers.copy_from(model.registers)
+  limits = limits_of(model)
+  var machine = machine_of(model)
   run = if rng.chance(0.5) {
     program.run(routine, edit machine, limits)
   } else {

@@ -1,9 +1,26 @@
 // Helpers that several files of tests use.
-import coverage { Counts, Limits, Machine, Program, Run, RunEnd, StubbedProgram }
+import coverage { Counts, Figures, Limits, Machine, Program, Run, RunEnd, StubbedProgram }
 import ../machine/interpreter { counters_per_call }
+import ./model { Model }
 
 // No case comes near this. Stet also tries altered sources, which may loop for ever.
 pub const bounded = Limits { fuel: 1000 }
+
+pub fn written(figures: Figures) -> Text {
+  "{figures.ran}/{figures.missed}/{figures.unreachable}/{figures.excluded}, {figures.score()}"
+}
+
+// These two give the package's machine what the plain one has. They aren't in model.tests, which
+// uses nothing of the package's.
+pub fn machine_of(model: Model) -> Machine {
+  var machine = Machine { memory: model.memory }
+  machine.registers.copy_from(model.registers)
+  machine
+}
+
+pub fn limits_of(model: Model) -> Limits {
+  Limits { fuel: model.fuel, call_depth: model.call_depth }
+}
 
 // Each of the two types has its own `run` and `run_into`.
 pub type Runner = plain(read Program) | stubbed(StubbedProgram)

@@ -1,8 +1,7 @@
 // Stubs, as a user gets them.
-import coverage {
-  Counts, Figures, Limits, Machine, Program, Report, RunEnd, StubbedProgram, UnknownRoutine,
-}
+import coverage { Counts, Limits, Machine, Program, Report, RunEnd, StubbedProgram, UnknownRoutine }
 import parallel
+import ./helpers { bounded, run_both_ways, written }
 
 const source = """
   routine sum
@@ -31,22 +30,19 @@ const source = """
 const returned = RunEnd { outcome: :returned, stopped_at: [] }
 const bad_address = RunEnd { outcome: :bad_address, stopped_at: [3, 9] }
 
-// No case comes near this. Stet also tries altered sources, which may loop for ever.
-const bounded = Limits { fuel: 1000 }
-
 // `registers` has r0, r1 and r2.
 data Ran { end: RunEnd, registers: List<Int>, counts: Counts }
 
-// Expects the same of a run that returns its counts and one that counts into a total.
-fn run_both_ways(program: StubbedProgram, routine: Str, r0: Int, limits: Limits = bounded) -> Ran {
+fn run_once(program: StubbedProgram, routine: Str, r0: Int, limits: Limits = bounded) -> Ran {
   var machine = Machine {}, total = program.empty_counts()
   machine.registers[0] = r0
-  var same_machine = copy machine
-  run = program.run(routine, edit machine, limits)
-  end = program.run_into(routine, edit same_machine, edit total, limits)
-  expect end == RunEnd { outcome: run.outcome, stopped_at: run.stopped_at }
-  expect same_machine == machine and total == run.counts
-  Ran { end, registers: machine.registers[..3], counts: run.counts }
+  run = run_both_ways(:stubbed(program), routine, edit machine, edit total, limits)
+  expect total == run.counts
+  Ran {
+    end: RunEnd { outcome: run.outcome, stopped_at: run.stopped_at },
+    registers: machine.registers[..3],
+    counts: run.counts,
+  }
 }
 
 fn routine_counts(report: Report) -> List<Int> { report.routines.map(each => Int(each.count)) }
@@ -56,13 +52,9 @@ fn lines_reached(report: Report) -> List<Int> {
   report.lines.flat_map(each => List.filled(each.count, each.line))
 }
 
-fn written(figures: Figures) -> Text {
-  "{figures.ran}/{figures.missed}/{figures.unreachable}/{figures.excluded}, {figures.score()}"
-}
-
 test "a stubbed call comes straight back, and its routine gains nothing" {
   program = Program(source)
-  ran = run_both_ways(program.with_stubs(["fetch"]), "sum", 5)
+  ran = run_once(program.with_stubs(["fetch"]), "sum", 5)
   expect ran.end == returned and ran.registers == [5, 10, 0]
 
   report = program.report(ran.counts)
@@ -101,21 +93,21 @@ test "runs with and without stubs go into one total, which a new program can rea
 
 test "a stubbed call uses one unit of fuel" {
   stubbed = Program(source).with_stubs(["fetch"])
-  ran = run_both_ways(stubbed, "sum", 5, Limits { fuel: 1 })
+  ran = run_once(stubbed, "sum", 5, Limits { fuel: 1 })
   expect ran.end == RunEnd { outcome: :out_of_fuel, stopped_at: [5] } and ran.registers[1] == 5
   expect lines_reached(stubbed.report(ran.counts)) == [2, 3, 4, 5]
-  expect run_both_ways(stubbed, "sum", 5, Limits { fuel: 2 }).end == returned
+  expect run_once(stubbed, "sum", 5, Limits { fuel: 2 }).end == returned
 }
 
 test "a stubbed call needs no depth" {
   stubbed = Program(source).with_stubs(["fetch"])
-  expect run_both_ways(stubbed, "sum", 5, Limits { ..bounded, call_depth: 0 })
-    == run_both_ways(stubbed, "sum", 5)
+  expect run_once(stubbed, "sum", 5, Limits { ..bounded, call_depth: 0 })
+    == run_once(stubbed, "sum", 5)
 }
 
 test "a call is stubbed inside other calls" {
   program = Program(source)
-  ran = run_both_ways(program.with_stubs(["fetch"]), "main", 2)
+  ran = run_once(program.with_stubs(["fetch"]), "main", 2)
   expect ran.end == returned and ran.registers[..2] == [0, 4]
 
   report = program.report(ran.counts)
@@ -129,7 +121,7 @@ test "a call is stubbed inside other calls" {
 
 test "a stubbed routine can be run by name, and its calls to itself come straight back" {
   program = Program(source)
-  ran = run_both_ways(program.with_stubs(["countdown"]), "countdown", 3)
+  ran = run_once(program.with_stubs(["countdown"]), "countdown", 3)
   expect ran.end == returned and ran.registers[0] == 2
 
   report = program.report(ran.counts)
@@ -145,16 +137,16 @@ test "the first name that isn't a routine is refused, before anything runs" {
 
 test "naming a routine twice is the same as once, and an empty list stubs nothing" {
   program = Program(source)
-  expect run_both_ways(program.with_stubs(["fetch", "fetch"]), "sum", 5)
-    == run_both_ways(program.with_stubs(["fetch"]), "sum", 5)
-  expect run_both_ways(program.with_stubs([]), "sum", 5).end == bad_address
+  expect run_once(program.with_stubs(["fetch", "fetch"]), "sum", 5)
+    == run_once(program.with_stubs(["fetch"]), "sum", 5)
+  expect run_once(program.with_stubs([]), "sum", 5).end == bad_address
 }
 
 test "a program that's made from a stubbed one has only its own stubs" {
   stubbed = Program(source).with_stubs(["fetch"])
-  expect run_both_ways(stubbed.with_stubs(["countdown"]), "sum", 5).end == bad_address
-  expect run_both_ways(stubbed.with_stubs([]), "sum", 5).end == bad_address
-  expect run_both_ways(stubbed, "sum", 5).end == returned
+  expect run_once(stubbed.with_stubs(["countdown"]), "sum", 5).end == bad_address
+  expect run_once(stubbed.with_stubs([]), "sum", 5).end == bad_address
+  expect run_once(stubbed, "sum", 5).end == returned
 }
 
 test "stubs outlive their names, and a Program can be shared as any owned value is" {
@@ -162,7 +154,7 @@ test "stubs outlive their names, and a Program can be shared as any owned value 
   var names: List<Text> = ["fetch"]
   stubbed = program.with_stubs(names)
   names.clear()
-  expect run_both_ways(stubbed, "sum", 5).end == returned
+  expect run_once(stubbed, "sum", 5).end == returned
 }
 
 fn run_main(program: Program, stubs: [Str]) -> Counts {
@@ -198,22 +190,22 @@ const guarded = """
 
 test "a stubbed call halts if the line after it is unreachable, and still enters nothing" {
   program = Program(guarded.replace("halt", each("halt", "call die\nreturn", "x:\ngoto x")))
-  ran = run_both_ways(program.with_stubs(["die"]), "main", 2, Limits { ..bounded, call_depth: 1 })
+  ran = run_once(program.with_stubs(["die"]), "main", 2, Limits { ..bounded, call_depth: 1 })
   expect ran.end == RunEnd { outcome: :halted, stopped_at: [2, 7] } and ran.registers == [2, 0, 0]
 
   report = program.report(ran.counts)
   expect routine_counts(report) == [1, 1, 0] and lines_reached(report) == [2, 5, 6, 7]
   expect program.summary(ran.counts).lines
     .any(each => each.line == 8 and each.standing == :unreachable)
-  expect run_both_ways(program.with_stubs(["die"]), "main", 2, Limits { fuel: 3 }).end
+  expect run_once(program.with_stubs(["die"]), "main", 2, Limits { fuel: 3 }).end
     == RunEnd { outcome: :out_of_fuel, stopped_at: [2, 7] }
 }
 
 test "a routine that never returns is stubbed as any other is, where the next line is reachable" {
   stubbed = Program(guarded).with_stubs(["die"])
-  expect run_both_ways(stubbed, "main", 0).end == returned
+  expect run_once(stubbed, "main", 0).end == returned
 
-  ran = run_both_ways(stubbed, "main", 1)
+  ran = run_once(stubbed, "main", 1)
   expect ran.end == returned and lines_reached(stubbed.report(ran.counts)) == [2, 3, 5, 6, 10, 13]
   expect written(stubbed.summary(ran.counts).line_figures) == "6/2/1/0, 750"
 }
@@ -223,7 +215,7 @@ test "a placeholder needs a `return` for its stub to come back" {
     each(("halt", RunEnd { outcome: :halted, stopped_at: [2] }, 0), ("return", returned, 7))
 
   program = Program("routine sum\ncall fetch\nr1 = 7\nreturn\nroutine fetch\n{last}")
-  ran = run_both_ways(program.with_stubs(["fetch"]), "sum", 0)
+  ran = run_once(program.with_stubs(["fetch"]), "sum", 0)
   expect ran.end == end and ran.registers[1] == r1
 }
 
@@ -231,6 +223,6 @@ test "fuel ends a loop that a stub has made endless" {
   program = Program(
     "routine main\nagain:\ncall next\nif r0 < 3 goto again\nreturn\nroutine next\nr0 = r0 + 1\nreturn"
   )
-  expect run_both_ways(program.with_stubs([]), "main", 0).end == returned
-  expect run_both_ways(program.with_stubs(["next"]), "main", 0).end.outcome == :out_of_fuel
+  expect run_once(program.with_stubs([]), "main", 0).end == returned
+  expect run_once(program.with_stubs(["next"]), "main", 0).end.outcome == :out_of_fuel
 }

@@ -1,9 +1,9 @@
 // Summaries, as a user gets them.
 import coverage {
-  BadSourceName, Counts, Figures, Limits, Machine, Minimums, Program, Score, Shortfall, Standing,
-  Summary,
+  BadSourceName, Counts, Limits, Machine, Minimums, Program, Score, Shortfall, Standing, Summary,
 }
 import random { Rng }
+import ./helpers { bounded, limits_of, machine_of, written }
 import ./model { Tally }
 import ./plain_summary
 import ./samples
@@ -44,9 +44,6 @@ const endless = """
     return
   """
 
-// No case comes near this. Stet also tries altered sources, which may loop for ever.
-const bounded = Limits { fuel: 1000 }
-
 // Each run is a routine, and what it gets in r0.
 fn counts_of(program: Program, runs: [(Str, Int)], limits: Limits = bounded) -> Counts {
   var total = program.empty_counts()
@@ -70,10 +67,6 @@ fn lines_with(summary: Summary, standing: Standing) -> List<Int> {
 
 fn ways_of(summary: Summary) -> List<Text> {
   summary.ways.map(way => "{way.line} {way.direction.name} {way.standing.name}")
-}
-
-fn written(figures: Figures) -> Text {
-  "{figures.ran}/{figures.missed}/{figures.unreachable}/{figures.excluded}, {figures.score()}"
 }
 
 fn whole(summary: Summary) -> Text {
@@ -333,9 +326,8 @@ fn add_random_run(
   edit rng: Rng,
 ) {
   routine = samples.random_routine(edit rng)
-  var model = samples.random_model(edit rng), machine = Machine { memory: model.memory }
-  machine.registers.copy_from(model.registers)
-  limits = Limits { fuel: model.fuel, call_depth: model.call_depth }
+  var model = samples.random_model(edit rng), machine = machine_of(model)
+  limits = limits_of(model)
   if has_stubs { model.stubs = samples.random_stubs(edit rng) }
   total.merge(program.with_stubs(model.stubs).run(routine, edit machine, limits).counts)
   _ = model.run(source, routine, edit tally)
