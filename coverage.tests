@@ -1,10 +1,10 @@
 import random { Rng }
-import ./machine/interpreter { counters_per_call }
-import ./tests/helpers { limits_of, machine_of, with_padding }
+import ./tests/helpers { limits_of, machine_of, run_both_ways, with_padding }
 import ./tests/model { Model, Tally }
 import ./tests/plain_paths
 import ./tests/plain_placement
 import ./tests/samples
+import ./tests/side_by_side { SideBySide }
 
 const guarded_division = """
   routine main
@@ -172,65 +172,18 @@ test "a summary refuses just the forged counts that a report does, or that ran d
   }
 }
 
-// Runs a random routine on both machines, and expects them to do the same.
-fn run_beside_model(program: Program, source: Str, edit tally: Tally, edit rng: Rng) -> Counts {
-  routine = samples.random_routine(edit rng)
-  var model = samples.random_model(edit rng), machine = machine_of(model)
-  run = program.run(routine, edit machine, limits_of(model))
-
-  expect run.outcome.name == model.run(source, routine, edit tally)
-  expect run.stopped_at == model.waiting_lines
-  expect machine.registers[..] == model.registers and machine.memory == model.memory
-  run.counts
-}
-
-fn expect_direct_counts(found: Report, source: Str, tally: Tally) {
-  var direct = Report {}, untaken = List<UntakenBranch>()
-  for index, text in source.lines() {
-    line = index + 1
-    if text.strip_prefix("routine ") is some(name) {
-      direct.routines.push(RoutineCount { name, count: tally.entered.get(name) else 0 })
-    } else if not text.ends_with(":") {
-      direct.lines.push(LineCount { line, count: tally.reached.get(line) else 0 })
-    }
-
-    if not text.starts_with("if") { continue }
-    direct.branches.push(BranchCount {
-      line,
-      jumped: tally.jumped.get(line) else 0,
-      fell_through: tally.fell_through.get(line) else 0,
-    })
-
-    if not tally.jumped.has(line) { untaken.push(UntakenBranch { line, direction: :jump }) }
-    if not tally.fell_through.has(line) {
-      untaken.push(UntakenBranch { line, direction: :fall_through })
-    }
-  }
-
-  expect Report { ..found, blocks: [] } == direct and found.untaken_branches() == untaken
-  expect found.blocks.all(block => block.count == (tally.reached.get(block.first_line) else 0))
-
-  var blocks_at = Map<Int, Int>()
-  for block in found.blocks {
-    for line in block.first_line..=block.last_line { blocks_at.increment(line) }
-  }
-
-  expect direct.lines.all(each => blocks_at.get(each.line) == 1)
-}
-
 test "recovered counts equal direct ones, however runs end and in any order of merging" (
   seed: u64,
 ) {
   var rng = random.new(seed)
   for _ in 0..5 {
-    source = samples.random_source(edit rng)
-    program = Program(source)
-    var tally = Tally {}, total = program.empty_counts(), runs = List<Counts>()
+    var both = SideBySide(samples.random_source(edit rng))
+    var total = both.program.empty_counts(), runs = List<Counts>()
     for _ in 0..6 {
-      measured = run_beside_model(program, source, edit tally, edit rng)
+      measured = both.run(samples.random_routine(edit rng), samples.random_model(edit rng))
       total.merge(measured)
       runs.push(measured)
-      expect_direct_counts(program.report(total), source, tally)
+      both.expect_direct_counts(total)
     }
 
     expect merge_in_pairs(runs, edit rng) == total
@@ -249,11 +202,10 @@ fn merge_in_pairs(take runs: List<Counts>, edit rng: Rng) -> Counts {
 
 test "short runs of a large program merge as their saved counts do" (seed: u64) {
   var rng = random.new(seed)
-  source = samples.random_source(edit rng)
-  program = Program(with_padding(source))
-  var tally = Tally {}, total = program.empty_counts(), plain = program.empty_counts()
+  var both = SideBySide(with_padding(samples.random_source(edit rng)))
+  var total = both.program.empty_counts(), plain = both.program.empty_counts()
   for _ in 0..10 {
-    measured = run_beside_model(program, source, edit tally, edit rng)
+    measured = both.run(samples.random_routine(edit rng), samples.random_model(edit rng))
     total.merge(measured)
     plain.merge(Counts.from_bytes(measured.to_bytes()))
     expect total == plain
@@ -267,97 +219,46 @@ test "running into a total is the same as running and merging" (seed: u64) {
   var merged = program.run("f0", edit first, Limits { fuel: 2 }).counts, total = copy merged
   for _ in 0..10 {
     model = samples.random_model(edit rng)
-    limits = limits_of(model)
     routine = samples.random_routine(edit rng)
-    var machine = machine_of(model)
-    var same_machine = copy machine
-    run = program.run(routine, edit same_machine, limits)
+    var machine = machine_of(model), sum = program.empty_counts()
+    run = run_both_ways(:plain(program), routine, edit machine, edit total, limits_of(model))
     merged.merge(run.counts)
-    expect program.run_into(routine, edit machine, edit total, limits)
-      == RunEnd { outcome: run.outcome, stopped_at: run.stopped_at }
-
-    var sum = program.empty_counts()
     sum.merge(total)
-    expect machine == same_machine and total == merged and sum == merged
+    expect total == merged and sum == merged
   }
-}
-
-// Runs a routine with these stubs on both machines, and both with `run` and with `run_into`.
-fn run_stubbed_beside_model(
-  program: Program,
-  source: Str,
-  routine: Str,
-  stubs: [Text],
-  edit counted_into: Counts,
-  edit tally: Tally,
-  edit rng: Rng,
-) -> Counts {
-  var model = Model { ..samples.random_model(edit rng), stubs }
-  var machine = machine_of(model)
-  var same_machine = copy machine
-  limits = limits_of(model)
-  stubbed = program.with_stubs(stubs)
-  run = stubbed.run(routine, edit machine, limits)
-  expect stubbed.run_into(routine, edit same_machine, edit counted_into, limits)
-    == RunEnd { outcome: run.outcome, stopped_at: run.stopped_at }
-
-  expect run.outcome.name == model.run(source, routine, edit tally)
-  expect run.stopped_at == model.waiting_lines and same_machine == machine
-  expect machine.registers[..] == model.registers and machine.memory == model.memory
-  run.counts
 }
 
 test "runs with any stubs give direct counts, whether or not their calls are noted" (seed: u64) {
   set_time_limit(120s)
-  var rng = random.new(seed), tally = Tally {}
-  unpadded = samples.random_source(edit rng)
-  source = if rng.chance(0.5) { with_padding(unpadded) } else { unpadded }
-  program = Program(source)
-  var counted_into = program.empty_counts(), runs = List<Counts>()
+  var rng = random.new(seed), runs = List<Counts>()
+  source = samples.random_source(edit rng)
+  var both = SideBySide(if rng.chance(0.5) { with_padding(source) } else { source })
   for _ in 0..10 {
     routine = samples.random_routine(edit rng)
     stubs = samples.random_stubs(edit rng)
-    counts = run_stubbed_beside_model(
-      program,
-      source,
-      routine,
-      stubs,
-      edit counted_into,
-      edit tally,
-      edit rng,
-    )
+    counts = both.run(routine, samples.random_model(edit rng), stubs)
     runs.push(counts)
 
     // Only being run by name can enter a stubbed routine.
-    for each in program.report(counts).routines {
+    for each in both.program.report(counts).routines {
       if stubs.has(each.name) { expect each.count == Int(each.name == routine) }
     }
   }
 
-  expect merge_in_pairs(runs, edit rng) == counted_into
-  expect_direct_counts(program.report(counted_into), source, tally)
+  expect merge_in_pairs(runs, edit rng) == both.counted_into
+  both.expect_direct_counts(both.counted_into)
 }
 
 test "routines that share a slot of the table with a stub are still called" {
   set_time_limit(120s)
-  var rng = random.new(1), tally = Tally {}
-  source = samples.wide_source(edit rng, 200)
-  program = Program(source)
-  var total = program.empty_counts()
+  var rng = random.new(1)
+  var both = SideBySide(samples.wide_source(edit rng, 200))
   for index in 0..200 {
     stubs = samples.random_stubs(edit rng, 200)
-    _ = run_stubbed_beside_model(
-      program,
-      source,
-      "f{index}",
-      stubs,
-      edit total,
-      edit tally,
-      edit rng,
-    )
+    _ = both.run("f{index}", samples.random_model(edit rng), stubs)
   }
 
-  expect_direct_counts(program.report(total), source, tally)
+  both.expect_direct_counts(both.counted_into)
 }
 
 test "a run into a total that's full or from different code leaves it as it was" {
@@ -505,54 +406,34 @@ test "counters go on the edges that the plain version chooses" (seed: u64) {
 
 test "a program that's planned in several batches gets the plain counters, and direct counts" {
   set_time_limit(120s)
-  var rng = random.new(1), tally = Tally {}
-  source = samples.structured_source(edit rng, 300)
-  program = Program(source)
-  (counted, edge_count) = plain_placement.counted_edges(assembler.assemble(source))
-  expect program.plan.counted_edges() == counted and program.edge_count() == edge_count
+  var rng = random.new(1)
+  var both = SideBySide(samples.structured_source(edit rng, 300))
+  (counted, edge_count) = plain_placement.counted_edges(assembler.assemble(both.source))
+  expect both.program.plan.counted_edges() == counted and both.program.edge_count() == edge_count
 
-  var total = program.empty_counts()
-  for routine in ["f0", "f127", "f128", "f256", "f299"] {
-    var model = Model { registers: List.filled(16, 0), memory: [], fuel: 50, call_depth: 3 }
-    var machine = Machine {}
-    end = program.run_into(routine, edit machine, edit total, Limits { fuel: 50, call_depth: 3 })
-    expect end.outcome.name == model.run(source, routine, edit tally)
-  }
-
-  expect_direct_counts(program.report(total), source, tally)
+  model = Model { registers: List.filled(16, 0), memory: [], fuel: 50, call_depth: 3 }
+  for routine in ["f0", "f127", "f128", "f256", "f299"] { _ = both.run(routine, model) }
+  both.expect_direct_counts(both.counted_into)
 }
 
 test "short runs of scattered routines give direct counts, however they're added up" (seed: u64) {
   set_time_limit(120s)
-  var rng = random.new(seed), tally = Tally {}
-  source = with_padding(samples.wide_source(edit rng, 200))
-  program = Program(source)
-  var counted_into = program.empty_counts(), runs = List<Counts>(), scattered_runs = 0
+  var rng = random.new(seed), runs = List<Counts>(), scattered_runs = 0
+  var both = SideBySide(with_padding(samples.wide_source(edit rng, 200)))
 
   // A scattered run calls other routines, and is still short enough to list its counters.
   while scattered_runs < 10 {
-    routine = "f{rng.below(200)}"
-    var model = samples.random_model(edit rng), machine = machine_of(model)
-    var same_machine = copy machine
-    limits = limits_of(model)
-    run = program.run(routine, edit machine, limits)
-    expect program.run_into(routine, edit same_machine, edit counted_into, limits)
-      == RunEnd { outcome: run.outcome, stopped_at: run.stopped_at }
-
-    entered = tally.entered.values().sum()
-    expect run.outcome.name == model.run(source, routine, edit tally)
-    expect run.stopped_at == model.waiting_lines and same_machine == machine
-    expect machine.registers[..] == model.registers and machine.memory == model.memory
-    calls = tally.entered.values().sum() - entered - 1
-    scattered_runs += Int(0 < calls < program.counter_count() / counters_per_call)
-    runs.push(run.counts)
+    entered = both.tally.entered.values().sum()
+    runs.push(both.run("f{rng.below(200)}", samples.random_model(edit rng)))
+    calls = both.tally.entered.values().sum() - entered - 1
+    scattered_runs += Int(0 < calls < calls_worth_noting(both.program.counter_count()))
   }
 
   rng.shuffle(edit runs)
-  var merged = program.empty_counts()
+  var merged = both.program.empty_counts()
   for run in runs { merged.merge(run) }
-  expect_direct_counts(program.report(merged), source, tally)
-  expect counted_into == merged and merge_in_pairs(runs, edit rng) == merged
+  both.expect_direct_counts(merged)
+  expect both.counted_into == merged and merge_in_pairs(runs, edit rng) == merged
 }
 
 test "code that comes after 2^16 routines and counters is counted as it is alone" {

@@ -3,10 +3,10 @@ import coverage {
   BadSourceName, Counts, Limits, Machine, Minimums, Program, Score, Shortfall, Standing, Summary,
 }
 import random { Rng }
-import ./helpers { bounded, limits_of, machine_of, written }
-import ./model { Tally }
+import ./helpers { bounded, written }
 import ./plain_summary
 import ./samples
+import ./side_by_side { SideBySide }
 
 const guarded = """
   routine magnitude
@@ -316,43 +316,30 @@ fn with_marks(source: Str, edit rng: Rng) -> Text {
   text
 }
 
-// Runs a random routine on both machines.
-fn add_random_run(
-  program: Program,
-  source: Str,
-  has_stubs: Bool,
-  edit total: Counts,
-  edit tally: Tally,
-  edit rng: Rng,
-) {
-  routine = samples.random_routine(edit rng)
-  var model = samples.random_model(edit rng), machine = machine_of(model)
-  limits = limits_of(model)
-  if has_stubs { model.stubs = samples.random_stubs(edit rng) }
-  total.merge(program.with_stubs(model.stubs).run(routine, edit machine, limits).counts)
-  _ = model.run(source, routine, edit tally)
+fn add_random_run(edit both: SideBySide, has_stubs: Bool, edit total: Counts, edit rng: Rng) {
+  stubs = if has_stubs { samples.random_stubs(edit rng) } else { none }
+  total.merge(both.run(samples.random_routine(edit rng), samples.random_model(edit rng), stubs))
 }
 
 test "a summary is the plain one, and no run reaches a line that it calls unreachable" (seed: u64) {
   var rng = random.new(seed)
   has_stubs = each(false, true)
   for _ in 0..3 {
-    source = with_marks(samples.random_source(edit rng), edit rng)
-    program = Program(source)
-    var total = program.empty_counts(), tally = Tally {}
-    unreachable = lines_with(program.summary(total), :unreachable)
+    var both = SideBySide(with_marks(samples.random_source(edit rng), edit rng))
+    var total = both.program.empty_counts()
+    unreachable = lines_with(both.program.summary(total), :unreachable)
     for _ in 0..5 {
-      add_random_run(program, source, has_stubs, edit total, edit tally, edit rng)
-      expect not unreachable.any(line => tally.reached.has(line))
+      add_random_run(edit both, has_stubs, edit total, edit rng)
+      expect not unreachable.any(line => both.tally.reached.has(line))
 
-      summary = program.summary(total)
-      plain = plain_summary.routines_of(source, tally)
+      summary = both.program.summary(total)
+      plain = plain_summary.routines_of(both.source, both.tally)
       expect summary.lines == plain.flat_map(routine => routine.lines)
       expect summary.ways == plain.flat_map(routine => routine.ways)
       expect summary.routines == plain.map(routine => routine.summary())
       expect summary.line_figures == plain_summary.figures(summary.lines.map(line => line.standing))
       expect summary.way_figures == plain_summary.figures(summary.ways.map(way => way.standing))
-      expect summary.lcov("random") == plain_summary.lcov("random", plain, tally)
+      expect summary.lcov("random") == plain_summary.lcov("random", plain, both.tally)
     }
   }
 }
@@ -365,12 +352,11 @@ fn scores_of(summary: Summary) -> List<Int> {
 test "merging in more runs never lowers a score" (seed: u64) {
   var rng = random.new(seed)
   has_stubs = each(false, true)
-  source = with_marks(samples.random_source(edit rng), edit rng)
-  program = Program(source)
-  var total = program.empty_counts(), tally = Tally {}
+  var both = SideBySide(with_marks(samples.random_source(edit rng), edit rng))
+  var total = both.program.empty_counts()
   for _ in 0..10 {
-    before = scores_of(program.summary(total))
-    add_random_run(program, source, has_stubs, edit total, edit tally, edit rng)
-    for index, score in scores_of(program.summary(total)) { expect score >= before[index] }
+    before = scores_of(both.program.summary(total))
+    add_random_run(edit both, has_stubs, edit total, edit rng)
+    for index, score in scores_of(both.program.summary(total)) { expect score >= before[index] }
   }
 }
