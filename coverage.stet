@@ -6,10 +6,12 @@
 
 pub module
 
+part coverage_rules, stubbed
+
 import parallel
 import ./flow/blocks { edges_of }
 import ./flow/counts {
-  Fingerprint, can_add, check_room, count_into, counts_of_run, has_added, is_just,
+  Fingerprint, can_add, check_code, check_room, count_into, counts_of_run, has_added, is_just,
 }
 import ./flow/figures
 import ./flow/fingerprint { fingerprint_of, hash_code }
@@ -69,10 +71,6 @@ pub type Program {
   fingerprint: Fingerprint,
 }
 
-// A program with some routines stubbed, or none. It has a Program's methods, and borrows the
-// Program, so making one takes the same short time however much code there is.
-pub type StubbedProgram { program: read Program, stubs: Stubs }
-
 // `stopped_at` has the lines of the calls that were waiting, outermost first, and then the line
 // that ended the run. It's empty if the routine returned.
 pub data Run { outcome: Outcome, stopped_at: List<Int>, counts: Counts }
@@ -121,37 +119,6 @@ pub fn Program.new(source: Str) -> Program fails SourceError {
   }
 }
 
-// The same code, in which a call to one of these routines, and to no other, comes straight back.
-// Its counts are this program's too. It's quick enough to ask for with each run.
-//
-// If the line after such a call is unreachable, the call ends the run as `:halted` instead.
-pub fn Program.with_stubs(self, routines: [Str]) -> StubbedProgram fails UnknownRoutine {
-  from self
-  claim match routines.first_where(name => not @routine_indexes.has(name)) {
-    some(unknown) => fails UnknownRoutine(error) and error.name == unknown
-    none => succeeds
-  }
-
-  // It's the same program, and has no stubs that weren't asked for.
-  claim if succeeds { identical(result.program, self) }
-  claim if succeeds {
-    every index: u32 {
-      result.stubs.routines.has(index)
-        == any name in routines { @routine_indexes.get(name) == Size(index) }
-    }
-  }
-
-  var stubs = Stubs(routines.size)
-  for name in routines { stubs.add(u32(@find_routine(name))) }
-  StubbedProgram { program: self, stubs }
-}
-
-fn Program.without_stubs(self) -> StubbedProgram {
-  claim identical(result.program, self) and result.stubs.routines.is_empty()
-
-  StubbedProgram { program: self, stubs: Stubs() }
-}
-
 pub fn Program.counter_count(self) -> Size { @plan.counter_count }
 
 // How many counters it would take to count every edge directly.
@@ -170,16 +137,9 @@ pub fn Program.empty_counts(self) -> Counts {
 pub fn Program.run(self, routine: Str, edit machine: Machine, limits: Limits = Limits {}) -> Run
     fails UnknownRoutine {
   claim succeeds == @routine_indexes.has(routine)
-  claim if succeeds { @owns(result.counts) }
-  claim if succeeds {
-    any ending: Ending {
-      @without_stubs().ends_with(ending, routine, old machine, limits, machine)
-        and @tells_of(ending, result.outcome, result.stopped_at)
-        and is_just(result.counts, ending)
-    }
-  }
+  claim if succeeds { @is_run(result, [], routine, old machine, limits, machine) }
 
-  @without_stubs().run(routine, edit machine, limits)
+  @run_with(Stubs(), routine, edit machine, limits)
 }
 
 // Does what `run` and then `total.merge` would, without making counts for the run, which takes time
@@ -191,99 +151,88 @@ pub fn Program.run_into(
   edit total: Counts,
   limits: Limits = Limits {},
 ) -> RunEnd fails UnknownRoutine | CountsError {
-  @without_stubs().run_into(routine, edit machine, edit total, limits)
-}
-
-// As `Program.run`, with these stubs.
-pub fn StubbedProgram.run(
-  self,
-  routine: Str,
-  edit machine: Machine,
-  limits: Limits = Limits {},
-) -> Run fails UnknownRoutine {
-  claim succeeds == @program.routine_indexes.has(routine)
-  claim if succeeds { @program.owns(result.counts) }
-  claim if succeeds {
-    any ending: Ending {
-      @ends_with(ending, routine, old machine, limits, machine)
-        and @program.tells_of(ending, result.outcome, result.stopped_at)
-        and is_just(result.counts, ending)
-    }
-  }
-
-  index = @program.find_routine(routine)
-  var counters = List<Count>.filled(@program.counter_count(), 0)
-  calls_to_note = calls_worth_noting(counters.size)
-  ending = interpreter.run(
-    @program.executable,
-    index,
-    edit machine,
-    limits,
-    edit counters,
-    @stubbing(),
-    calls_to_note,
-  )
-  Run {
-    outcome: ending.outcome,
-    stopped_at: @program.lines_of(ending.unfinished),
-    counts: counts_of_run(@program.fingerprint, counters, ending.unfinished, take ending.touched),
-  }
-}
-
-// As `Program.run_into`, with these stubs.
-pub fn StubbedProgram.run_into(
-  self,
-  routine: Str,
-  edit machine: Machine,
-  edit total: Counts,
-  limits: Limits = Limits {},
-) -> RunEnd fails UnknownRoutine | CountsError {
-  spec is_known = @program.routine_indexes.has(routine)
+  spec is_known = @routine_indexes.has(routine)
 
   claim (fails UnknownRoutine) == not is_known
-  claim (fails CountsError.different_code) == (is_known and not @program.owns(old total))
-  claim if is_known and @program.owns(old total) and (old total).is_small() { succeeds }
+  claim (fails CountsError.different_code) == (is_known and not @owns(old total))
+  claim if is_known and @owns(old total) and (old total).is_small() { succeeds }
 
   // A refusal leaves the total as it was. Unless a sum didn't fit, nothing has run either.
   claim if fails { identical(total, old total) }
   claim if fails { fails CountsError.too_large or machine == old machine }
 
   // It adds just what the run counted. proved.stet compares that with `run` and `merge`.
-  claim if succeeds { @program.owns(total) and total.is_at_least(old total) }
+  claim if succeeds { @owns(total) and total.is_at_least(old total) }
   claim if succeeds {
     any ending: Ending {
-      @ends_with(ending, routine, old machine, limits, machine)
-        and @program.tells_of(ending, result.outcome, result.stopped_at)
+      @ends_with(ending, [], routine, old machine, limits, machine)
+        and @tells_of(ending, result.outcome, result.stopped_at)
         and has_added(total, old total, ending)
     }
   }
 
   claim if fails CountsError.too_large {
     any ending: Ending {
-      @ends_with(ending, routine, old machine, limits, machine) and not can_add(old total, ending)
+      @ends_with(ending, [], routine, old machine, limits, machine)
+        and not can_add(old total, ending)
     }
   }
 
-  index = @program.find_routine(routine)
-  if total.fingerprint != @program.fingerprint or total.counters.size != @program.counter_count() {
-    fail CountsError.different_code
+  @run_into_with(Stubs(), routine, edit machine, edit total, limits)
+}
+
+// Both types' `run` come here.
+fn Program.run_with(self, stubs: Stubs, routine: Str, edit machine: Machine, limits: Limits) -> Run
+    fails UnknownRoutine {
+  claim succeeds == @routine_indexes.has(routine)
+  claim if succeeds {
+    @is_run(result, stubs.routines, routine, old machine, limits, machine)
   }
 
+  index = @find_routine(routine)
+  var counters = List<Count>.filled(@counter_count(), 0)
+  stubbing = Stubbing { stubs, is_reachable: @is_reachable }
+  calls_to_note = calls_worth_noting(counters.size)
+  ending = interpreter.run(
+    @executable,
+    index,
+    edit machine,
+    limits,
+    edit counters,
+    stubbing,
+    calls_to_note,
+  )
+
+  Run {
+    outcome: ending.outcome,
+    stopped_at: @lines_of(ending.unfinished),
+    counts: counts_of_run(@fingerprint, counters, ending.unfinished, take ending.touched),
+  }
+}
+
+// Both types' `run_into` come here, and each has the claims.
+inline fn Program.run_into_with(
+  self,
+  stubs: Stubs,
+  routine: Str,
+  edit machine: Machine,
+  edit total: Counts,
+  limits: Limits,
+) -> RunEnd fails UnknownRoutine | CountsError {
+  index = @find_routine(routine)
+  check_code(total, @fingerprint, @counter_count())
   if not check_room(edit total) {
-    run = @run(routine, edit machine, limits)
+    run = @run_with(stubs, routine, edit machine, limits)
     total.merge(run.counts)
     return RunEnd { outcome: run.outcome, stopped_at: run.stopped_at }
   }
 
+  stubbing = Stubbing { stubs, is_reachable: @is_reachable }
   ending = count_into(edit total, (edit counters) => {
-    interpreter.run(@program.executable, index, edit machine, limits, edit counters, @stubbing())
+    interpreter.run(@executable, index, edit machine, limits, edit counters, stubbing)
   })
 
-  RunEnd { outcome: ending.outcome, stopped_at: @program.lines_of(ending.unfinished) }
-}
-
-fn StubbedProgram.stubbing(self) -> Stubbing {
-  Stubbing { stubs: @stubs, is_reachable: @program.is_reachable }
+  RunEnd { outcome: ending.outcome, stopped_at: @lines_of(ending.unfinished) }
 }
 
 fn Program.find_routine(self, name: Str) -> Size fails UnknownRoutine {
@@ -331,10 +280,7 @@ pub fn Program.report(self, measured: Counts) -> Report fails CountsError {
 
   claim if is_real { succeeds }
 
-  if measured.fingerprint != @fingerprint or measured.counters.size != @counter_count() {
-    fail :different_code
-  }
-
+  check_code(measured, @fingerprint, @counter_count())
   make_report(@routine_indexes.keys(), @lines, @plan, @executable.routines, measured)
 }
 
@@ -367,85 +313,4 @@ pub fn Program.summary(self, measured: Counts) -> Summary fails CountsError {
   }
 
   summarize(@report(measured), outline_of(@plan, @routine_indexes.size, @is_marked))
-}
-
-// Stubs change nothing but runs, so these are the Program's.
-pub fn StubbedProgram.with_stubs(self, routines: [Str]) -> StubbedProgram fails UnknownRoutine {
-  from self
-
-  @program.with_stubs(routines)
-}
-
-pub fn StubbedProgram.counter_count(self) -> Size { @program.counter_count() }
-
-pub fn StubbedProgram.edge_count(self) -> Size { @program.edge_count() }
-
-pub fn StubbedProgram.empty_counts(self) -> Counts { @program.empty_counts() }
-
-pub fn StubbedProgram.report(self, measured: Counts) -> Report fails CountsError {
-  @program.report(measured)
-}
-
-pub fn StubbedProgram.summary(self, measured: Counts) -> Summary fails CountsError {
-  @program.summary(measured)
-}
-
-spec fn Program.owns(self, measured: Counts) -> Bool {
-  measured.fingerprint == @fingerprint and measured.counters.size == @plan.counter_count
-}
-
-spec fn StubbedProgram.rules(self, limits: Limits) -> meaning.Rules {
-  meaning.rules_of(@program.executable, limits, @stubs, @program.is_reachable)
-}
-
-// This is how the routine's run ends, by what its linked code means, and the machine that it
-// leaves.
-spec fn StubbedProgram.ends_with(
-  self,
-  ending: Ending,
-  routine: Str,
-  before: Machine,
-  limits: Limits,
-  after: Machine,
-) -> Bool {
-  opaque
-
-  @program.routine_indexes.get(routine) is some(index)
-    and meaning.is_the_end(ending.end, @rules(limits), @program.executable, index, before, limits)
-    and ending.end.outcome == ending.outcome
-    and ending.end.leaves(after)
-    and ending.end.stopped_in(ending.unfinished, @program.executable)
-}
-
-spec fn Program.tells_of(self, ending: Ending, outcome: Outcome, stopped_at: [Int]) -> Bool {
-  outcome == ending.outcome
-    and stopped_at.size == ending.unfinished.size
-    and every i, instruction in ending.unfinished {
-      instruction < @lines.size() and stopped_at[i] == @lines.at(instruction)
-    }
-}
-
-proof fn ends_one_way(
-  stubbed: StubbedProgram,
-  routine: Str,
-  before: Machine,
-  limits: Limits,
-  one: Ending,
-  one_after: Machine,
-  other: Ending,
-  other_after: Machine,
-) {
-  require stubbed.ends_with(one, routine, before, limits, one_after)
-  require stubbed.ends_with(other, routine, before, limits, other_after)
-
-  about stubbed.ends_with(one, routine, before, limits, one_after),
-    stubbed.ends_with(other, routine, before, limits, other_after)
-  claim one.end.hits == other.end.hits and one.outcome == other.outcome
-  claim one.unfinished == other.unfinished and one_after == other_after
-
-  if stubbed.program.routine_indexes.get(routine) is some(index)
-      and stubbed.program.executable.routines.get(index) is some(linked) {
-    rules = stubbed.rules(limits)
-    meaning.has_one_end(rules, meaning.start_of(linked.entry, before, limits), one.end, other.end)
-  }
 }

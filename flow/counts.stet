@@ -59,6 +59,14 @@ pub fn counts_of_run(
   Counts { fingerprint, counters, stops, touched }
 }
 
+// Refuses counts unless they're from the code that has this fingerprint and this many counters.
+pub inline fn check_code(counts: Counts, fingerprint: Fingerprint, counter_count: Size)
+    fails CountsError {
+  if counts.fingerprint != fingerprint or counts.counters.size != counter_count {
+    fail :different_code
+  }
+}
+
 // Adds another run's counts, or another total, to these. If it fails, they're left as they were.
 pub fn Counts.merge(edit self, other: Counts) fails CountsError {
   spec before = old self
@@ -69,10 +77,7 @@ pub fn Counts.merge(edit self, other: Counts) fails CountsError {
   claim succeeds == (is_same_code(before, other) and sums_fit(before, other))
   claim if succeeds { is_sum(self, before, other) and not @has_room }
 
-  if @fingerprint != other.fingerprint or @counters.size != other.counters.size {
-    fail :different_code
-  }
-
+  check_code(other, @fingerprint, @counters.size)
   if other.touched is some(touched) {
     for index in touched {
       if other.counters[index] > Int.max_value() - @counters[index] { fail :too_large }

@@ -83,7 +83,7 @@ pub fn run(
   stubbing: Stubbing = no_stubbing,
   calls_to_note: Size = 0,
 ) -> Ending {
-  spec rules = meaning.rules_of(executable, limits, stubbing.stubs, stubbing.is_reachable)
+  spec rules = meaning.rules_of(executable, limits, stubbing.stubs.routines, stubbing.is_reachable)
 
   require routine < executable.routines.size, executable.bytes.size >= window_size
   claim if result.touched is some(touched) { lists_changes(touched, old counters, counters) }

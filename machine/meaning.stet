@@ -4,7 +4,6 @@
 import ./handlers { handler_count, opcodes_of }
 import ./interpreter { Limits, Machine, Outcome, Registers, slot_count }
 import ./ops { Action, Executable, Opcode, first_register_slot, window_size }
-import ./stubs { Stubs }
 
 pub data Storage { registers: Registers, memory: List<Int> }
 
@@ -26,15 +25,10 @@ pub spec data Rules { bytes: List<u8>, call_depth: Int, stubs: List<u32>, is_rea
 pub spec fn rules_of(
   executable: Executable,
   limits: Limits,
-  stubs: Stubs,
+  stubs: [u32],
   is_reachable: [Bool],
 ) -> Rules {
-  Rules {
-    bytes: executable.bytes,
-    call_depth: limits.call_depth,
-    stubs: stubs.routines,
-    is_reachable,
-  }
+  Rules { bytes: executable.bytes, call_depth: limits.call_depth, stubs, is_reachable }
 }
 
 // Whether the call at this address is to a stubbed routine.
