@@ -182,8 +182,13 @@ pub fn Program.run_into(
 }
 
 // Both types' `run` come here.
-fn Program.run_with(self, stubs: Stubs, routine: Str, edit machine: Machine, limits: Limits) -> Run
-    fails UnknownRoutine {
+inline fn Program.run_with(
+  self,
+  stubs: Stubs,
+  routine: Str,
+  edit machine: Machine,
+  limits: Limits,
+) -> Run fails UnknownRoutine {
   claim succeeds == @routine_indexes.has(routine)
   claim if succeeds {
     @is_run(result, stubs.routines, routine, old machine, limits, machine)

@@ -83,23 +83,68 @@ pub fn StubbedProgram.run_into(
   @program.run_into_with(@stubs, routine, edit machine, edit total, limits)
 }
 
-// Stubs change nothing but runs, so these are the Program's.
-pub fn StubbedProgram.with_stubs(self, routines: [Str]) -> StubbedProgram fails UnknownRoutine {
-  from self
-
-  @program.with_stubs(routines)
-}
-
 pub fn StubbedProgram.counter_count(self) -> Size { @program.counter_count() }
 
 pub fn StubbedProgram.edge_count(self) -> Size { @program.edge_count() }
 
-pub fn StubbedProgram.empty_counts(self) -> Counts { @program.empty_counts() }
+// Stubs change nothing but runs. So each method below claims the very result or failure of the
+// Program's, and with that, all that's claimed of it.
+
+// The result has only these stubs, and not this program's own.
+pub fn StubbedProgram.with_stubs(self, routines: [Str]) -> StubbedProgram fails UnknownRoutine {
+  from self
+  claim if succeeds {
+    @program.with_stubs(routines) returns same and identical(result, same)
+  }
+
+  claim if fails error { @program.with_stubs(routines) fails same and error == same }
+
+  @program.with_stubs(routines)
+}
+
+pub fn StubbedProgram.empty_counts(self) -> Counts {
+  claim identical(result, @program.empty_counts())
+
+  @program.empty_counts()
+}
 
 pub fn StubbedProgram.report(self, measured: Counts) -> Report fails CountsError {
+  claim never panics except [
+    rebuild,
+    Plan.first_block,
+    Plan.blocks_of,
+    edges_of,
+    tree_of,
+    LinkedRoutine.counters,
+  ]
+
+  claim if succeeds {
+    @program.report(measured) returns same and identical(result, same)
+  }
+
+  claim if fails error { @program.report(measured) fails same and error == same }
+
   @program.report(measured)
 }
 
 pub fn StubbedProgram.summary(self, measured: Counts) -> Summary fails CountsError {
+  claim never panics except [
+    rebuild,
+    Plan.first_block,
+    Plan.blocks_of,
+    Plan.start_of,
+    edges_of,
+    tree_of,
+    LinkedRoutine.counters,
+    find_reachable,
+    outline_of,
+  ]
+
+  claim if succeeds {
+    @program.summary(measured) returns same and identical(result, same)
+  }
+
+  claim if fails error { @program.summary(measured) fails same and error == same }
+
   @program.summary(measured)
 }
