@@ -13,7 +13,9 @@ pub data Block {
   end: u32,
   target: u32 = 0,
   exit: Exit,
-  is_reachable: Bool = false,
+  // Whether a path leads here if every call comes back. The places of the counters depend on this,
+  // and so saved counts do. It doesn't say that a run can get here, which is for reachable.stet.
+  is_in_graph: Bool = false,
   counted: u8 = 0,
 }
 
@@ -38,7 +40,7 @@ pub data Span { first: u32, last: u32 }
 
 // One routine's graph. Node n is block n, and one more node stands for the outside, from which the
 // routine is entered and to which it returns. A block that halts has no edge out, and one that
-// can't be reached has no edges at all, and isn't in `postorder`.
+// isn't in the graph has no edges at all, and isn't in `postorder`.
 pub data FlowGraph {
   blocks: List<Block>,
   edges: List<Edge>,
@@ -99,13 +101,13 @@ fn search(edit blocks: [Block]) -> (List<u32>, List<Span>) {
   postorder.reserve(blocks.size)
   path.reserve(blocks.size)
   path.push(0)
-  blocks[0].is_reachable = true
+  blocks[0].is_in_graph = true
   while path.last() is some(last) {
     node = u32(last)
     block = blocks[node]
-    next = if block.exit is :branch | :jump and not blocks[block.target].is_reachable {
+    next = if block.exit is :branch | :jump and not blocks[block.target].is_in_graph {
       block.target
-    } else if block.exit is :branch | :step | :call and not blocks[node + 1].is_reachable {
+    } else if block.exit is :branch | :step | :call and not blocks[node + 1].is_in_graph {
       node + 1
     } else {
       spans[node].last = u32(postorder.size)
@@ -114,7 +116,7 @@ fn search(edit blocks: [Block]) -> (List<u32>, List<Span>) {
       continue
     }
 
-    blocks[next].is_reachable = true
+    blocks[next].is_in_graph = true
     spans[next].first = u32(postorder.size)
     path.push(next)
   }
@@ -132,7 +134,7 @@ pub fn edges_of(blocks: [Block]) -> List<Edge> {
   // Both edges are always written, and then kept or not, since a branch here would be hard to
   // guess.
   for index, block in blocks {
-    if not block.is_reachable { continue }
+    if not block.is_in_graph { continue }
     from = u32(index)
     is_leave = block.exit == :leave
     edges[size] = Edge {

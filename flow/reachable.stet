@@ -1,7 +1,6 @@
 // Finds the blocks that a path leads to from the start of their routine.
 //
-// A path only goes on past a call if the called routine can return. A block's `is_reachable` takes
-// every call to come back, and has to stay that way, since the places of the counters depend on it.
+// A path only goes on past a call if the called routine can return.
 part reachable_rules
 
 import ./blocks { Block }
