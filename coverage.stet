@@ -17,7 +17,7 @@ import ./flow/figures
 import ./flow/fingerprint { fingerprint_of, hash_code }
 import ./flow/outline { outline_of }
 import ./flow/plan { Plan, few_counters, make_plan }
-import ./flow/reachable { find_reachable }
+import ./flow/reachable { reachable_instructions, shows_reachable }
 import ./flow/report { covers, is_exact_for, is_possible, make_report }
 import ./flow/routine_graph { rebuild }
 import ./flow/summary { is_summary_of, ran_dead_code, summarize }
@@ -70,6 +70,8 @@ pub type Program {
   executable: Executable,
   fingerprint: Fingerprint,
 }
+  // Stubbed runs and summaries both go by this list, so they agree on which lines are unreachable.
+  claim shows_reachable(@is_reachable, @plan)
 
 // `stopped_at` has the lines of the calls that were waiting, outermost first, and then the line
 // that ended the run. It's empty if the routine returned.
@@ -86,21 +88,12 @@ pub UnknownRoutine is Shown {
 
 // Assembles the source, and chooses where its counters go.
 pub fn Program.new(source: Str) -> Program fails SourceError {
-  // Runs and summaries agree on which lines are unreachable.
-  claim if succeeds {
-    if outline_of(result.plan, result.routine_indexes.size, result.is_marked) returns outline {
-      result.is_reachable == outline.is_reachable
-    }
-  }
-
   assembled = assembler.assemble(source)
   ((chosen, executable, is_reachable), code_hash) = parallel.both_complete(
     () => {
       chosen = make_plan(assembled, few_counters)
-      (executable, is_reachable) = parallel.both_complete(
-        () => link(assembled, chosen),
-        () => outline_of(chosen, assembled.routine_indexes.size, assembled.is_marked).is_reachable,
-      )
+      (executable, is_reachable) =
+        parallel.both_complete(() => link(assembled, chosen), () => reachable_instructions(chosen))
 
       (chosen, executable, is_reachable)
     },
@@ -301,14 +294,13 @@ pub fn Program.summary(self, measured: Counts) -> Summary fails CountsError {
     edges_of,
     tree_of,
     LinkedRoutine.counters,
-    find_reachable,
     outline_of,
   ]
 
   claim (fails :different_code) == not @owns(measured)
   claim if succeeds { @report(measured) returns _ }
   claim if @report(measured) returns found {
-    if outline_of(@plan, @routine_indexes.size, @is_marked) returns outline {
+    if outline_of(@plan, @routine_indexes.size, @is_reachable, @is_marked) returns outline {
       if ran_dead_code(found, outline) {
         fails :damaged
       } else {
@@ -317,5 +309,5 @@ pub fn Program.summary(self, measured: Counts) -> Summary fails CountsError {
     }
   }
 
-  summarize(@report(measured), outline_of(@plan, @routine_indexes.size, @is_marked))
+  summarize(@report(measured), outline_of(@plan, @routine_indexes.size, @is_reachable, @is_marked))
 }

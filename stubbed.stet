@@ -136,7 +136,6 @@ pub fn StubbedProgram.summary(self, measured: Counts) -> Summary fails CountsErr
     edges_of,
     tree_of,
     LinkedRoutine.counters,
-    find_reachable,
     outline_of,
   ]
 

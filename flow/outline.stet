@@ -1,6 +1,5 @@
 // What a summary needs to know of the code. Nothing in this file is given any counts.
 import ./plan { Plan }
-import ./reachable { find_reachable, holds, size_of }
 import ./report { Report, branches_before, covers, instructions_before }
 
 // An `if`, by the index of its instruction and of the one that it jumps to.
@@ -23,49 +22,40 @@ pub data Outline {
         and each.first_fork <= each.end_fork <= forks.size
     )
 
-pub fn outline_of(plan: Plan, routine_count: Size, is_marked: [Bool]) -> Outline {
-  claim result.is_marked == is_marked
+// A Program doesn't keep its outline, since only a summary needs the `if`s and the extents.
+pub fn outline_of(
+  plan: Plan,
+  routine_count: Size,
+  is_reachable: [Bool],
+  is_marked: [Bool],
+) -> Outline {
+  claim result.is_reachable == is_reachable and result.is_marked == is_marked
   claim every report: Report {
     if covers(report, routine_count, plan) { result.fits(report) }
   }
 
-  // A line is reachable just when its block is.
-  claim if find_reachable(plan) returns blocks {
-    every routine in 0..routine_count {
-      every node in 0..size_of(plan, routine) {
-        shows_block(result.is_reachable, blocks, plan, routine, node)
-      }
-    }
-  }
-
-  reached = find_reachable(plan)
-  var is_reachable = List<Bool>(), forks = List<Fork>(), routines = List<Extent>()
+  var forks = List<Fork>(), routines = List<Extent>(), end = 0
   for routine in 0..routine_count {
-    invariant is_reachable.size == instructions_before(plan, plan.blocks_before(routine))
+    invariant end == instructions_before(plan, plan.blocks_before(routine))
     invariant forks.size == branches_before(plan, plan.blocks_before(routine))
 
-    // The lines of the routines that are done keep what they were given.
-    invariant every done in 0..routine {
-      every node in 0..size_of(plan, done) { shows_block(is_reachable, reached, plan, done, node) }
-    }
-
-    start = is_reachable.size
+    start = end
     first_fork = forks.size
     first = plan.first_block(routine)
     for node, block in plan.blocks_of(routine) {
-      invariant is_reachable.size == instructions_before(plan, first + node)
+      invariant end == instructions_before(plan, first + node)
       invariant forks.size == branches_before(plan, first + node)
-      invariant every each in 0..node { shows_block(is_reachable, reached, plan, routine, each) }
 
-      is_reachable.grow_by(Size(block.end - is_reachable.size), reached[routine][node])
+      end = block.end
       if block.exit == :branch {
         forks.push(Fork { at: block.end - 1, target: plan.start_of(first + block.target) })
       }
     }
 
-    routines.push(Extent { start, end: is_reachable.size, first_fork, end_fork: forks.size })
+    routines.push(Extent { start, end, first_fork, end_fork: forks.size })
   }
 
+  if end != is_reachable.size { panic("the routines have all of the instructions") }
   Outline { is_reachable, is_marked, forks, routines }
 }
 
@@ -73,17 +63,4 @@ pub spec fn Outline.fits(self, report: Report) -> Bool {
   @is_reachable.size == report.lines.size
     and @forks.size == report.branches.size
     and @routines.size == report.routines.size
-}
-
-spec fn shows_block(
-  is_reachable: [Bool],
-  blocks: [List<Bool>],
-  plan: Plan,
-  routine: Int,
-  node: Int,
-) -> Bool {
-  block = plan.blocks_before(routine) + node
-  every at in instructions_before(plan, block)..instructions_before(plan, block + 1) {
-    is_reachable.get(at) == holds(blocks, routine, node)
-  }
 }

@@ -1,13 +1,40 @@
-// Finds the blocks that a path leads to from the start of their routine.
+// Finds the blocks and the instructions that a path leads to from the start of their routine.
 //
 // A path only goes on past a call if the called routine can return.
 part reachable_rules
 
 import ./blocks { Block }
 import ./plan { Plan }
+import ./report { instructions_before }
 
 // Block `node` of a routine.
 pub data Spot { routine: Size, node: Size }
+
+// Says of each instruction whether a path leads to it.
+pub fn reachable_instructions(plan: Plan) -> List<Bool> {
+  claim shows_reachable(result, plan)
+
+  reached = find_reachable(plan)
+  var is_reachable = List<Bool>()
+  for routine in 0..plan.routine_ends.size {
+    invariant is_reachable.size == instructions_before(plan, plan.blocks_before(routine))
+
+    // The instructions of the routines that are done keep what they were given.
+    invariant every done in 0..routine {
+      every node in 0..size_of(plan, done) { shows_block(is_reachable, reached, plan, done, node) }
+    }
+
+    first = plan.first_block(routine)
+    for node, block in plan.blocks_of(routine) {
+      invariant is_reachable.size == instructions_before(plan, first + node)
+      invariant every each in 0..node { shows_block(is_reachable, reached, plan, routine, each) }
+
+      is_reachable.grow_by(Size(block.end - is_reachable.size), reached[routine][node])
+    }
+  }
+
+  is_reachable
+}
 
 // Says of each block of each routine whether a path leads to it. Each block is followed once, so
 // the time doesn't depend on how the calls are chained.

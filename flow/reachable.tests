@@ -6,14 +6,11 @@ import ./plan { few_counters, make_plan }
 
 fn unreachable_lines(source: Str) -> List<Int> {
   code = assemble(source)
-  plan = make_plan(code, few_counters)
-  var lines = List<Int>()
-  for block, is_reached in find_reachable(plan).flat_map(routine => routine) {
-    if is_reached { continue }
-    for at in plan.start_of(block)..plan.blocks[block].end { lines.push(code.lines.at(at)) }
-  }
-
-  lines
+  is_reachable = reachable_instructions(make_plan(code, few_counters))
+  List
+    .filled_by(code.lines.size(), at => at)
+    .filter(at => not is_reachable[at])
+    .map(at => code.lines.at(at))
 }
 
 test unreachable_lines {

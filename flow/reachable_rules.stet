@@ -15,6 +15,32 @@ pub spec fn is_just_reachable(blocks: [List<Bool>], plan: Plan) -> Bool {
   }
 }
 
+// An instruction is shown as reachable just when a path leads to its block.
+pub spec fn shows_reachable(is_reachable: [Bool], plan: Plan) -> Bool {
+  opaque
+
+  any blocks: List<List<Bool>> {
+    is_just_reachable(blocks, plan) and every routine in 0..plan.routine_ends.size {
+      every node in 0..size_of(plan, routine) {
+        shows_block(is_reachable, blocks, plan, routine, node)
+      }
+    }
+  }
+}
+
+spec fn shows_block(
+  is_reachable: [Bool],
+  blocks: [List<Bool>],
+  plan: Plan,
+  routine: Int,
+  node: Int,
+) -> Bool {
+  block = plan.blocks_before(routine) + node
+  every at in instructions_before(plan, block)..instructions_before(plan, block + 1) {
+    is_reachable.get(at) == holds(blocks, routine, node)
+  }
+}
+
 // They have each routine's first block, and each block that a path can go on to from one of them.
 spec fn is_closed(blocks: [List<Bool>], plan: Plan) -> Bool {
   every routine in 0..plan.routine_ends.size {
