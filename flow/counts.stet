@@ -3,7 +3,8 @@
 import bytes { Bytes }
 import crc
 import ../machine/interpreter { Count, Ending }
-import ../machine/sparse { add_all, all_fit }
+import ../machine/touched { lists_every_nonzero }
+import ./sums { add_all, all_fit }
 
 // Stands for some code and the places of its counters.
 pub type Fingerprint = [u8; 32]
@@ -22,7 +23,7 @@ pub type Counts {
   has_room: Bool = false,
 }
   // A merge never skips a counter that has something in it, or adds one twice.
-  claim if @touched is some(touched) { is_tidy(touched, @counters) }
+  claim if @touched is some(touched) { lists_every_nonzero(touched, @counters) }
 
 pub Counts is Equal {
   fn equals(self, other: Self) -> Bool {
@@ -51,7 +52,7 @@ pub fn counts_of_run(
   unfinished: [u32],
   take touched: List<u32>? = none,
 ) -> Counts {
-  proved require if touched is some(listed) { is_tidy(listed, counters) }
+  proved require if touched is some(listed) { lists_every_nonzero(listed, counters) }
   claim result.fingerprint == fingerprint and result.counters == old counters
 
   var stops = Map<u32, Positive>()
@@ -250,16 +251,6 @@ pub spec fn can_add(total: Counts, ending: Ending) -> Bool {
   })
     and every instruction: u32 {
       total.stops_at(instruction) + ending.unfinished.count_of(instruction) <= Int.max_value()
-    }
-}
-
-// A list of touched counters is in rising order, and leaves out only counters that are 0.
-spec fn is_tidy(touched: [u32], counters: [Count]) -> Bool {
-  (every i in 0..touched.size {
-    touched[i] < counters.size and every j in 0..i { touched[j] < touched[i] }
-  })
-    and every index in 0..counters.size {
-      counters[index] == 0 or touched.any(each => each == index)
     }
 }
 

@@ -9,6 +9,7 @@ import ./ops {
   zero_slot,
 }
 import ./stubs { Stubs }
+import ./touched { any_has_counter, has_counter, lists_changes, nonzero_counters }
 
 // All routines share the registers and the memory. The caller puts a run's input there, and finds
 // its output there.
@@ -122,7 +123,7 @@ pub fn run(
     invariant if notes.are_kept() {
       every index in 0..counters.size {
         counters[index] == (old counters)[index]
-          or executable.any_has_counter(notes.routines, index)
+          or any_has_counter(executable.routines, notes.routines, index)
       }
     }
 
@@ -225,17 +226,6 @@ inline fn unfinished_instructions(
   }
 
   unfinished
-}
-
-// The list is in rising order, and leaves out only counters that haven't changed.
-pub spec fn lists_changes(touched: [u32], before: [Count], after: [Count]) -> Bool {
-  before.size == after.size
-    and (every i in 0..touched.size {
-      touched[i] < after.size and every j in 0..i { touched[j] < touched[i] }
-    })
-    and every index in 0..after.size {
-      after[index] == before[index] or touched.any(each => each == index)
-    }
 }
 
 // Runs ops until one can't go on. The stack holds the addresses that calls will return to. It

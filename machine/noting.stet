@@ -21,7 +21,7 @@ fn Notes.count_call(edit self) {
 // The counters that the run added to, unless it has given up its notes.
 inline fn Notes.touched(take self, executable: Executable, counters: [Count]) -> List<u32>? {
   if not @are_kept() { return none }
-  touched = executable.nonzero_counters(take @routines, counters)
+  touched = nonzero_counters(executable.routines, take @routines, counters)
   if touched.last() is some(last) and last >= counters.size {
     panic("there's a place for each of the code's counters")
   }
@@ -51,7 +51,7 @@ fn interpret_within(
   proved require registers[zero_slot] == 0
   claim registers[zero_slot] == 0
   claim every index in 0..counters.size {
-    counters[index] == (old counters)[index] or routine.has_counter(index)
+    counters[index] == (old counters)[index] or has_counter(routine, index)
   }
 
   claim is_on_track(progress, registers, memory, stack, counters)

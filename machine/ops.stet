@@ -2,7 +2,6 @@
 // just the operands that it needs. A register takes one byte, and a number takes four.
 import ./code { Register, register_count }
 import ./rising { Rising }
-import ./sparse { list_nonzero }
 
 // The interpreter has two registers more than the code can name. The first always holds 0, and the
 // last holds a constant that the next op has no room for.
@@ -143,74 +142,6 @@ pub fn Executable.instruction_with(self, address: Address) -> u32 {
   u32(@addresses.count_up_to(address) - 1)
 }
 
-// The counters in these routines whose counts aren't 0, in rising order.
-pub fn Executable.nonzero_counters(self, take routines: List<u32>, counts: [Int]) -> List<u32> {
-  claim every i in 0..result.size {
-    every j in 0..i { result[j] < result[i] }
-  }
-
-  claim every counter in 0..counts.size {
-    if counts[counter] != 0 and @any_has_counter(old routines, counter) {
-      result.any(each => each == counter)
-    }
-  }
-
-  sort_distinct(edit routines)
-  var counters = @list_counters(routines, counts)
-
-  // The linker numbers them so that this finds nothing to do, but a merge mustn't depend on that.
-  sort_distinct(edit counters)
-  counters
-}
-
-// Those on the ways into the routines, and then their others.
-fn Executable.list_counters(self, routines: [u32], counts: [Int]) -> List<u32> {
-  claim every counter: u32 {
-    if counts.get(counter) != 0 and @any_has_counter(routines, counter) { result.has(counter) }
-  }
-
-  var counters = routines.filter_map(index => @routines[index].entry_counter)
-  counters.retain(counter => counts[counter] != 0)
-  counters.reserve(
-    routines.sum(index => Int(@routines[index].end_counter - @routines[index].first_counter))
-  )
-
-  spec entries = counters
-
-  // So far, the list has those on the routines' ways in.
-  prove every index in routines {
-    if @routines[index].entry_counter is some(counter) {
-      counts.get(counter) == 0 or entries.has(counter)
-    }
-  }
-
-  for done, index in routines {
-    // The list keeps the entry counters, and gains the others of each routine that's done.
-    invariant every counter: u32 {
-      if entries.has(counter)
-          or (counts.get(counter) != 0 and @any_has_counter(routines[..done], counter)) {
-        counters.has(counter)
-      }
-    }
-
-    routine = @routines[index]
-    list_nonzero(counts, routine.first_counter, routine.end_counter, edit counters)
-  }
-
-  counters
-}
-
-fn sort_distinct(edit numbers: List<u32>) {
-  claim every i in 0..numbers.size {
-    every j in 0..i { numbers[j] < numbers[i] }
-  }
-
-  claim every number in old numbers { numbers.has(number) }
-
-  numbers.sort()
-  numbers.dedup()
-}
-
 // A routine's counters, in the order of their edges.
 pub fn LinkedRoutine.counters(self) -> List<u32> {
   var counters = List<u32>()
@@ -218,15 +149,4 @@ pub fn LinkedRoutine.counters(self) -> List<u32> {
   if @entry_counter is some(counter) { counters.push(counter) }
   for counter in @first_counter..@end_counter { counters.push(u32(counter)) }
   counters
-}
-
-pub spec fn LinkedRoutine.has_counter(self, counter: Int) -> Bool {
-  (@entry_counter is some(entering) and entering == counter)
-    or @first_counter <= counter < @end_counter
-}
-
-pub spec fn Executable.any_has_counter(self, routines: [u32], counter: Int) -> Bool {
-  any index in routines {
-    @routines.get(index) is some(routine) and routine.has_counter(counter)
-  }
 }
