@@ -1,5 +1,6 @@
-// Times the load that TICKET.md describes: a large test suite that's run under coverage. With the
-// argument `merge`, each run makes its own counts and they're merged, in place of `run_into`.
+// Times a large test suite that's run under coverage: a program of 10,000 routines gets 100,000
+// short runs and 20 long ones, and then its counts are saved and reported. With the argument
+// `merge`, each run makes its own counts and they're merged, in place of `run_into`.
 import coverage { Counts, Machine, Program }
 import io
 import random { Rng }

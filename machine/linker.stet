@@ -44,7 +44,7 @@ pub fn link(code: Code, plan: Plan) -> Executable {
   var bytes = take output.bytes
   set_targets(edit bytes, calls, index => routines[index].entry)
   bytes.grow_by(window_size, 0)
-  Executable { bytes, addresses, routines, counter_count: plan.counter_count }
+  Executable { bytes, addresses, routines }
 }
 
 // Takes the next counter's number, if there is to be a counter.

@@ -120,12 +120,7 @@ pub type Address = u32
 pub data LinkedRoutine { entry: Address, entry_counter: u32?, first_counter: u32, end_counter: u32 }
 
 // `addresses` has the address of each instruction.
-pub data Executable {
-  bytes: List<u8>,
-  addresses: Rising,
-  routines: List<LinkedRoutine>,
-  counter_count: Size,
-}
+pub data Executable { bytes: List<u8>, addresses: Rising, routines: List<LinkedRoutine> }
 
 // The call that returns to this address. A stack may have a million, so they aren't searched for.
 pub fn Executable.call_before(self, address: Address) -> u32 {
