@@ -41,8 +41,21 @@ type Word = [u8]
 data Reference { instruction: Size, name: Word }
 
 // The source is read once, so mistakes aren't found in the order that they're reported in. First
-// come those that fail at once, then a routine's name that's taken, and then the others by `place`.
-data Complaint { place: Int, error: SourceError }
+// come those that fail at once, and then the others by `place`.
+data Complaint { place: Place, error: SourceError }
+
+// An instruction has its index, and the end of a routine has the index that follows its last.
+type Place = routine_name | routine_end(Size) | instruction(Size)
+
+// Routines' names come first, and then the rest in the order of the source.
+fn Place.is_before(self, other: Place) -> Bool {
+  match (self, other) {
+    (_, :routine_name) => false
+    (:routine_name, _) => true
+    (:routine_end(end), :instruction(at)) => end <= at
+    (:routine_end(at) | :instruction(at), :routine_end(later) | :instruction(later)) => at < later
+  }
+}
 
 // `labels`, `jumps`, `routine_line` and the two marks are for the latest routine. `is_label_marked`
 // is for its latest label.
@@ -105,20 +118,19 @@ inline fn is_mark(comment: [u8]) -> Bool {
   not comment.is_empty() and comment.words().first() is some("nocover")
 }
 
-fn Assembler.complain(edit self, place: Int, line: Int, take mistake: Mistake) {
-  if @complaint is some(earlier) and earlier.place <= place { return }
+fn Assembler.complain(edit self, place: Place, line: Int, take mistake: Mistake) {
+  if @complaint is some(earlier) and not place.is_before(earlier.place) { return }
   @complaint = Complaint { place, error: SourceError { line, mistake } }
 }
 
-// Odd places are instructions, and even ones are the gaps between them, where routines end.
 fn Assembler.complain_of(edit self, instruction: Size, take mistake: Mistake) {
-  @complain(2 * instruction + 1, @code.lines.at(instruction), mistake)
+  @complain(:instruction(instruction), @code.lines.at(instruction), mistake)
 }
 
 fn Assembler.begin_routine(edit self, take name: Text, line: Int, has_mark: Bool) {
   index = @code.routines.size
   if @code.routine_indexes.get_or_insert(name, index) != index {
-    @complain(-1, line, :duplicate_name(name))
+    @complain(:routine_name, line, :duplicate_name(name))
   }
 
   @code.routines.push(Routine {
@@ -179,7 +191,7 @@ fn Assembler.end_routine(edit self) {
   if routine.start == end
       or @code.instructions[end - 1].can_fall_through()
       or @labels.any((_, index) => index == end) {
-    @complain(2 * end, @routine_line, :unfinished_routine(routine.name))
+    @complain(:routine_end(end), @routine_line, :unfinished_routine(routine.name))
   }
 
   // Clearing a map takes as long as it ever was large.
