@@ -3,17 +3,10 @@
 # proves again the claims that it depends on, without proofs/ and with only the code that the program
 # reaches, so a proof that passes here may fail there.
 set -eu
-
-package=$PWD
-work=$(mktemp -d)
-trap 'rm -rf "$work"' EXIT
+. test/users/project.sh
 
 # Prints README.md's block of this language.
 readme_block() { sed -n "/^\`\`\`$1\$/,/^\`\`\`\$/p" "$package/README.md" | sed '1d;$d'; }
-
-stet new "$work/user" tool empty
-cd "$work/user"
-stet add "$package" local/coverage
 
 readme_block stet > src/main.stet
 stet release
