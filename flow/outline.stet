@@ -36,6 +36,7 @@ pub fn outline_of(
 
   var forks = List<Fork>(), routines = List<Extent>(), end = 0
   for routine in 0..routine_count {
+    // So far, the outline has as many instructions and `if`s as a report of these routines does.
     invariant end == instructions_before(plan, plan.blocks_before(routine))
     invariant forks.size == branches_before(plan, plan.blocks_before(routine))
 
