@@ -129,7 +129,7 @@ These times are from one machine with four cores. In bench/suite.stet, a program
 - Counting adds 4 to 18% to a run's time, where a counter on every edge would add 21 to 59% (bench/main.stet).
 - 100,000 runs that do little but make 30 calls take about 50 ms, or about 60 ms with those calls stubbed for each run (test/large_stubs.stet).
 - A million instructions take about 0.3 s to prepare, and up to 0.4 s to report on or summarize (test/large.stet, test/large_summary.stet).
-- The interpreter adds about 10 s to your program's first optimized build.
+- The package adds about 20 s to your program's first optimized build.
 
 ## What's proved
 The proofs start from the program that `Program(source)` has prepared, and not from your source text. They hold for any counts, even forged ones, and for a `StubbedProgram` as well as a `Program`. A rule about a call's answer doesn't say that the call ends, or that it can't panic. "Different code" means another fingerprint (a hash of the code) or another number of counters.
